@@ -1,0 +1,61 @@
+// The box that the animal explores, and how it's divided into places.
+
+// Comparing a map with all its shifted copies takes the fourth power of this many steps.
+pub const max_side = 128
+
+pub type Side = Int where 1 <= it <= max_side
+
+// In centimeters. x grows to the right, and y grows upward.
+pub data Point { x: F64, y: F64 }
+
+pub fn Point.distance(self, other: Point) -> F64 { (@x - other.x).hypot(@y - other.y) }
+
+// A position in the box, in 65,536ths of its width and height.
+pub data Spot { x: u16, y: u16 }
+
+const spot_scale = 1 << 16
+
+pub fn Spot.halfway_to(self, other: Spot) -> Spot {
+  Spot { x: u16((Int(@x) + other.x) / 2), y: u16((Int(@y) + other.y) / 2) }
+}
+
+// Returns the spot's column and row when the box is divided into so many.
+pub fn Spot.cell(self, columns: Int, rows: Int) -> (Int, Int) {
+  (Int(@x) * columns / spot_scale, Int(@y) * rows / spot_scale)
+}
+
+// `corner` is the bottom left one. The places are equal rectangles, which are numbered row by row
+// from that corner.
+pub data Arena { corner: Point, width: F64, height: F64, columns: Side, rows: Side }
+
+// Divides the box into places that are as near to `place_size` across as fits it exactly. Returns
+// none if a side would have no places, or too many.
+pub fn Arena.divided(corner: Point, width: F64, height: F64, place_size: F64) -> Arena? {
+  if place_size <= 0.0 { return none }
+  columns = try Side.of(try (width / place_size).round().to_int())
+  rows = try Side.of(try (height / place_size).round().to_int())
+  Arena { corner, width, height, columns, rows }
+}
+
+pub fn Arena.place_count(self) -> Size { @columns * @rows }
+
+pub fn Arena.place_width(self) -> F64 { @width / F64(@columns) }
+
+pub fn Arena.place_height(self) -> F64 { @height / F64(@rows) }
+
+// Returns none for a point outside the box. A point on a wall is inside.
+pub fn Arena.spot(self, point: Point) -> Spot? {
+  Spot { x: try share(point.x - @corner.x, @width), y: try share(point.y - @corner.y, @height) }
+}
+
+fn share(distance: F64, side: F64) -> u16? {
+  if not (0.0 <= distance <= side) { return none }
+  u16((distance / side * F64(spot_scale)).floor().to_int_clamped(0, spot_scale - 1))
+}
+
+pub fn Arena.place(self, spot: Spot) -> Size {
+  claim result < @place_count()
+
+  (column, row) = spot.cell(@columns, @rows)
+  row * @columns + column
+}

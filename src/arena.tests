@@ -1,0 +1,34 @@
+fn centered_box() -> Arena {
+  Arena.divided(Point { x: -50.0, y: -25.0 }, 100.0, 50.0, 5.0) else panic("it divides evenly")
+}
+
+fn place_at(x: F64, y: F64) -> Size? {
+  box = centered_box()
+  box.place(try box.spot(Point { x, y }))
+}
+
+test "places are numbered row by row from the bottom left" {
+  expect centered_box().place_count() == 200
+  expect place_at(-49.0, -24.0) == 0
+  expect place_at(-44.0, -24.0) == 1
+  expect place_at(-49.0, -19.0) == 20
+}
+
+test "the walls are in the box, and nothing beyond them is" {
+  expect place_at(-50.0, -25.0) == 0
+  expect place_at(50.0, 25.0) == 199
+  expect place_at(50.01, 0.0) is none
+  expect place_at(0.0, -25.01) is none
+  expect place_at(F64.nan(), 0.0) is none
+}
+
+test "places stretch to fill a box that isn't a multiple of their size" {
+  box = Arena.divided(Point { x: 0.0, y: 0.0 }, 102.0, 48.0, 5.0) else panic("it has places")
+  expect box.columns == 20 and box.place_width() == 5.1
+  expect box.rows == 10 and box.place_height() == 4.8
+}
+
+test "a box can't have no places, or too many" {
+  expect Arena.divided(Point { x: 0.0, y: 0.0 }, 100.0, 100.0, each(0.0, -5.0, 0.5, 300.0)) is none
+  expect Arena.divided(Point { x: 0.0, y: 0.0 }, -100.0, -100.0, each(-5.0, 5.0)) is none
+}
