@@ -1,0 +1,68 @@
+// Decides what the animal was doing between each position sample and the next.
+import ./arena { Arena, Point, Spot }
+import ./span { Time, second }
+
+// `point` is none if the tracker had lost the animal.
+pub data Sample { time: Time, point: Point? }
+
+pub type Activity = lost | still(Spot) | moving(Spot)
+
+// In centimeters a second.
+pub const usual_min_speed = 2.5
+
+// Between samples that are further apart than this, the animal could have been anywhere.
+const max_gap = second / 2
+
+// No rat gets further than this from one sample to the next, so the tracker has followed something
+// else, such as a reflection. The leeway is for the tracker's own jitter.
+const max_speed = 200.0
+const jump_leeway = 10.0
+
+// Speed is measured from this long before to this long after. Between neighboring samples, jitter
+// would make a resting animal seem to run.
+const speed_reach = second / 4
+
+// Returns the activity between each sample and the next. The samples are in order of time.
+pub fn activities(samples: [Sample], box: Arena, min_speed: F64) -> List<Activity> {
+  require samples.size > 0
+  claim result.size == samples.size - 1
+
+  spots = List.filled_by(samples.size - 1, at => spot_between(samples[at], samples[at + 1], box))
+
+  // Speed is measured between these two samples, which never have lost tracking between them.
+  var before = 0, after = 0, found = List<Activity>()
+  for at, tracked in spots {
+    spot = tracked else {
+      found.push(:lost)
+      before = at + 1
+      continue
+    }
+
+    while samples[at].time - samples[before].time > speed_reach { before += 1 }
+    after = max(after, at + 1)
+    while after < spots.size
+        and spots[after] is not none
+        and samples[after + 1].time - samples[at + 1].time <= speed_reach {
+      after += 1
+    }
+
+    is_still = speed(samples[before], samples[after]) < min_speed
+    found.push(if is_still { :still(spot) } else { :moving(spot) })
+  }
+
+  found
+}
+
+// Returns none if the two samples don't say where the animal was between them.
+fn spot_between(from: Sample, to: Sample, box: Arena) -> Spot? {
+  (start, end) = (try from.point, try to.point)
+  gap = to.time - from.time
+  if gap > max_gap { return none }
+  if start.distance(end) > jump_leeway + max_speed * span.seconds(gap) { return none }
+  (try box.spot(start)).halfway_to(try box.spot(end))
+}
+
+fn speed(from: Sample, to: Sample) -> F64 {
+  (some(start), some(end)) = (from.point, to.point) else panic("both samples were tracked")
+  start.distance(end) / span.seconds(to.time - from.time)
+}

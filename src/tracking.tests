@@ -1,0 +1,57 @@
+import ./fixtures { meter_box }
+
+// Samples along the middle of the box, with this many milliseconds between them.
+fn along(xs: [F64?], interval: Int) -> List<Sample> {
+  List.filled_by(xs.size, at => Sample {
+    time: at * interval * 1000,
+    point: xs[at].map(x => Point { x, y: 50.0 }),
+  })
+}
+
+// Has a letter for each activity: l for lost, s for still and m for moving.
+fn letters(samples: [Sample]) -> Text {
+  activities(samples, meter_box(20), usual_min_speed)
+    .map(activity => match activity {
+      :lost => "l"
+      :still(_) => "s"
+      :moving(_) => "m"
+    })
+    .join("")
+}
+
+test "the animal is still below the minimum speed, and moving at it" {
+  expect letters(along([10.0, 11.25, 12.25, 12.25], 500)) == "mss"
+}
+
+test "it's placed halfway between two samples" {
+  expect activities(along([25.0, 50.0], 500), meter_box(20), usual_min_speed)
+    == [:moving(Spot { x: 24_576, y: 32_768 })]
+}
+
+test "tracking is lost on both sides of a missing position, or one outside the box" {
+  expect letters(along([90.0, 92.0, none, 96.0, 98.0], 100)) == "mllm"
+  expect letters(along([97.0, 99.0, 101.0, 99.0, 97.0], 100)) == "mllm"
+}
+
+test "tracking is lost across a gap of more than half a second" {
+  expect letters(along([10.0, 20.0], 500)) == "m"
+  expect letters(along([10.0, 20.0], 501)) == "l"
+}
+
+test "a jump to a reflection is lost tracking, and doesn't make a resting animal move" {
+  expect letters(along([10.0, 10.0, 10.0, 80.0, 10.0, 10.0, 10.0], 20)) == "ssllss"
+}
+
+test "a change of place while tracking was lost isn't speed" {
+  expect letters(along([10.0, 10.0, none, 15.0, 15.0], 20)) == "slls"
+}
+
+test "jitter isn't movement" {
+  xs = List.filled_by(100, at => some(if at % 2 == 0 { 10.0 } else { 10.4 }))
+  expect letters(along(xs, 20)) == "s".repeat(99)
+}
+
+test "a start from rest is seen within a quarter of a second" {
+  xs = List.filled_by(21, at => some(10.0 + 3.0 * F64(max(at - 10, 0))))
+  expect letters(along(xs, 100)) == "s".repeat(8) + "m".repeat(12)
+}
