@@ -61,8 +61,10 @@ pub fn shorter(length: Size) -> Int {
 
 pub fn seconds(length: Int) -> F64 { F64(length) / F64(second) }
 
-// Returns none if the time is out of range.
-pub fn from_seconds(time: F64) -> Time? { Time.of(try (time * F64(second)).round().to_int()) }
+// Returns none if the time is out of range. There's always room for a span to end just after it.
+pub fn from_seconds(time: F64) -> Time? {
+  Time.of(try (time * F64(second)).round().to_int(-max_time, max_time - 1))
+}
 
 // Writes a length of time as 4:05 or 1:04:05, without its fraction of a second.
 pub fn clock(length: Int) -> Text {

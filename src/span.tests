@@ -36,5 +36,6 @@ test "an odd length goes to the next round one" {
 expect from_seconds(0.02) == 20_000
 expect from_seconds(1_800_000_000.000_001) == 1_800_000_000_000_001
 expect from_seconds(1e10) is none
+expect from_seconds(4e9) is none
 expect clock(245 * second + 999_999) == "4:05"
 expect clock(hour + 245 * second) == "1:04:05"
