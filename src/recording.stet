@@ -81,6 +81,15 @@ fn activity_at(steps: [Step], time: Time) -> Activity {
 
 // Returns the steps that have some of their time in the window.
 pub fn Recording.steps_in(self, window: Span) -> [Step] {
+  claim result
+    == @steps.filter(step => step.span.end > window.start and step.span.start < window.end)
+  claim if @session.covers(window) {
+    result.size > 0
+      and result[0].span.has(window.start)
+      and result[result.size - 1].span.has(window.end - 1)
+      and every i in 1..result.size { result[i - 1].span.end == result[i].span.start }
+  }
+
   first = @steps.partition_point(step => step.span.end <= window.start)
   end = @steps.partition_point(step => step.span.start < window.end)
   @steps[first..end]
