@@ -6,3 +6,8 @@ pub fn meter_box(side: Int) -> Arena {
   Arena.divided(Point { x: 0.0, y: 0.0 }, 100.0, 100.0, 100.0 / F64(side))
     else panic("the side is in range")
 }
+
+// Allows for rounding alone.
+pub fn is_about(value: F64?, expected: F64) -> Bool {
+  value is some(found) and (found - expected).abs() < 1e-9
+}

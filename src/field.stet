@@ -1,0 +1,12 @@
+// A rectangle of numbers, some of which may be blank.
+
+// The values go row by row from the bottom left, as places do.
+pub data Field { columns: Size, rows: Size, values: List<F64?> } where values.size == columns * rows
+
+// Everything outside the field is blank.
+pub fn Field.at(self, column: Int, row: Int) -> F64? {
+  if 0 <= column < @columns and 0 <= row < @rows { @values[row * @columns + column] } else { none }
+}
+
+// Returns none if the whole field is blank.
+pub fn Field.peak(self) -> F64? { @values.filter_map(value => value).max_by(value => value) }
