@@ -1,0 +1,73 @@
+// How well one map matches another, or shifted copies of itself.
+import ./field { Field }
+
+// With fewer pairs than this, a correlation is mostly chance.
+const min_pairs = 20
+
+// Adds up pairs of numbers for Pearson's correlation.
+pub type Pairs {
+  count: Int = 0,
+  a: F64 = 0.0,
+  b: F64 = 0.0,
+  aa: F64 = 0.0,
+  bb: F64 = 0.0,
+  ab: F64 = 0.0,
+}
+
+pub fn Pairs.new() -> Pairs { Pairs {} }
+
+// A pair with a blank in it is left out. It doesn't count as zero.
+pub fn Pairs.add(edit self, first: F64?, second: F64?) {
+  a = first else return
+  b = second else return
+  @count += 1
+  @a += a
+  @b += b
+  @aa += a * a
+  @bb += b * b
+  @ab += a * b
+}
+
+// Returns none if there are too few pairs, or one side doesn't vary by more than rounding does.
+pub fn Pairs.correlation(self) -> F64? {
+  if @count < min_pairs { return none }
+  count = F64(@count)
+  spread_a = @aa - @a * @a / count
+  spread_b = @bb - @b * @b / count
+  if spread_a <= 1e-9 * @aa or spread_b <= 1e-9 * @bb { return none }
+  (@ab - @a * @b / count) / (spread_a.sqrt() * spread_b.sqrt())
+}
+
+// Correlates each place of `a` with the one of `b` that's so many places to the right and up.
+pub fn shifted(a: Field, b: Field, right: Int, up: Int) -> F64? {
+  require a.columns == b.columns and a.rows == b.rows
+
+  var pairs = Pairs.new()
+  for row in max(0, -up)..min(a.rows, a.rows - up) {
+    from = row * a.columns
+    to = (row + up) * a.columns + right
+    for column in max(0, -right)..min(a.columns, a.columns - right) {
+      pairs.add(a.values[from + column], b.values[to + column])
+    }
+  }
+
+  pairs.correlation()
+}
+
+pub fn between(a: Field, b: Field) -> F64? { shifted(a, b, 0, 0) }
+
+// The map's correlation with itself at every shift. No shift at all is in the middle.
+pub fn autocorrelogram(map: Field) -> Field {
+  require map.columns > 0 and map.rows > 0
+
+  (columns, rows) = (2 * map.columns - 1, 2 * map.rows - 1)
+  var values = List<F64?>.filled(columns * rows, none)
+
+  // Opposite shifts pair up the same places, so each answer is used twice.
+  for at in 0..=values.size / 2 {
+    values[at] = shifted(map, map, at % columns - columns / 2, at / columns - rows / 2)
+    values[values.size - 1 - at] = values[at]
+  }
+
+  Field { columns, rows, values }
+}
