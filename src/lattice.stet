@@ -1,0 +1,147 @@
+// Finds a triangular grid in an autocorrelogram, and measures it.
+import math { pi }
+import ./arena { Arena, Point }
+import ./correlation { Pairs }
+import ./field { Field }
+
+// `offset` is in centimeters from the middle of the autocorrelogram.
+pub data Peak { offset: Point, height: F64 }
+
+pub data Lattice {
+  // The mean distance to the six nearest peaks, in centimeters.
+  spacing: F64,
+  // Degrees counterclockwise from the x axis, from 0 up to 60, after which a grid repeats.
+  orientation: F64,
+  // How much better the ring of peaks matches itself turned by 60° and 120° than by 30°, 90° or
+  // 150°.
+  gridness: F64,
+  // Three of the six peaks. The others are opposite them.
+  peaks: List<Peak>,
+}
+
+// Noise has peaks too, and now and then they fall in a hexagon. A grid has to pass all of these.
+const min_peak_height = 0.1
+const min_mean_peak_height = 0.3
+const max_angle_error = 15.0
+const max_distance_ratio = 1.4
+const min_gridness = 0.3
+
+pub fn find(correlogram: Field, box: Arena) -> Lattice? {
+  shifts = Shifts { correlogram, step_x: box.place_width(), step_y: box.place_height() }
+  peaks = copy shifts.peaks().first_items(3)
+  if peaks.size < 3 or not is_hexagon(peaks) { return none }
+  if peaks.sum(peak => peak.height) / 3.0 < min_mean_peak_height { return none }
+
+  spacing = peaks.sum(peak => peak.distance()) / 3.0
+  gridness = try shifts.gridness(spacing)
+  if gridness < min_gridness { return none }
+  Lattice { spacing, orientation: orientation(peaks), gridness, peaks }
+}
+
+// Returns the smallest turn from one orientation to another, from -30° up to 30°.
+pub fn turn(from: F64, to: F64) -> F64 { (to - from + 30.0).floor_mod(60.0) - 30.0 }
+
+fn Peak.distance(self) -> F64 { @offset.x.hypot(@offset.y) }
+
+fn Peak.degrees(self) -> F64 { @offset.y.atan2(@offset.x).to_degrees() }
+
+// The peaks are in order of distance.
+fn is_hexagon(peaks: [Peak]) -> Bool {
+  axes = peaks.map(peak => peak.degrees().floor_mod(180.0)).sorted_by(angle => angle)
+  gaps = [axes[1] - axes[0], axes[2] - axes[1], axes[0] + 180.0 - axes[2]]
+  gaps.all(gap => (gap - 60.0).abs() <= max_angle_error)
+    and peaks[2].distance() <= max_distance_ratio * peaks[0].distance()
+}
+
+// Averages the angles on a circle of 60°, so that 59° and 1° give 0° and not 30°.
+fn orientation(peaks: [Peak]) -> F64 {
+  angles = peaks.map(peak => (6.0 * peak.degrees()).to_radians())
+  mean = angles.sum(angle => angle.sin()).atan2(angles.sum(angle => angle.cos()))
+  (mean.to_degrees() / 6.0).floor_mod(60.0)
+}
+
+// An autocorrelogram that's read by shift. The steps are a place's size in centimeters.
+type Shifts { correlogram: read Field, step_x: F64, step_y: F64 }
+
+fn Shifts.max_right(self) -> Int { @correlogram.columns / 2 }
+
+fn Shifts.max_up(self) -> Int { @correlogram.rows / 2 }
+
+fn Shifts.at(self, right: Int, up: Int) -> F64? {
+  @correlogram.at(@max_right() + right, @max_up() + up)
+}
+
+// Returns one of each opposite pair of peaks, nearest first, without the one in the middle.
+fn Shifts.peaks(self) -> List<Peak> {
+  var found = List<Peak>()
+  for up in 0..=@max_up() {
+    for right in (if up == 0 { 1 } else { -@max_right() })..=@max_right() {
+      if @peak_at(right, up) is some(peak) { found.push(peak) }
+    }
+  }
+
+  // One hill may have several summits, and only the highest of them counts.
+  found
+    .filter(peak => not found.any(other => other.height > peak.height and is_beside(peak, other)))
+    .sorted_by(peak => peak.distance())
+}
+
+// A grid's peaks are as far from each other as from the middle.
+fn is_beside(peak: Peak, other: Peak) -> Bool {
+  opposite = Point { x: -other.offset.x, y: -other.offset.y }
+  min(peak.offset.distance(other.offset), peak.offset.distance(opposite)) < peak.distance() / 3.0
+}
+
+fn Shifts.peak_at(self, right: Int, up: Int) -> Peak? {
+  height = try @at(right, up)
+  if height < min_peak_height { return none }
+  for row in up - 1..=up + 1 {
+    for column in right - 1..=right + 1 {
+      // Next to a blank, the slope may go on rising.
+      if (try @at(column, row)) > height { return none }
+    }
+  }
+
+  x = F64(right) + summit(try @at(right - 1, up), height, try @at(right + 1, up))
+  y = F64(up) + summit(try @at(right, up - 1), height, try @at(right, up + 1))
+  Peak { offset: Point { x: x * @step_x, y: y * @step_y }, height }
+}
+
+// Returns how far the top of the parabola through three values is from the middle one.
+fn summit(before: F64, middle: F64, after: F64) -> F64 {
+  bend = 2.0 * middle - before - after
+  if bend > 0.0 { (after - before) / (2.0 * bend) } else { 0.0 }
+}
+
+fn Shifts.gridness(self, spacing: F64) -> F64? {
+  aligned = min(try @match_when_turned(spacing, 2), try @match_when_turned(spacing, 4))
+  crossed = max(try @match_when_turned(spacing, 1), try @match_when_turned(spacing, 3))
+  aligned - max(crossed, try @match_when_turned(spacing, 5))
+}
+
+// Correlates the ring around the six peaks with itself, turned by so many twelfths of a circle.
+fn Shifts.match_when_turned(self, spacing: F64, twelfths: Int) -> F64? {
+  angle = F64(twelfths) * pi / 6.0
+  (cos, sin) = (angle.cos(), angle.sin())
+  var pairs = Pairs.new()
+  for up in -@max_up()..=@max_up() {
+    for right in -@max_right()..=@max_right() {
+      (x, y) = (F64(right) * @step_x, F64(up) * @step_y)
+      if 0.5 * spacing <= x.hypot(y) <= 1.25 * spacing {
+        pairs.add(@at(right, up), @interpolated(x * cos - y * sin, x * sin + y * cos))
+      }
+    }
+  }
+
+  pairs.correlation()
+}
+
+fn Shifts.interpolated(self, x: F64, y: F64) -> F64? {
+  (across, along) = (x / @step_x, y / @step_y)
+  (right, up) = (try across.floor().to_int(), try along.floor().to_int())
+  below = mix(try @at(right, up), try @at(right + 1, up), across - F64(right))
+  above = mix(try @at(right, up + 1), try @at(right + 1, up + 1), across - F64(right))
+  mix(below, above, along - F64(up))
+}
+
+fn mix(from: F64, to: F64, share: F64) -> F64 { from + (to - from) * share }

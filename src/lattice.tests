@@ -1,0 +1,60 @@
+import ./fixtures { is_about, meter_box }
+
+// Looks for a grid in the map that has this rate at the middle of each place.
+fn find_in(box: Arena, rate: fn(Point) -> F64) -> Lattice? {
+  values = List.filled_by(box.place_count(), place => {
+    x = (F64(place % box.columns) + 0.5) * box.place_width()
+    y = (F64(place / box.columns) + 0.5) * box.place_height()
+    some(rate(Point { x, y }))
+  })
+
+  find(correlation.autocorrelogram(Field { columns: box.columns, rows: box.rows, values }), box)
+}
+
+fn bump(point: Point, center: Point, width: F64) -> F64 {
+  (-0.5 * (point.distance(center) / width).powi(2)).exp()
+}
+
+// Has a bump at every sum of two axes, which are `spacing` long and `between` degrees apart.
+fn bumps(point: Point, spacing: F64, orientation: F64, between: F64 = 60.0) -> F64 {
+  (first, second) = (orientation.to_radians(), (orientation + between).to_radians())
+  var total = 0.0
+  for i in -6..=6 {
+    for j in -6..=6 {
+      x = 47.0 + spacing * (F64(i) * first.cos() + F64(j) * second.cos())
+      y = 41.0 + spacing * (F64(i) * first.sin() + F64(j) * second.sin())
+      total += bump(point, Point { x, y }, spacing / 6.0)
+    }
+  }
+
+  total
+}
+
+test "a clean grid is measured to a centimeter and a degree" {
+  (spacing, angle) = (each(25.0, 38.0, 52.0, 64.0), each(0.0, 8.0, 30.0, 44.0, 59.0))
+  found = find_in(meter_box(20), point => bumps(point, spacing, angle)) else panic("it's a grid")
+  expect (found.spacing - spacing).abs() < 1.0
+  expect turn(angle, found.orientation).abs() < 1.0 and 0.0 <= found.orientation < 60.0
+  expect found.gridness > 1.0
+}
+
+test "places that aren't square don't bend the grid" {
+  box = Arena { ..meter_box(20), width: 150.0, columns: 24, rows: 25 }
+  found = find_in(box, point => bumps(point, 40.0, 20.0)) else panic("it's a grid")
+  expect (found.spacing - 40.0).abs() < 1.0 and (found.orientation - 20.0).abs() < 1.0
+}
+
+test "squares, stripes, a wall and a single spot aren't grids" {
+  box = meter_box(20)
+  expect find_in(box, point => bumps(point, 30.0, 10.0, between: 90.0)) is none
+  expect find_in(box, point => 1.0 + (point.x / 5.0 + point.y / 9.0).cos()) is none
+  expect find_in(box, point => (-point.x / 10.0).exp()) is none
+  expect find_in(box, point => bump(point, Point { x: 30.0, y: 60.0 }, 10.0)) is none
+}
+
+test "a box of one place has no grid" { expect find_in(meter_box(1), _ => 1.0) is none }
+
+test "a turn takes the short way round" {
+  expect is_about(turn(58.0, 3.0), 5.0) and is_about(turn(3.0, 58.0), -5.0)
+  expect is_about(turn(10.0, 35.0), 25.0)
+}
