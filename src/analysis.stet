@@ -1,0 +1,63 @@
+// Everything that's worked out for one window.
+import ./correlation
+import ./field { Field }
+import ./lattice { Lattice }
+import ./rates
+import ./recording { Recording }
+import ./span { Span }
+import ./tally { Tally }
+
+pub type Percent = Int where 1 <= it <= 100
+
+pub const usual_min_coverage = 70
+
+// `smoothing` is in centimeters, and `min_coverage` is the share of places that a spacing needs.
+pub data Method {
+  smoothing: F64 = rates.usual_smoothing,
+  min_coverage: Percent = usual_min_coverage,
+}
+
+pub type Estimate = too_little_visited | no_grid | grid(Lattice)
+
+pub type Analysis {
+  pub readonly window: Span,
+  pub readonly counted: Tally,
+  pub readonly raw_rates: Field,
+  pub readonly smoothed_rates: Field,
+  pub readonly correlogram: Field,
+  pub readonly estimate: Estimate,
+}
+  claim rates.is_blank_where_unvisited(@raw_rates, @counted)
+  claim rates.is_blank_where_unvisited(@smoothed_rates, @counted)
+
+pub fn Analysis.of(recorded: Recording, window: Span, method: Method) -> Analysis {
+  claim result.window == window and result.counted == Tally.of(recorded, window)
+
+  // There's no spacing when too little of the box was visited, and that's the reason just then.
+  claim (result.estimate is :too_little_visited)
+    == (100 * result.counted.time.by_place.count(time => time > 0)
+      < method.min_coverage * recorded.box.columns * recorded.box.rows)
+
+  counted = Tally.of(recorded, window)
+  smoothed_rates = rates.smoothed(counted, recorded.box, method.smoothing)
+  correlogram = correlation.autocorrelogram(smoothed_rates)
+  estimate: Estimate = if not method.accepts(counted) {
+    :too_little_visited
+  } else if lattice.find(correlogram, recorded.box) is some(found) {
+    :grid(found)
+  } else {
+    :no_grid
+  }
+
+  raw_rates = rates.raw(counted, recorded.box)
+  Analysis { window, counted, raw_rates, smoothed_rates, correlogram, estimate }
+}
+
+// Returns whether enough of the box was visited to say anything about a pattern.
+pub fn Method.accepts(self, counted: Tally) -> Bool { coverage(counted) >= @min_coverage }
+
+// The percentage of places that were visited. It's rounded down, so that a window that's refused
+// never seems to have enough.
+pub fn coverage(counted: Tally) -> Int {
+  100 * counted.time.by_place.count(time => time > 0) / counted.time.by_place.size
+}
