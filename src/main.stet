@@ -2,35 +2,45 @@
 //
 // Shows where a nerve cell fired, in a window that slides along a recording.
 import cli
+import csv
 import io
 import screen_io { ScreenIo }
 import terminal
 import extra/term_ui as ui
-import ./analysis { Method }
 import ./app { App }
-import ./arena { Arena, Point }
-import ./generator { Plan }
+import ./arena { Arena }
+import ./formats
+import ./generator
+import ./options { Options }
 import ./recording { Recording }
-import ./span
 import ./tracking
 import ./view { Viewer }
 
-// Shows where a nerve cell fired, in a window that slides along a recording.
-data Options is cli.Cli {}
+type BadFile { message: LogLine }
 
-fn generated() -> Viewer {
-  box = Arena {
-    corner: Point { x: 0.0, y: 0.0 },
-    width: 100.0,
-    height: 100.0,
-    columns: 20,
-    rows: 20,
+fn read_file<T: Owned>(
+  file: cli.File,
+  parse: fn(Str) -> T fails csv.ParseError | formats.BadLine,
+) -> T {
+  text = io.read_text(file.path()) catch e { fail BadFile { message: "{e}" } }
+  parse(text) catch e { fail BadFile { message: "{file}: {e}" } }
+}
+
+fn load(chosen: Options, box: Arena) -> Viewer {
+  (some(positions), some(spikes)) = (chosen.positions, chosen.spikes) else {
+    made = generator.generate(chosen.plan(), box)
+    recorded = Recording.new(box, made.samples, made.spike_times, chosen.min_speed)
+    title = "A generated cell that {chosen.plan().cell.story}"
+    return Viewer { app: App.new(recorded, chosen.method()), title }
   }
 
-  plan = Plan { cell: :turning, length: span.hour, seed: 1 }
-  made = generator.generate(plan, box)
-  recorded = Recording.new(box, made.samples, made.spike_times, tracking.usual_min_speed)
-  Viewer { app: App.new(recorded, Method {}), title: "A generated cell that {plan.cell.story}" }
+  samples = read_file(positions, text => formats.read_positions(text))
+  spike_times = read_file(spikes, text => formats.read_spikes(text))
+  Viewer {
+    app: App.new(Recording.new(box, samples, spike_times, chosen.min_speed), chosen.method()),
+    title: spikes.text(),
+    percent_outside: tracking.percent_outside(samples, box),
+  }
 }
 
 // How long the program has to finish after a signal such as SIGTERM.
@@ -50,8 +60,14 @@ fn run_on_screen(edit viewer: Viewer) -> ui.Ending {
 }
 
 fn main() -> u8 {
-  _ = cli.read<Options>("firingmap") catch e { return cli.report(e) }
-  var viewer = generated()
+  chosen = cli.read<Options>("firingmap") catch e { return cli.report(e) }
+  box = chosen.divided_box() else {
+    message: LogLine =
+      "--place-size has to divide each side of the box into 1 to {arena.max_side} places"
+    return cli.report(cli.invalid("firingmap", message))
+  }
+
+  var viewer = load(chosen, box) catch e { return io.report(1, "firingmap: {e.message}") }
   ending = run_on_screen(edit viewer) catch e {
     return io.report(1, "firingmap: can't use the terminal: {e}")
   }

@@ -66,3 +66,14 @@ fn speed(from: Sample, to: Sample) -> F64 {
   (some(start), some(end)) = (from.point, to.point) else panic("both samples were tracked")
   start.distance(end) / span.seconds(to.time - from.time)
 }
+
+// How many of the positions that the tracker gave are outside the box. If many are, the box's size
+// or corner is likely to be wrong.
+pub fn percent_outside(samples: [Sample], box: Arena) -> Int {
+  outside = samples.count(sample => sample.point is some(point) and box.spot(point) is none)
+  if outside == 0 {
+    0
+  } else {
+    100 * outside / samples.count(sample => sample.point is not none)
+  }
+}

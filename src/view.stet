@@ -6,10 +6,13 @@ import ./app { App, Move }
 import ./captions
 
 // `title` says where the recording came from.
-pub data Viewer { app: App, title: Text }
+pub data Viewer { app: App, title: Text, percent_outside: Int = 0 }
 
 const window_style = Style { color: :cyan, bold: true }
 const muted = Style { dim: true }
+
+// A head that leans over the wall puts a few positions outside a box that's given correctly.
+const usual_percent_outside = 5
 
 const move_keys: List<(Key, Move)> = [
   (:left, :step_back),
@@ -52,7 +55,12 @@ fn title_line(viewer: Viewer) {
   box = viewer.app.recorded.box
   ui.row(gap: 2, () => {
     ui.label(viewer.title, style: Style { bold: true }, width: :fill)
-    ui.label("{box.width} × {box.height} cm, {box.columns} × {box.rows} places", style: muted)
+    if viewer.percent_outside > usual_percent_outside {
+      warning = "{viewer.percent_outside}% of positions are outside --box and --corner"
+      ui.label(warning, style: Style { color: :red, bold: true })
+    } else {
+      ui.label("{box.width} × {box.height} cm, {box.columns} × {box.rows} places", style: muted)
+    }
   })
 }
 

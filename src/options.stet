@@ -1,0 +1,90 @@
+// The command line.
+import cli
+import ./analysis { Method, Percent }
+import ./arena { Arena, Point }
+import ./generator { Cell, Plan }
+import ./rates
+import ./span
+import ./tracking
+
+// Shows where a nerve cell fired, in a window that slides along a recording. With no files, it
+// generates a recording. Lengths are in centimeters, and times in the files are in seconds.
+pub data Options {
+  positions: cli.File?,  // a table with the columns time, x and y
+  spikes: cli.File?,  // a firing time on each line
+  box: BoxSize?,  // the box's size, as 100 or 150x100, which files need
+  corner: Corner?,  // the box's bottom left corner, if it isn't 0,0
+  place_size: Positive = 5.0,  // how wide a place on the map is
+  smoothing: NotNegative = rates.usual_smoothing,  // the standard deviation of the map's blur
+  min_speed: NotNegative = tracking.usual_min_speed,  // below this many cm/s, the animal is still
+  min_coverage: Percent = analysis.usual_min_coverage,  // how much of the box a spacing needs
+  cell: Cell?,  // what the generated cell does (default: turning)
+  minutes: Minutes?,  // how long the generated recording is (default: 60)
+  seed: Int?,  // which recording to generate (default: 1)
+}
+  where (positions is none) == (spikes is none), "expected both POSITIONS and SPIKES, or neither",
+    // The positions can't say how large the box is, since the animal may have kept to part of it.
+    positions is none or box is not none, "files need --box, to tell how much of it was visited",
+    positions is none or (cell is none and minutes is none and seed is none),
+    "--cell, --minutes and --seed are for a generated recording"
+
+pub Options is cli.Cli {
+  positions as "POSITIONS",
+  spikes as "SPIKES",
+  box as "--box WxH",
+  corner as "--corner X,Y",
+  place_size as "--place-size CM",
+  smoothing as "--smoothing CM",
+  min_speed as "--min-speed SPEED",
+  min_coverage as "--min-coverage PERCENT",
+  cell as "--cell"
+}
+
+pub type Positive = F64 where it > 0.0, "has to be more than 0"
+pub type NotNegative = F64 where it >= 0.0, "can't be negative"
+pub type Minutes = Int where 1 <= it <= 24 * 60
+
+pub data BoxSize { width: F64, height: F64 }
+
+pub BoxSize is Shown {
+  fn text(self) -> Text { "{@width}x{@height}" }
+}
+
+pub BoxSize is FromText {
+  misfit = "must be a size such as 100 or 150x100"
+
+  fn read(text: Str) -> BoxSize? {
+    (first, second) = text.cut('x')
+    (width, height) = (try first.to_float(), try (second else first).to_float())
+    if width > 0.0 and height > 0.0 { BoxSize { width, height } } else { none }
+  }
+}
+
+pub data Corner { point: Point }
+
+pub Corner is Shown {
+  fn text(self) -> Text { "{@point.x},{@point.y}" }
+}
+
+pub Corner is FromText {
+  misfit = "must be a point such as -50,-50"
+
+  fn read(text: Str) -> Corner? {
+    (x, y) = text.cut(',')
+    Corner { point: Point { x: try x.to_float(), y: try (try y).to_float() } }
+  }
+}
+
+// Returns none if the box would have no places, or too many.
+pub fn Options.divided_box(self) -> Arena? {
+  size = @box else BoxSize { width: 100.0, height: 100.0 }
+  Arena.divided(@corner?.point else Point { x: 0.0, y: 0.0 }, size.width, size.height, @place_size)
+}
+
+pub fn Options.method(self) -> Method {
+  Method { smoothing: @smoothing, min_coverage: @min_coverage }
+}
+
+pub fn Options.plan(self) -> Plan {
+  Plan { cell: @cell else :turning, length: (@minutes else 60) * span.minute, seed: @seed else 1 }
+}

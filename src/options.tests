@@ -1,0 +1,90 @@
+// These tests run the real main on a simulated machine, to see what it makes of its command line.
+import extra/tui
+import server/scenarios { CommandResult, HostProcess, becomes_true, run_command, start_command }
+import ./main
+
+// The rat runs for a second, rests for half of one, and is then lost.
+const walk = "time,x,y\n100,-20,0\n100.5,-10,0\n101,0,0\n101.5,0,0\n102,,\n"
+
+fn with_files(scene: fn()) {
+  scenarios.run(
+    main.main,
+    autostart: false,
+    files: [
+      ("walk.csv", walk),
+      ("cell.txt", "100.1\n100.2\n100.7\n101.2\n101.3\n101.9\n"),
+      ("bad.txt", "100.1\nsoon\n"),
+    ],
+    scene,
+  )
+}
+
+fn screen(process: HostProcess) -> Text {
+  var pane = tui.Pane.new(80, 24, 0)
+  _ = pane.push(process.terminal_output().bytes)
+  pane.frame(0).text()
+}
+
+fn expect_to_show(arguments: Str, text: Str) {
+  process = start_command(arguments, has_terminal: true)
+  expect becomes_true(1s, () => screen(process).contains(text))
+  process.type_text("q")
+  expect process.wait_for_exit(1s) == 0
+}
+
+fn expect_refusal(arguments: Str, text: Str) {
+  result = run_command(arguments)
+  expect result.exit_code == 2 and result.stderr.contains(text)
+}
+
+test "a recording is read from its files" with scenarios {
+  with_files(() => {
+    real = "walk.csv cell.txt --box 100x50 --corner -50,-25"
+    expect_to_show(real, "0:00–0:02 · 6 spikes: 3 mapped, 2 still, 1 lost tracking")
+    expect_to_show("{real} --min-speed 0", "6 spikes: 5 mapped, 0 still, 1 lost tracking")
+    expect_to_show("{real} --place-size 10", "100 × 50 cm, 10 × 5 places")
+    expect_to_show("{real} --min-coverage 90", "1% visited · no spacing: that needs 90%")
+  })
+}
+
+test "a box in the wrong place is pointed out" with scenarios {
+  with_files(() => expect_to_show("walk.csv cell.txt --box 100", "50% of positions are outside"))
+}
+
+test "a recording is generated as asked" with scenarios {
+  with_files(() => {
+    expect_to_show("--cell fading --minutes 2", "A generated cell that slowly fades")
+    expect_to_show("--minutes 2 --seed 5", "Window 0:00–2:00")
+  })
+}
+
+test "a box of any size can be explored" with scenarios {
+  size = each("1e-300", "0.1", "1e9", "1.7e308")
+  with_files(() => expect_to_show("--minutes 1 --box {size} --place-size {size}", "1 × 1 places"))
+}
+
+test "a file that can't be used is named" with scenarios {
+  with_files(() => {
+    expect run_command("walk.csv bad.txt --box 100") == CommandResult {
+      exit_code: 1,
+      stderr: "firingmap: bad.txt: line 2: expected a time in seconds\n",
+    }
+
+    expect run_command("gone.csv cell.txt --box 100")
+      == CommandResult { exit_code: 1, stderr: "firingmap: \"gone.csv\": no such file or folder\n" }
+  })
+}
+
+test "a command line that makes no sense is refused" with scenarios {
+  with_files(() => {
+    expect_refusal("walk.csv --box 100", "expected both POSITIONS and SPIKES")
+    expect_refusal("walk.csv cell.txt", "files need --box")
+    expect_refusal("walk.csv cell.txt --box 100 --seed 2", "are for a generated recording")
+    expect_refusal("--place-size 0.5", "into 1 to 128 places")
+    expect_refusal("--box 100x0", "--box")
+    expect_refusal("--corner 5", "--corner")
+    expect_refusal("--smoothing=-1", "can't be negative")
+    expect_refusal("--smoothing inf", "--smoothing")
+    expect_refusal("--min-coverage 0", "--min-coverage")
+  })
+}
