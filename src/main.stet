@@ -68,6 +68,7 @@ fn main() -> u8 {
   }
 
   var viewer = load(chosen, box) catch e { return io.report(1, "firingmap: {e.message}") }
+  viewer.has_color = terminal.palette(:output) is :ansi16 | :ansi256 | :true_color
   ending = run_on_screen(edit viewer) catch e {
     return io.report(1, "firingmap: can't use the terminal: {e}")
   }

@@ -1,6 +1,6 @@
 // A Session runs the view with no terminal.
-import extra/tui { Frame }
 import ./analysis { Method }
+import ./arena
 import ./fixtures { recording_of }
 import ./generator { Cell, Plan }
 import ./span
@@ -54,4 +54,27 @@ test "each key moves the window back" {
 test "each key changes the window's length" {
   expect screen_after(each("+", "=", "\x1b[A")).contains("Window 0:00–6:00")
   expect screen_after(each("-", "\x1b[B")).contains("Window 0:00–4:00")
+}
+
+test "the maps are drawn, with the six peaks marked only if there's a grid" {
+  screen = screen_after("")
+  expect screen.contains("Window: path") and screen.contains("Autocorrelogram")
+  expect screen.count("+") == 6
+  expect screen_after("----").count("+") == 0
+}
+
+test "r shows the raw rates, with their own peak" {
+  current = viewer_of(:steady).app.current
+  (some(raw), some(smoothed)) =
+    (current.raw_rates.peak(), current.smoothed_rates.peak()) else panic("the rat moved")
+  expect screen_after("r").contains("Raw rate")
+    and screen_after("r").contains(" {raw.to_fixed(1)} Hz")
+  expect screen_after("rr").contains(" {smoothed.to_fixed(1)} Hz")
+}
+
+test "the pictures keep the box's shape" {
+  box = fixtures.meter_box(20)
+  expect maps.picture_size(box, 80, 12) == (20, 10)
+  expect maps.picture_size(box, 80, 50) == (24, 12)
+  expect maps.picture_size(arena.Arena { ..box, width: 200.0 }, 80, 50) == (24, 6)
 }

@@ -1,0 +1,86 @@
+// Draws a field in colors, or in shades on a terminal that has none.
+import extra/tui { Color, Frame, Style }
+import ./field { Field }
+
+// `low` and `high` are the values at the two ends of the range of colors.
+pub data Scale { low: F64, high: F64, has_color: Bool }
+
+// Even the lowest color and shade stand out from the background, which is what a blank looks like.
+const ramp: List<(F64, F64, F64)> = [
+  (40.0, 50.0, 190.0),
+  (30.0, 170.0, 225.0),
+  (90.0, 215.0, 110.0),
+  (250.0, 215.0, 50.0),
+  (225.0, 45.0, 35.0),
+]
+
+const shades: List<Text> = ["·", "░", "▒", "▓", "█"]
+
+// Returns how far up the scale the value is, from 0 to 1.
+fn Scale.level(self, value: F64) -> F64 {
+  if @high <= @low { 0.0 } else { ((value - @low) / (@high - @low)).clamp(0.0, 1.0) }
+}
+
+pub fn Scale.color(self, value: F64) -> Color {
+  position = @level(value) * F64(ramp.size - 1)
+  at = position.floor().to_int_clamped(0, ramp.size - 2)
+  (from, to, share) = (ramp[at], ramp[at + 1], position - F64(at))
+  :rgb(channel(from.0, to.0, share), channel(from.1, to.1, share), channel(from.2, to.2, share))
+}
+
+fn channel(from: F64, to: F64, share: F64) -> u8 {
+  u8((from + (to - from) * share).round().to_int_clamped(0, 255))
+}
+
+fn Scale.shade(self, value: F64) -> Str {
+  shades[(@level(value) * F64(shades.size)).floor().to_int_clamped(0, shades.size - 1)]
+}
+
+// Stretches the field over the frame. In color, each cell is two pixels, one above the other.
+pub fn draw(edit frame: Frame, map: Field, scale: Scale) {
+  for row in 0..frame.rows {
+    for column in 0..frame.columns {
+      if scale.has_color {
+        top = pixel(map, column, 2 * row, frame.columns, 2 * frame.rows)
+        bottom = pixel(map, column, 2 * row + 1, frame.columns, 2 * frame.rows)
+        put_pixels(
+          edit frame,
+          column,
+          row,
+          top.map(v => scale.color(v)),
+          bottom.map(v => scale.color(v)),
+        )
+      } else if pixel(map, column, row, frame.columns, frame.rows) is some(value) {
+        frame.put(column, row, scale.shade(value), Style {})
+      }
+    }
+  }
+}
+
+// A pixel shows the one place that's under its middle. Blending would paint over blank places.
+fn pixel(map: Field, x: Int, y: Int, width: Int, height: Int) -> F64? {
+  column = (2 * x + 1) * map.columns / (2 * width)
+  row_from_top = (2 * y + 1) * map.rows / (2 * height)
+  map.at(column, map.rows - 1 - row_from_top)
+}
+
+fn put_pixels(edit frame: Frame, column: Int, row: Int, top: Color?, bottom: Color?) {
+  match (top, bottom) {
+    (some(color), some(background)) => frame.put(column, row, "▀", Style { color, background })
+    (some(color), none) => frame.put(column, row, "▀", Style { color })
+    (none, some(color)) => frame.put(column, row, "▄", Style { color })
+    (none, none) => {}
+  }
+}
+
+// Draws the whole range from left to right, in the frame's top row.
+pub fn draw_legend(edit frame: Frame, has_color: Bool) {
+  scale = Scale { low: 0.0, high: F64(frame.columns - 1), has_color }
+  for column in 0..frame.columns {
+    if has_color {
+      frame.put(column, 0, "━", Style { color: scale.color(F64(column)) })
+    } else {
+      frame.put(column, 0, scale.shade(F64(column)), Style {})
+    }
+  }
+}

@@ -1,0 +1,128 @@
+// A window's three pictures, side by side in frames.
+import extra/tui { Frame, Style }
+import ./analysis { Analysis }
+import ./arena { Arena }
+import ./heat_map { Scale }
+import ./lattice { Peak }
+import ./path_plot
+import ./recording { Recording }
+import ./span
+
+// `style` is for the frames, and tells the pinned window from the current one.
+pub data Look { name: Str, style: Style, has_color: Bool, shows_raw_rates: Bool }
+
+const gap = 1
+
+// Returns the columns and rows of the largest pictures that fit in so many, with their frames.
+// They have the box's shape, given that a cell is twice as tall as it's wide.
+pub fn picture_size(box: Arena, columns: Int, rows: Int) -> (Int, Int) {
+  (max_columns, max_rows) = ((columns - 2 * gap) / 3 - 2, rows - 2)
+  if max_columns < 1 or max_rows < 1 { return (0, 0) }
+  columns_per_row = 2.0 * (box.width / box.height)
+  height = (F64(max_columns) / columns_per_row).floor().to_int_clamped(1, max_rows)
+  ((F64(height) * columns_per_row).round().to_int_clamped(1, max_columns), height)
+}
+
+// Draws the pictures across the middle of the frame, with their frames' tops in row `top`.
+pub fn draw(
+  edit frame: Frame,
+  top: Int,
+  size: (Int, Int),
+  recorded: Recording,
+  shown: Analysis,
+  look: Look,
+) {
+  stride = size.0 + 2 + gap
+  left = (frame.columns - 3 * stride + gap) / 2
+  panels = [
+    path_panel(size, recorded, shown, look),
+    rate_panel(size, shown, look),
+    correlogram_panel(size, recorded.box, shown, look),
+  ]
+  for at, panel in panels { frame.put_frame(left + at * stride, top, panel) }
+}
+
+fn path_panel(size: (Int, Int), recorded: Recording, shown: Analysis, look: Look) -> Frame {
+  var picture = Frame.new(size)
+  path_plot.draw(edit picture, recorded, shown.window)
+  var panel = framed(picture, "{look.name}: path", look.style)
+  put_in_border(
+    edit panel,
+    panel.rows - 1,
+    "moving {span.clock(shown.counted.time.mapped())}",
+    Style {},
+  )
+  panel
+}
+
+fn rate_panel(size: (Int, Int), shown: Analysis, look: Look) -> Frame {
+  map = if look.shows_raw_rates { shown.raw_rates } else { shown.smoothed_rates }
+  title = if look.shows_raw_rates { "Raw rate" } else { "Rate" }
+  var picture = Frame.new(size)
+  peak = map.peak() else return framed(picture, title, look.style)
+
+  heat_map.draw(edit picture, map, Scale { low: 0.0, high: peak, has_color: look.has_color })
+  var panel = framed(picture, title, look.style)
+  put_legend(edit panel, "0", "{peak.to_fixed(1)} Hz", look.has_color)
+  panel
+}
+
+fn correlogram_panel(size: (Int, Int), box: Arena, shown: Analysis, look: Look) -> Frame {
+  var picture = Frame.new(size)
+  scale = Scale { low: -0.5, high: 1.0, has_color: look.has_color }
+  heat_map.draw(edit picture, shown.correlogram, scale)
+  if shown.estimate is :grid(found) {
+    for peak in found.peaks { mark_peak(edit picture, peak, box, scale) }
+  }
+
+  var panel = framed(picture, "Autocorrelogram", look.style)
+  put_legend(edit panel, "≤{scale.low}", "{scale.high}", look.has_color)
+  panel
+}
+
+// Marks the peak and its opposite, so that the user can see what the spacing was measured from.
+fn mark_peak(edit picture: Frame, peak: Peak, box: Arena, scale: Scale) {
+  x = peak.offset.x / box.place_width() / F64(2 * box.columns - 1)
+  y = peak.offset.y / box.place_height() / F64(2 * box.rows - 1)
+  style = if scale.has_color {
+    Style { color: :black, background: scale.color(peak.height) }
+  } else {
+    Style {}
+  }
+
+  for side in [1.0, -1.0] {
+    column = ((0.5 + side * x) * F64(picture.columns)).floor().to_int_clamped()
+    row = ((0.5 - side * y) * F64(picture.rows)).floor().to_int_clamped()
+    picture.put(column, row, "+", style)
+  }
+}
+
+fn framed(picture: Frame, title: Str, style: Style) -> Frame {
+  var panel = Frame.new((picture.columns + 2, picture.rows + 2))
+  line = "─".repeat(picture.columns)
+  panel.put(0, 0, "┌{line}┐", style)
+  for row in 1..=picture.rows {
+    panel.put(0, row, "│", style)
+    panel.put(picture.columns + 1, row, "│", style)
+  }
+
+  panel.put(0, picture.rows + 1, "└{line}┘", style)
+  panel.put_frame(1, 1, picture)
+  put_in_border(edit panel, 0, title, Style { ..style, bold: true })
+  panel
+}
+
+// Text that doesn't fit is left out, since a number that was cut short would be a wrong one.
+fn put_in_border(edit panel: Frame, row: Int, text: Str, style: Style) {
+  if text.char_count() + 4 <= panel.columns { panel.put(1, row, " {text} ", style) }
+}
+
+fn put_legend(edit panel: Frame, low: Str, high: Str, has_color: Bool) {
+  room = min(panel.columns - low.char_count() - high.char_count() - 6, 20)
+  if room < 2 { return }
+
+  var bar = Frame.new((room, 1))
+  heat_map.draw_legend(edit bar, has_color)
+  put_in_border(edit panel, panel.rows - 1, "{low} {" ".repeat(room)} {high}", Style {})
+  panel.put_frame(low.char_count() + 3, panel.rows - 1, bar)
+}
