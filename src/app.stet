@@ -10,10 +10,14 @@ pub type App {
   pub readonly recorded: Frozen<Recording>,
   pub readonly method: Method,
   pub readonly current: Analysis,
+  pub readonly pinned: Analysis? = none,
 }
   claim @recorded.session.covers(@current.window)
   // The maps and numbers are never left over from another window.
   claim identical(@current, Analysis.of(@recorded.value, @current.window, @method))
+  claim if @pinned is some(pin) {
+    identical(pin, Analysis.of(@recorded.value, pin.window, @method))
+  }
 
 pub fn App.new(take recorded: Recording, method: Method) -> App {
   window = recorded.session.window_at(recorded.session.start, first_length)
@@ -32,6 +36,8 @@ pub type Move =
   | shorten
 
 pub fn App.move(edit self, move: Move) {
+  claim identical(@pinned, old @pinned)
+
   window = moved(@current.window, move, @recorded.session)
   if window != @current.window { @current = Analysis.of(@recorded.value, window, @method) }
 }
@@ -55,3 +61,11 @@ fn moved(window: Span, move: Move, session: Span) -> Span {
     :shorten => session.window_at(window.start, span.shorter(length))
   }
 }
+
+pub fn App.pin(edit self) {
+  claim @pinned is some(pin) and identical(pin, old @current)
+
+  @pinned = @current
+}
+
+pub fn App.unpin(edit self) { @pinned = none }

@@ -1,5 +1,6 @@
 // The words and numbers that describe a window.
 import ./analysis { Analysis, Method }
+import ./comparison { Change, Comparison }
 import ./span { Span }
 
 // Times are counted from the start of the session.
@@ -30,3 +31,28 @@ pub fn pattern(shown: Analysis, method: Method) -> Text {
 fn orientation(degrees: F64) -> Text { "{degrees.round_to(1).floor_mod(60.0).to_fixed(1)}°" }
 
 expect orientation(59.96) == "0.0°" and orientation(59.94) == "59.9°"
+
+pub fn verdict(compared: Comparison) -> Text {
+  finding = match compared.verdict {
+    :overlapping => "Slide clear of the pinned window to compare with it"
+    :too_little_visited => "Can't compare: too little of the box was visited"
+    :holds(change) => "The pattern holds: {difference(change)}"
+    :displaced(change) => "Same shape, out of line: {difference(change)}"
+    :reshaped(change) => "The grid has changed: {difference(change)}"
+    :only_pinned_has_grid => "Only the pinned window has a grid"
+    :only_current_has_grid => "This window has a grid, but the pinned one has none"
+    :neither_has_grid => "Neither window has a grid"
+  }
+
+  if compared.likeness is some(r) { "{finding} · map match {r.to_fixed(2)}" } else { finding }
+}
+
+fn difference(change: Change) -> Text {
+  "spacing {signed(change.stretch)}% · turn {signed(change.turn)}°"
+}
+
+fn signed(number: F64) -> Text {
+  "{if number.round_to(1) < 0.0 { "-" } else { "+" }}{number.abs().to_fixed(1)}"
+}
+
+expect signed(1.26) == "+1.3" and signed(-1.26) == "-1.3" and signed(-0.01) == "+0.0"

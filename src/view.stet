@@ -4,6 +4,7 @@ import extra/tui { Frame, Key, Style }
 import ./analysis { Analysis }
 import ./app { App, Move }
 import ./captions
+import ./comparison { Verdict }
 import ./maps
 
 // `title` says where the recording came from.
@@ -13,9 +14,12 @@ pub data Viewer {
   percent_outside: Int = 0,
   has_color: Bool = true,
   shows_raw_rates: Bool = false,
+  // Whether the pinned window's maps are in the place of the current one's.
+  is_flipped: Bool = false,
 }
 
 const window_style = Style { color: :cyan }
+const pinned_style = Style { color: :magenta }
 const muted = Style { dim: true }
 
 // A head that leans over the wall puts a few positions outside a box that's given correctly.
@@ -46,17 +50,34 @@ pub fn show(edit viewer: Viewer) {
   title_line(viewer)
   ui.canvas((edit frame) => draw_maps(edit frame, viewer))
   summary("Window", window_style, viewer.app.current, viewer.app)
-  ui.label("←→ slide  ↑↓ length  r raw  q quit", style: muted)
+  comparison_lines(viewer.app)
+  ui.label("←→ slide  ↑↓ length  p pin  u unpin  f flip  r raw  q quit", style: muted)
   handle_keys(edit viewer)
 }
 
 fn handle_keys(edit viewer: Viewer) {
   for (key, move) in move_keys {
-    if ui.is_pressed(key) { viewer.app.move(move) }
+    if ui.is_pressed(key) { viewer.move(move) }
+  }
+
+  if ui.is_pressed(:char('p')) { viewer.app.pin() }
+  if ui.is_pressed(:char('u')) {
+    viewer.app.unpin()
+    viewer.is_flipped = false
+  }
+
+  if viewer.app.pinned is not none and ui.is_pressed(:char('f')) {
+    viewer.is_flipped = not viewer.is_flipped
   }
 
   if ui.is_pressed(:char('r')) { viewer.shows_raw_rates = not viewer.shows_raw_rates }
   if ui.is_pressed(:char('q')) { ui.quit() }
+}
+
+// A move brings the current window's maps back, or it would seem to have done nothing.
+fn Viewer.move(edit self, move: Move) {
+  @app.move(move)
+  @is_flipped = false
 }
 
 fn title_line(viewer: Viewer) {
@@ -72,19 +93,33 @@ fn title_line(viewer: Viewer) {
   })
 }
 
+// Both windows' maps are shown if each can be this many rows tall, or as tall as it would be alone.
+const min_stacked_rows = 10
+
 fn draw_maps(edit frame: Frame, viewer: Viewer) {
-  recorded = viewer.app.recorded.value
-  size = maps.picture_size(recorded.box, frame.columns, frame.rows)
-  if size.1 == 0 { return frame.put(0, 0, "No room for the maps", muted) }
+  box = viewer.app.recorded.box
+  alone = maps.picture_size(box, frame.columns, frame.rows)
+  stacked = maps.picture_size(box, frame.columns, frame.rows / 2)
+  if alone.1 == 0 { return frame.put(0, 0, "No room for the maps", muted) }
 
-  look = maps.Look {
-    name: "Window",
-    style: window_style,
-    has_color: viewer.has_color,
-    shows_raw_rates: viewer.shows_raw_rates,
+  if viewer.app.pinned is not none and stacked.1 >= min(alone.1, min_stacked_rows) {
+    middle = frame.rows / 2
+    draw_row(edit frame, middle - stacked.1 - 2, stacked, viewer, viewer.is_flipped)
+    draw_row(edit frame, middle, stacked, viewer, not viewer.is_flipped)
+  } else {
+    draw_row(edit frame, (frame.rows - alone.1 - 2) / 2, alone, viewer, viewer.is_flipped)
   }
+}
 
-  maps.draw(edit frame, (frame.rows - size.1 - 2) / 2, size, recorded, viewer.app.current, look)
+fn draw_row(edit frame: Frame, top: Int, size: (Int, Int), viewer: Viewer, shows_pinned: Bool) {
+  Viewer { app, has_color, shows_raw_rates, .. } = viewer
+  if shows_pinned and app.pinned is some(pinned) {
+    look = maps.Look { name: "Pinned", style: pinned_style, has_color, shows_raw_rates }
+    maps.draw(edit frame, top, size, app.recorded.value, pinned, look)
+  } else {
+    look = maps.Look { name: "Window", style: window_style, has_color, shows_raw_rates }
+    maps.draw(edit frame, top, size, app.recorded.value, app.current, look)
+  }
 }
 
 // The text wraps on a narrow screen, since a number that was cut short would be a wrong one.
@@ -96,4 +131,27 @@ fn summary(name: Str, style: Style, shown: Analysis, app: App) {
       ui.text(captions.pattern(shown, app.method))
     })
   })
+}
+
+// This takes three rows with or without a pin, so that pinning doesn't resize the maps.
+fn comparison_lines(app: App) {
+  pinned = app.pinned else return ui.column(height: :fixed(3), () => ui.row(gap: 1, () => {
+    ui.label("Pinned", style: pinned_style, width: :fixed(6))
+    ui.label("nothing yet: press p, and then slide on to compare", style: muted)
+  }))
+
+  summary("Pinned", pinned_style, pinned, app)
+  compared = comparison.compare(pinned, app.current)
+  ui.text(captions.verdict(compared), style: verdict_style(compared.verdict))
+}
+
+fn verdict_style(verdict: Verdict) -> Style {
+  match verdict {
+    :holds(_) => Style { color: :green, bold: true }
+    :displaced(_) | :reshaped(_) | :only_pinned_has_grid | :only_current_has_grid => Style {
+      color: :yellow,
+      bold: true,
+    }
+    :overlapping | :too_little_visited | :neither_has_grid => Style {}
+  }
 }

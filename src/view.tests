@@ -78,3 +78,34 @@ test "the pictures keep the box's shape" {
   expect maps.picture_size(box, 80, 50) == (24, 12)
   expect maps.picture_size(arena.Arena { ..box, width: 200.0 }, 80, 50) == (24, 6)
 }
+
+test "a pinned window stays while the other slides, until it's unpinned" {
+  expect screen_after("pG-").contains("Pinned 0:00–5:00")
+  expect screen_after("pGpg").contains("Pinned 15:00–20:00")
+  expect screen_after("pGu") == screen_after("G")
+}
+
+test "the screen says whether the pattern holds" {
+  expect screen_after("pl").contains("Slide clear of the pinned window")
+  expect screen_after("pG").contains("The pattern holds: spacing ")
+  expect screen_after("pG", :turning).contains("The grid has changed: spacing ")
+  expect screen_after("pG", :shifting).contains("Same shape, out of line: spacing ")
+  expect screen_after("pG", :fading).contains("Only the pinned window has a grid · map match ")
+  expect screen_after("pG----").contains("Can't compare: too little")
+}
+
+test "on a small screen, f flips to the pinned maps until the window moves" {
+  expect not screen_after("pG").contains("Pinned: path")
+  expect screen_after("pGf").contains("Pinned: path")
+  expect screen_after(each("pGff", "pGfh", "pGfu", "fp")).contains("Window: path")
+}
+
+test "the maps that f shows are the ones that were pinned" {
+  expect screen_after("pGf").lines()[3..12] == screen_after("").lines()[3..12]
+  expect screen_after("pG").lines()[3..12] != screen_after("").lines()[3..12]
+}
+
+test "a tall screen shows both windows' maps" {
+  screen = screen_after("pG", size: (80, 40))
+  expect screen.contains("Window: path") and screen.contains("Pinned: path")
+}
