@@ -2,21 +2,25 @@
 import ./analysis { Analysis, Method }
 import ./recording { Recording }
 import ./span { Span }
+import ./survey
 
 const first_length = 5 * span.minute
+
+// `likenesses` says how well the pinned map is matched from the session's start to its end.
+pub data Pin { analysis: Analysis, likenesses: List<F64?> }
 
 // The state is copied for each key, so the recording is shared.
 pub type App {
   pub readonly recorded: Frozen<Recording>,
   pub readonly method: Method,
   pub readonly current: Analysis,
-  pub readonly pinned: Analysis? = none,
+  pub readonly pinned: Pin? = none,
 }
   claim @recorded.session.covers(@current.window)
   // The maps and numbers are never left over from another window.
   claim identical(@current, Analysis.of(@recorded.value, @current.window, @method))
   claim if @pinned is some(pin) {
-    identical(pin, Analysis.of(@recorded.value, pin.window, @method))
+    identical(pin.analysis, Analysis.of(@recorded.value, pin.analysis.window, @method))
   }
 
 pub fn App.new(take recorded: Recording, method: Method) -> App {
@@ -63,9 +67,12 @@ fn moved(window: Span, move: Move, session: Span) -> Span {
 }
 
 pub fn App.pin(edit self) {
-  claim @pinned is some(pin) and identical(pin, old @current)
+  claim @pinned is some(pin) and identical(pin.analysis, old @current)
 
-  @pinned = @current
+  @pinned = Pin {
+    analysis: @current,
+    likenesses: survey.likenesses(@recorded.value, @current, @method),
+  }
 }
 
 pub fn App.unpin(edit self) { @pinned = none }

@@ -6,6 +6,7 @@ import ./app { App, Move }
 import ./captions
 import ./comparison { Verdict }
 import ./maps
+import ./timeline
 
 // `title` says where the recording came from.
 pub data Viewer {
@@ -51,6 +52,7 @@ pub fn show(edit viewer: Viewer) {
   ui.canvas((edit frame) => draw_maps(edit frame, viewer))
   summary("Window", window_style, viewer.app.current, viewer.app)
   comparison_lines(viewer.app)
+  session_lines(viewer.app)
   ui.label("←→ slide  ↑↓ length  p pin  u unpin  f flip  r raw  q quit", style: muted)
   handle_keys(edit viewer)
 }
@@ -113,36 +115,72 @@ fn draw_maps(edit frame: Frame, viewer: Viewer) {
 
 fn draw_row(edit frame: Frame, top: Int, size: (Int, Int), viewer: Viewer, shows_pinned: Bool) {
   Viewer { app, has_color, shows_raw_rates, .. } = viewer
-  if shows_pinned and app.pinned is some(pinned) {
+  if shows_pinned and app.pinned is some(pin) {
     look = maps.Look { name: "Pinned", style: pinned_style, has_color, shows_raw_rates }
-    maps.draw(edit frame, top, size, app.recorded.value, pinned, look)
+    maps.draw(edit frame, top, size, app.recorded.value, pin.analysis, look)
   } else {
     look = maps.Look { name: "Window", style: window_style, has_color, shows_raw_rates }
     maps.draw(edit frame, top, size, app.recorded.value, app.current, look)
   }
 }
 
-// The text wraps on a narrow screen, since a number that was cut short would be a wrong one.
-fn summary(name: Str, style: Style, shown: Analysis, app: App) {
+fn labeled(name: Str, style: Style, content: fn()) {
   ui.row(gap: 1, () => {
     ui.label(name, style: style, width: :fixed(6))
-    ui.column(width: :fill, () => {
-      ui.text("{captions.period(shown.window, app.recorded.session)} · {captions.spikes(shown)}")
-      ui.text(captions.pattern(shown, app.method))
-    })
+    ui.column(width: :fill, content)
   })
 }
 
-// This takes three rows with or without a pin, so that pinning doesn't resize the maps.
-fn comparison_lines(app: App) {
-  pinned = app.pinned else return ui.column(height: :fixed(3), () => ui.row(gap: 1, () => {
-    ui.label("Pinned", style: pinned_style, width: :fixed(6))
-    ui.label("nothing yet: press p, and then slide on to compare", style: muted)
-  }))
+// The text wraps on a narrow screen, since a number that was cut short would be a wrong one.
+fn summary(name: Str, style: Style, shown: Analysis, app: App) {
+  labeled(name, style, () => {
+    ui.text("{captions.period(shown.window, app.recorded.session)} · {captions.spikes(shown)}")
+    ui.text(captions.pattern(shown, app.method))
+  })
+}
 
-  summary("Pinned", pinned_style, pinned, app)
-  compared = comparison.compare(pinned, app.current)
-  ui.text(captions.verdict(compared), style: verdict_style(compared.verdict))
+// This takes the same rows with or without a pin, so that pinning doesn't resize the maps.
+fn comparison_lines(app: App) {
+  pin = app.pinned else return labeled("Pinned", pinned_style, () => {
+    ui.label("nothing yet: press p, and then slide on to compare", style: muted)
+    ui.column(height: :fixed(3), () => {})
+  })
+
+  summary("Pinned", pinned_style, pin.analysis, app)
+  compared = comparison.compare(pin.analysis, app.current)
+  labeled(
+    "Result",
+    muted,
+    () => ui.text(captions.verdict(compared), style: verdict_style(compared.verdict)),
+  )
+  labeled(
+    "Match",
+    muted,
+    () => ui.canvas(
+      height: :fixed(1),
+      (edit frame) => timeline.draw_likenesses(edit frame, pin.likenesses),
+    ),
+  )
+}
+
+fn session_lines(app: App) {
+  labeled("Time", muted, () => {
+    ui.canvas(height: :fixed(1), (edit frame) => draw_windows(edit frame, app))
+    ui.canvas(
+      height: :fixed(1),
+      (edit frame) => timeline.draw_times(edit frame, app.recorded.session),
+    )
+  })
+}
+
+fn draw_windows(edit frame: Frame, app: App) {
+  session = app.recorded.session
+  timeline.draw_track(edit frame)
+  if app.pinned is some(pin) {
+    timeline.draw_window(edit frame, session, pin.analysis.window, "═", pinned_style)
+  }
+
+  timeline.draw_window(edit frame, session, app.current.window, "■", window_style)
 }
 
 fn verdict_style(verdict: Verdict) -> Style {

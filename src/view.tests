@@ -109,3 +109,9 @@ test "a tall screen shows both windows' maps" {
   screen = screen_after("pG", size: (80, 40))
   expect screen.contains("Window: path") and screen.contains("Pinned: path")
 }
+
+test "the timeline shows both windows, and the match away from the pin" {
+  lines = screen_after("pG").lines()
+  expect lines.has("Time   {"═".repeat(19)}{"─".repeat(35)}{"■".repeat(19)}")
+  expect lines.any(line => line.starts_with("Match  {" ".repeat(27)}") and line.char_count() == 80)
+}

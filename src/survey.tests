@@ -1,0 +1,29 @@
+import ./comparison
+import ./fixtures { recording_of }
+import ./generator { Plan }
+import ./span { minute }
+
+// The cell turns at 15:00, which is between parts 59 and 60.
+fn turning_cell() -> Recording {
+  recording_of(Plan { cell: :turning, length: 30 * minute, seed: 1 })
+}
+
+test "the match falls where the cell changes, and is blank around the pin" {
+  recorded = turning_cell()
+  pinned = Analysis.of(recorded, Span { start: 0, end: 5 * minute }, Method {})
+  found = likenesses(recorded, pinned, Method {})
+  expect found[..30].all(likeness => likeness is none)
+  expect found[30..50].all(likeness => likeness is some(r) and r >= comparison.min_likeness)
+  expect found[70..].all(likeness => likeness is some(r) and r < comparison.min_likeness)
+}
+
+test "each part has the match that sliding the window there would show" {
+  // With two minutes, some of the windows have visited enough of the box and some haven't.
+  (recorded, length) = (turning_cell(), 2 * minute)
+  pinned =
+    Analysis.of(recorded, recorded.session.window_at(each(0, 7, 20) * minute, length), Method {})
+  for part, likeness in likenesses(recorded, pinned, Method {}) {
+    there = Analysis.of(recorded, window_around(recorded.session, part, length), Method {})
+    expect likeness == comparison.compare(pinned, there).likeness
+  }
+}
