@@ -17,6 +17,8 @@ pub data Viewer {
   shows_raw_rates: Bool = false,
   // Whether the pinned window's maps are in the place of the current one's.
   is_flipped: Bool = false,
+  is_playing: Bool = false,
+  shows_help: Bool = false,
 }
 
 const window_style = Style { color: :cyan }
@@ -25,6 +27,8 @@ const muted = Style { dim: true }
 
 // A head that leans over the wall puts a few positions outside a box that's given correctly.
 const usual_percent_outside = 5
+
+const play_interval = 200ms
 
 const move_keys: List<(Key, Move)> = [
   (:left, :step_back),
@@ -53,8 +57,13 @@ pub fn show(edit viewer: Viewer) {
   summary("Window", window_style, viewer.app.current, viewer.app)
   comparison_lines(viewer.app)
   session_lines(viewer.app)
-  ui.label("←→ slide  ↑↓ length  p pin  u unpin  f flip  r raw  q quit", style: muted)
+  ui.label(
+    "←→ slide  ↑↓ length  space play  p pin  u unpin  f flip  r raw  ? help  q quit",
+    style: muted,
+  )
   handle_keys(edit viewer)
+  if viewer.is_playing and ui.every("play", play_interval) { viewer.play_step() }
+  if viewer.shows_help { help_dialog(edit viewer) }
 }
 
 fn handle_keys(edit viewer: Viewer) {
@@ -73,6 +82,8 @@ fn handle_keys(edit viewer: Viewer) {
   }
 
   if ui.is_pressed(:char('r')) { viewer.shows_raw_rates = not viewer.shows_raw_rates }
+  if ui.is_pressed(:char(' ')) { viewer.toggle_playing() }
+  if ui.is_pressed(:char('?')) { (viewer.shows_help, viewer.is_playing) = (true, false) }
   if ui.is_pressed(:char('q')) { ui.quit() }
 }
 
@@ -80,6 +91,18 @@ fn handle_keys(edit viewer: Viewer) {
 fn Viewer.move(edit self, move: Move) {
   @app.move(move)
   @is_flipped = false
+}
+
+fn Viewer.is_at_end(self) -> Bool { @app.current.window.end == @app.recorded.session.end }
+
+fn Viewer.toggle_playing(edit self) {
+  @is_playing = not @is_playing
+  if @is_playing and @is_at_end() { @move(:to_start) }
+}
+
+fn Viewer.play_step(edit self) {
+  @move(:step_forward)
+  if @is_at_end() { @is_playing = false }
 }
 
 fn title_line(viewer: Viewer) {
@@ -192,4 +215,31 @@ fn verdict_style(verdict: Verdict) -> Style {
     }
     :overlapping | :too_little_visited | :neither_has_grid => Style {}
   }
+}
+
+const help = """
+  ← →  h l        slide by a tenth of the window
+  PgUp PgDn  H L  slide by the whole window
+  Home End  g G   go to the start or the end
+  ↑ ↓  + -        lengthen or shorten the window
+  space           play or pause
+  p  u            pin this window, or unpin
+  f               flip between this window's maps and the pinned ones
+  r               show raw or smoothed rates
+
+  Path             red dots are the mapped spikes
+  Rate             spikes over time spent moving; blank if unvisited
+  Autocorrelogram  the rate map's match with shifted copies of itself;
+                   + marks the peaks that give spacing and orientation
+  Orientation      counterclockwise from the x axis, from 0° to 60°
+  Match            the pinned map against a window around each time;
+                   blank if they overlap, or too little was visited
+  """
+
+fn help_dialog(edit viewer: Viewer) {
+  ui.dialog("help", "Help (Esc closes it)", width: :fixed(74), () => {
+    ui.text(help)
+    if ui.is_pressed(:escape) or ui.is_pressed(:char('?')) { viewer.shows_help = false }
+    if ui.is_pressed(:char('q')) { ui.quit() }
+  })
 }

@@ -115,3 +115,59 @@ test "the timeline shows both windows, and the match away from the pin" {
   expect lines.has("Time   {"═".repeat(19)}{"─".repeat(35)}{"■".repeat(19)}")
   expect lines.any(line => line.starts_with("Match  {" ".repeat(27)}") and line.char_count() == 80)
 }
+
+// Returns the screen after so many beats of playing.
+fn played(edit session: ui.Session, edit viewer: Viewer, beats: Int) -> Text {
+  for _ in 0..beats {
+    _ = render(edit session, edit viewer)
+    session.advance(play_interval)
+  }
+
+  render(edit session, edit viewer).text()
+}
+
+test "space plays and pauses, stops at the end, and from there starts over" {
+  var viewer = viewer_of(:steady), session = ui.Session.new((80, 24))
+  session.send_keys(" ")
+  expect played(edit session, edit viewer, 2).contains("Window 1:00–6:00")
+  session.send_keys(" ")
+  expect played(edit session, edit viewer, 2).contains("Window 1:00–6:00")
+  session.send_keys(" ")
+  expect played(edit session, edit viewer, 40).contains("Window 15:00–20:00")
+  expect not viewer.is_playing
+  session.send_keys(" ")
+  expect played(edit session, edit viewer, 1).contains("Window 0:30–5:30")
+}
+
+test "the help fits on the screen, and keys do nothing behind it" {
+  expect help.lines().all(line => screen_after("?").contains(line))
+  expect screen_after(each("?lp?", "?lp\x1b")) == screen_after("")
+}
+
+type Columns = Int where 0 <= it <= 200
+type Rows = Int where 0 <= it <= 70
+
+test "any keys can be pressed on a screen of any size" (
+  choices: [u8; 12],
+  columns: Columns,
+  rows: Rows,
+) {
+  set_time_limit(120s)
+  keys = "hlHLgG+--pufr ?"
+  recorded = recording_of(Plan { cell: :turning, length: 7 * span.minute, seed: 1 })
+  var viewer = Viewer {
+    app: App.new(recorded, Method {}),
+    title: "A test",
+    has_color: choices[0] % 2 == 0,
+  }
+
+  var session = ui.Session.new((columns, rows))
+  for choice in choices {
+    session.send_keys("{Char(keys[choice % keys.size])}")
+    screen = played(edit session, edit viewer, 1)
+    if columns >= 80 and rows >= 24 and not viewer.shows_help {
+      expect screen.contains(captions.spikes(viewer.app.current))
+      expect screen.contains(captions.pattern(viewer.app.current, Method {}))
+    }
+  }
+}
