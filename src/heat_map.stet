@@ -57,6 +57,11 @@ pub fn draw(edit frame: Frame, map: Field, scale: Scale) {
   }
 }
 
+// Returns whether `draw` has a pixel for every value. If it hasn't, it skips some.
+pub fn fits(frame: Frame, map: Field, has_color: Bool) -> Bool {
+  frame.columns >= map.columns and (if has_color { 2 * frame.rows } else { frame.rows }) >= map.rows
+}
+
 // A pixel shows the one place that's under its middle. Blending would paint over blank places.
 fn pixel(map: Field, x: Int, y: Int, width: Int, height: Int) -> F64? {
   column = (2 * x + 1) * map.columns / (2 * width)

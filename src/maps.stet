@@ -57,8 +57,10 @@ fn path_panel(size: (Int, Int), recorded: Recording, shown: Analysis, look: Look
 
 fn rate_panel(size: (Int, Int), shown: Analysis, look: Look) -> Frame {
   map = if look.shows_raw_rates { shown.raw_rates } else { shown.smoothed_rates }
-  title = if look.shows_raw_rates { "Raw rate" } else { "Rate" }
-  var picture = Frame.new(size)
+  var picture = Frame.new(size), title = if look.shows_raw_rates { "Raw rate" } else { "Rate" }
+
+  // A small picture may skip an unvisited place, so it mustn't pass for the whole map.
+  if not heat_map.fits(picture, map, look.has_color) { title.add(", reduced") }
   peak = map.peak() else return framed(picture, title, look.style)
 
   heat_map.draw(edit picture, map, Scale { low: 0.0, high: peak, has_color: look.has_color })

@@ -171,3 +171,8 @@ test "any keys can be pressed on a screen of any size" (
     }
   }
 }
+
+test "a rate map that's too small to show every place says so" {
+  expect not screen_after("", size: (80, 22)).contains("reduced")
+  expect screen_after("", size: (80, 21)).contains("Rate, reduced")
+}
