@@ -33,6 +33,18 @@ pub type Analysis {
 pub fn Analysis.of(recorded: Recording, window: Span, method: Method) -> Analysis {
   claim result.window == window and result.counted == Tally.of(recorded, window)
 
+  // No spike and no moment of the window goes missing, or is counted twice.
+  claim result.counted.spikes.by_place.sum()
+      + result.counted.spikes.lost
+      + result.counted.spikes.still
+    == recorded.spikes.count(spike => window.start <= spike.time < window.end)
+  claim if recorded.session.covers(window) {
+    result.counted.time.by_place.sum() + result.counted.time.lost + result.counted.time.still
+      == window.end - window.start
+  }
+
+  claim identical(result.raw_rates, rates.raw(result.counted, recorded.box))
+
   // There's no spacing when too little of the box was visited, and that's the reason just then.
   claim (result.estimate is :too_little_visited)
     == (100 * result.counted.time.by_place.count(time => time > 0)
