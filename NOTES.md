@@ -13,3 +13,19 @@
 5. A spacing and an orientation that I'm given are the cell's, and a cell with no pattern gets none, apart from rare chance.
 6. The window stays inside the session, and the maps and numbers on the screen are that window's.
 7. The pinned window stays as I pinned it, wherever I slide.
+
+## Other rules
+- Between two samples, the animal is taken to be halfway between them.
+- Tracking is lost between two samples if either has no position or is outside the box, if they're more than 0.5 s apart, or if they're further apart than 10 cm plus 2 m/s allows.
+- The screen warns if more than 5% of the positions are outside the box.
+- The animal is still below `--min-speed`, measured from 0.25 s before to 0.25 s after. A place where it was only ever still is unvisited. The path shows it there, but not those spikes.
+- The session runs from the first sample or spike to the last, and the screen counts time from its start. Spikes before the first sample, or from the last one on, are lost tracking.
+- A window includes its start and not its end. It begins 5 minutes long, and ranges from 10 s to the whole session. A change of length keeps its start if there's room.
+- Places are stretched a little to fill the box exactly. A side has at most 128, since the autocorrelogram's work grows as the fourth power of that.
+- Times are rounded to microseconds, and have to be within 4 billion seconds of 0. A generated recording is at most a day long.
+- A line that can't be read, or a position whose time isn't later than the last, stops the program with exit code 1 and the line's number. A wrong option exits with 2.
+- The autocorrelogram, the estimates and the comparison use the smoothed rates, even while raw ones are shown. A correlation needs 20 pairs of visited places.
+- A grid needs its six nearest peaks to be 45° to 75° apart, the furthest to be within 1.4 times the nearest, their mean height to be at least 0.3 and the gridness to be at least 0.3. Spacing is their mean distance.
+- The pattern holds if the spacing is within 8%, the orientation is within 5° and the maps correlate by at least 0.5. Windows that overlap aren't compared.
+- The Match row uses windows as long as the pinned one, whatever the current length.
+- Each rate map's colors run from 0 to its own peak. A rate map with fewer pixels than places skips some, visited or not, and its title says "reduced". With no colors, the maps are drawn in shades.
