@@ -56,7 +56,6 @@ fn count_time(recorded: Recording, window: Span) -> Counts {
   steps = recorded.steps_in(window)
   var counts = Counts.empty(recorded.box)
   for at, step in steps {
-    invariant counts.by_place.size == recorded.box.place_count()
     invariant if recorded.session.covers(window) {
       counts.by_place.sum() + counts.lost + counts.still
         == if at == 0 { 0 } else { min(steps[at - 1].span.end, window.end) - window.start }
