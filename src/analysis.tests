@@ -1,5 +1,6 @@
+import random
 import ./arena { Arena, Point }
-import ./fixtures { meter_box, recording_of }
+import ./fixtures { bump, bumps, meter_box, recording_of, recording_with }
 import ./generator { Plan }
 import ./span { minute }
 import ./tracking { Sample }
@@ -26,6 +27,69 @@ test "a cell that fires at random gets a spacing in at most one window in a hund
   }
 
   expect grids <= 2
+}
+
+// Counts the windows that get a spacing, out of six from each of 100 cells. Each cell has so many
+// round fields, anywhere in the box, that peak at 10 Hz.
+fn spacings_in_600_windows(field_count: Int) -> Int {
+  var grids = 0, rng = random.new(field_count)
+  for seed in 0..100 {
+    centers = List.filled_by(field_count, _ => Point {
+      x: 10.0 + 80.0 * rng.float(),
+      y: 10.0 + 80.0 * rng.float(),
+    })
+
+    recorded = recording_with(30 * minute, seed, (point, _) => {
+      0.1 + 10.0 * centers.sum(center => bump(point, center, 7.0))
+    })
+
+    for start in 0..30 by 5 {
+      estimate = Analysis.of(recorded, minutes(start, start + 5), Method {}).estimate
+      expect estimate is not :too_little_visited
+      if estimate is :grid(_) { grids += 1 }
+    }
+  }
+
+  grids
+}
+
+test "a cell with one round field gets a spacing in at most one window in two hundred" {
+  set_time_limit(120s)
+  expect spacings_in_600_windows(1) <= 3
+}
+
+test "a cell with two round fields gets a spacing in at most one window in two hundred" {
+  set_time_limit(120s)
+  expect spacings_in_600_windows(2) <= 3
+}
+
+// Three fields that happen to lie in an even triangle are just what a wide grid would show.
+test "a cell with three or four round fields gets a spacing in at most one window in twelve" {
+  set_time_limit(120s)
+  expect spacings_in_600_windows(each(3, 4)) <= 50
+}
+
+test "a grid that peaks at 3 Hz is found, with its spacing to 12% and its orientation to 6°" {
+  set_time_limit(120s)
+  for seed in 0..50 {
+    recorded =
+      recording_with(5 * minute, seed, (point, _) => { 0.1 + 3.0 * bumps(point, 45.0, F64(seed)) })
+
+    :grid(found) =
+      Analysis.of(recorded, minutes(0, 5), Method {}).estimate else panic("it's a grid cell")
+    expect (found.spacing / 45.0 - 1.0).abs() < 0.12
+    expect lattice.turn(F64(seed), found.orientation).abs() < 6.0
+  }
+}
+
+test "a grid whose fields are four times as strong at one wall as at the other is found" {
+  spacing = each(30.0, 45.0, 60.0)
+  recorded = recording_with(5 * minute, each(0..5), (point, _) => {
+    0.1 + (4.0 + 0.12 * point.x) * bumps(point, spacing, 20.0)
+  })
+
+  expect Analysis.of(recorded, minutes(0, 5), Method {}).estimate is :grid(found)
+    and (found.spacing / spacing - 1.0).abs() < 0.08
 }
 
 test "a window has no spacing one percent short of the coverage that's asked for" {

@@ -38,8 +38,13 @@ pub fn Pairs.correlation(self) -> F64? {
   (@ab - @a * @b / count) / (spread_a.sqrt() * spread_b.sqrt())
 }
 
-// Correlates each place of `a` with the one of `b` that's so many places to the right and up.
-pub fn shifted(a: Field, b: Field, right: Int, up: Int) -> F64? {
+fn Pairs.covariance(self) -> F64 {
+  count = F64(@count)
+  (@ab - @a * @b / count) / count
+}
+
+// Pairs each place of `a` with the one of `b` that's so many places to the right and up.
+fn paired(a: Field, b: Field, right: Int, up: Int) -> Pairs {
   require a.columns == b.columns and a.rows == b.rows
 
   var pairs = Pairs.new()
@@ -51,7 +56,17 @@ pub fn shifted(a: Field, b: Field, right: Int, up: Int) -> F64? {
     }
   }
 
-  pairs.correlation()
+  pairs
+}
+
+pub fn shifted(a: Field, b: Field, right: Int, up: Int) -> F64? {
+  paired(a, b, right, up).correlation()
+}
+
+// How much of the whole map's variance repeats at a shift that has a correlation. The correlation
+// only looks at where the copies overlap, so it can be high where there's nothing but faint noise.
+pub fn repeated_share(map: Field, right: Int, up: Int) -> F64 {
+  paired(map, map, right, up).covariance() / paired(map, map, 0, 0).covariance()
 }
 
 pub fn between(a: Field, b: Field) -> F64? { shifted(a, b, 0, 0) }

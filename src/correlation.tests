@@ -25,6 +25,17 @@ test "a map that doesn't vary matches nothing" {
   expect autocorrelogram(field_of(8, 8, (_, _) => rate)).peak() is none
 }
 
+test "a ripple beside a strong field correlates well, but little of the map repeats" {
+  stripes = field_of(12, 10, (column, _) => F64(column % 2))
+  expect is_about(repeated_share(stripes, 2, 0), 1.0)
+  expect is_about(repeated_share(stripes, 1, 0), -120.0 / 121.0)
+
+  // A shift of 8 pairs the first four columns with the last four, and leaves out the field.
+  with_field = field_of(12, 10, (column, _) => if column == 6 { 30.0 } else { F64(column % 2) })
+  expect is_about(shifted(with_field, with_field, 8, 0), 1.0)
+  expect is_about(repeated_share(with_field, 8, 0), 0.25 / 66.5)
+}
+
 // The textbook's formula, over every place at which both copies have a rate.
 fn plain_correlation(map: Field, right: Int, up: Int) -> F64? {
   var pairs = List<(F64, F64)>()

@@ -1,7 +1,9 @@
 // Values that several modules' tests start from.
+import random
 import ./arena { Arena, Point }
 import ./generator { Plan }
 import ./recording { Recording }
+import ./span { Time }
 import ./tracking
 
 // A box of one square meter, with so many places along each side.
@@ -19,4 +21,39 @@ pub fn is_about(value: F64?, expected: F64) -> Bool {
 pub fn recording_of(plan: Plan) -> Recording {
   made = generator.generate(plan, meter_box(20))
   Recording.new(meter_box(20), made.samples, made.spike_times, tracking.usual_min_speed)
+}
+
+// A generated walk in that box, with a cell whose rate at each point and time the caller gives.
+pub fn recording_with(length: Time, seed: Int, rate: fn(Point, Time) -> F64) -> Recording {
+  samples = generator.generate(Plan { cell: :patternless, length, seed }, meter_box(20)).samples
+
+  // The walk has used `seed` itself.
+  var rng = random.new(-1 - seed), spike_times = List<Time>()
+  for at in 1..samples.size {
+    (sample, gap) = (samples[at - 1], samples[at].time - samples[at - 1].time)
+    if sample.point is some(point) and rng.chance(rate(point, sample.time) * span.seconds(gap)) {
+      spike_times.push(sample.time + rng.below(gap))
+    }
+  }
+
+  Recording.new(meter_box(20), samples, spike_times, tracking.usual_min_speed)
+}
+
+// A round field that's 1 at its center. `width` is its standard deviation.
+pub fn bump(point: Point, center: Point, width: F64) -> F64 {
+  (-0.5 * (point.distance(center) / width).powi(2)).exp()
+}
+
+// Has a bump at every sum of two axes, which are `spacing` long and `between` degrees apart.
+pub fn bumps(point: Point, spacing: F64, orientation: F64, between: F64 = 60.0) -> F64 {
+  (first, second) = (orientation.to_radians(), (orientation + between).to_radians())
+  a = Point { x: spacing * first.cos(), y: spacing * first.sin() }
+  b = Point { x: spacing * second.cos(), y: spacing * second.sin() }
+
+  // Only the four bumps around the point are near enough to count.
+  (x, y, area) = (point.x - 47.0, point.y - 41.0, a.x * b.y - a.y * b.x)
+  (i, j) = (((x * b.y - y * b.x) / area).floor(), ((y * a.x - x * a.y) / area).floor())
+  [(i, j), (i + 1.0, j), (i, j + 1.0), (i + 1.0, j + 1.0)].sum(((m, n)) => {
+    bump(Point { x, y }, Point { x: m * a.x + n * b.x, y: m * a.y + n * b.y }, spacing / 6.0)
+  })
 }

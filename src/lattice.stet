@@ -4,8 +4,9 @@ import ./arena { Arena, Point }
 import ./correlation { Pairs }
 import ./field { Field }
 
-// `offset` is in centimeters from the middle of the autocorrelogram.
-pub data Peak { offset: Point, height: F64 }
+// `offset` is in centimeters from the middle of the autocorrelogram, and `right` and `up` are the
+// nearest shift in whole places.
+pub data Peak { offset: Point, right: Int, up: Int, height: F64 }
 
 pub data Lattice {
   // The mean distance to the six nearest peaks, in centimeters.
@@ -26,11 +27,16 @@ const max_angle_error = 15.0
 const max_distance_ratio = 1.4
 const min_gridness = 0.3
 
-pub fn find(correlogram: Field, box: Arena) -> Lattice? {
+// Where a shift takes a cell's only fields out of the overlap, its stray spikes make the peaks.
+const min_repeated_share = 0.15
+
+// `correlogram` is the autocorrelogram of `map`.
+pub fn find(map: Field, correlogram: Field, box: Arena) -> Lattice? {
   shifts = Shifts { correlogram, step_x: box.place_width(), step_y: box.place_height() }
   peaks = copy shifts.peaks().first_items(3)
   if peaks.size < 3 or not is_hexagon(peaks) { return none }
   if peaks.sum(peak => peak.height) / 3.0 < min_mean_peak_height { return none }
+  if not peaks.all(peak => peak.repeats_fields_of(map)) { return none }
 
   spacing = peaks.sum(peak => peak.distance()) / 3.0
   gridness = try shifts.gridness(spacing)
@@ -44,6 +50,10 @@ pub fn turn(from: F64, to: F64) -> F64 { (to - from + 30.0).floor_mod(60.0) - 30
 fn Peak.distance(self) -> F64 { @offset.x.hypot(@offset.y) }
 
 fn Peak.degrees(self) -> F64 { @offset.y.atan2(@offset.x).to_degrees() }
+
+fn Peak.repeats_fields_of(self, map: Field) -> Bool {
+  correlation.repeated_share(map, @right, @up) >= min_repeated_share
+}
 
 // The peaks are in order of distance.
 fn is_hexagon(peaks: [Peak]) -> Bool {
@@ -104,7 +114,7 @@ fn Shifts.peak_at(self, right: Int, up: Int) -> Peak? {
 
   x = F64(right) + summit(try @at(right - 1, up), height, try @at(right + 1, up))
   y = F64(up) + summit(try @at(right, up - 1), height, try @at(right, up + 1))
-  Peak { offset: Point { x: x * @step_x, y: y * @step_y }, height }
+  Peak { offset: Point { x: x * @step_x, y: y * @step_y }, right, up, height }
 }
 
 // Returns how far the top of the parabola through three values is from the middle one.

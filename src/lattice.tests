@@ -1,4 +1,4 @@
-import ./fixtures { is_about, meter_box }
+import ./fixtures { bump, bumps, is_about, meter_box }
 
 // Looks for a grid in the map that has this rate at the middle of each place.
 fn find_in(box: Arena, rate: fn(Point) -> F64) -> Lattice? {
@@ -8,26 +8,8 @@ fn find_in(box: Arena, rate: fn(Point) -> F64) -> Lattice? {
     some(rate(Point { x, y }))
   })
 
-  find(correlation.autocorrelogram(Field { columns: box.columns, rows: box.rows, values }), box)
-}
-
-fn bump(point: Point, center: Point, width: F64) -> F64 {
-  (-0.5 * (point.distance(center) / width).powi(2)).exp()
-}
-
-// Has a bump at every sum of two axes, which are `spacing` long and `between` degrees apart.
-fn bumps(point: Point, spacing: F64, orientation: F64, between: F64 = 60.0) -> F64 {
-  (first, second) = (orientation.to_radians(), (orientation + between).to_radians())
-  var total = 0.0
-  for i in -6..=6 {
-    for j in -6..=6 {
-      x = 47.0 + spacing * (F64(i) * first.cos() + F64(j) * second.cos())
-      y = 41.0 + spacing * (F64(i) * first.sin() + F64(j) * second.sin())
-      total += bump(point, Point { x, y }, spacing / 6.0)
-    }
-  }
-
-  total
+  map = Field { columns: box.columns, rows: box.rows, values }
+  find(map, correlation.autocorrelogram(map), box)
 }
 
 test "a clean grid is measured to a centimeter and a degree" {
@@ -50,6 +32,12 @@ test "squares, stripes, a wall and a single spot aren't grids" {
   expect find_in(box, point => 1.0 + (point.x / 5.0 + point.y / 9.0).cos()) is none
   expect find_in(box, point => (-point.x / 10.0).exp()) is none
   expect find_in(box, point => bump(point, Point { x: 30.0, y: 60.0 }, 10.0)) is none
+}
+
+test "a faint ripple under one strong field isn't the cell's grid" {
+  center = Point { x: 50.0, y: 50.0 }
+  ripple = each(0.01, 0.03)
+  expect find_in(meter_box(20), p => bump(p, center, 7.0) + ripple * bumps(p, 65.0, 10.0)) is none
 }
 
 test "a box of one place has no grid" { expect find_in(meter_box(1), _ => 1.0) is none }
