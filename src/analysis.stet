@@ -55,7 +55,8 @@ pub fn Analysis.of(recorded: Recording, window: Span, method: Method) -> Analysi
   correlogram = correlation.autocorrelogram(smoothed_rates)
   estimate: Estimate = if not method.accepts(counted) {
     :too_little_visited
-  } else if lattice.find(smoothed_rates, correlogram, recorded.box) is some(found) {
+  } else if lattice.find(smoothed_rates, correlogram, counted.spikes.mapped(), recorded.box)
+      is some(found) {
     :grid(found)
   } else {
     :no_grid

@@ -39,6 +39,7 @@ pub fn verdict(compared: Comparison) -> Text {
     :holds(change) => "The pattern holds: {difference(change)}"
     :displaced(change) => "Same shape, out of line: {difference(change)}"
     :reshaped(change) => "The grid has changed: {difference(change)}"
+    :unclear(change) => "Too noisy to tell: {difference(change)}"
     :only_pinned_has_grid => "Only the pinned window has a grid"
     :only_current_has_grid => "This window has a grid, but the pinned one has none"
     :neither_has_grid => "Neither window has a grid"

@@ -14,6 +14,8 @@ pub type Verdict =
   // The spacing and the orientation are the same, but the maps don't line up.
   | displaced(Change)
   | reshaped(Change)
+  // The pattern doesn't seem to hold, but with so few spikes a steady cell could differ as much.
+  | unclear(Change)
   | only_pinned_has_grid
   | only_current_has_grid
   | neither_has_grid
@@ -26,9 +28,12 @@ const max_stretch = 8.0
 const max_turn = 5.0
 pub const min_likeness = 0.5
 
+// By chance, two maps of one grid can match this much worse than either matches its own next field.
+const likeness_margin = 0.25
+
 pub fn compare(pinned: Analysis, current: Analysis) -> Comparison {
   // A change in spacing is only given if both windows have a spacing, and they share no time.
-  claim (result.verdict is :holds(_) | :displaced(_) | :reshaped(_))
+  claim (result.verdict is :holds(_) | :displaced(_) | :reshaped(_) | :unclear(_))
     == (pinned.estimate is :grid(_)
       and current.estimate is :grid(_)
       and (pinned.window.end <= current.window.start or current.window.end <= pinned.window.start))
@@ -55,6 +60,20 @@ fn judge(before: Lattice, after: Lattice, likeness: F64?) -> Verdict {
     turn: lattice.turn(before.orientation, after.orientation),
   }
 
-  if change.stretch.abs() > max_stretch or change.turn.abs() > max_turn { return :reshaped(change) }
-  if likeness is some(r) and r >= min_likeness { :holds(change) } else { :displaced(change) }
+  is_same_shape = change.stretch.abs() <= max_stretch and change.turn.abs() <= max_turn
+  if is_same_shape and likeness is some(r) and r >= min_likeness { return :holds(change) }
+  if not is_beyond_chance(before, after, change, likeness) { return :unclear(change) }
+  if is_same_shape { :displaced(change) } else { :reshaped(change) }
+}
+
+// Returns whether any of the three measures misses its limit, and differs more than by chance.
+fn is_beyond_chance(before: Lattice, after: Lattice, change: Change, likeness: F64?) -> Bool {
+  stretch_margin = before.margin.hypot(after.margin)
+
+  // Chance moves a peak sideways as far as it does outward, and 1% sideways is 0.01 radians.
+  turn_margin = (stretch_margin / 100.0).to_degrees()
+  lowest_likeness = min(before.height, after.height) - likeness_margin
+  change.stretch.abs() > max(max_stretch, stretch_margin)
+    or change.turn.abs() > max(max_turn, turn_margin)
+    or (likeness is some(r) and r < min(min_likeness, lowest_likeness))
 }

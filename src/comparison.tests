@@ -1,5 +1,6 @@
 import ./analysis { Method }
-import ./fixtures { recording_of }
+import ./arena { Point }
+import ./fixtures { bumps, recording_of, recording_with }
 import ./generator { Cell, Plan }
 import ./span { Span, minute, second }
 
@@ -49,4 +50,78 @@ test "nothing is said if either window saw too little of the box" {
   brief = Span { start: 0, end: 30 * second }
   expect compared(:steady, brief, late) == Comparison { verdict: :too_little_visited }
   expect compared(:steady, late, brief) == Comparison { verdict: :too_little_visited }
+}
+
+// Compares each two of six five-minute windows, for each of 30 cells that peak at 3 Hz.
+fn verdicts_on_weak_grids(spacing: F64) -> List<Verdict> {
+  var verdicts = List<Verdict>()
+  for seed in 0..30 {
+    recorded = recording_with(30 * minute, seed, (point, _) => {
+      0.1 + 3.0 * bumps(point, spacing, 2.0 * F64(seed))
+    })
+
+    windows = List.filled_by(6, at => {
+      Analysis.of(recorded, recorded.session.window_at(5 * at * minute, 5 * minute), Method {})
+    })
+
+    for at, current in windows {
+      for pinned in windows[..at] { verdicts.push(compare(pinned, current).verdict) }
+    }
+  }
+
+  verdicts
+}
+
+test "a weak grid that's steady is said to have changed or shifted at most twice in 450 times" {
+  set_time_limit(120s)
+  (spacing, min_percent_holding) = each((30.0, 40), (45.0, 85), (60.0, 70))
+  verdicts = verdicts_on_weak_grids(spacing)
+  expect verdicts.count(verdict => verdict is :reshaped(_) | :displaced(_)) <= 2
+  expect 100 * verdicts.count(verdict => verdict is :holds(_)) >= min_percent_holding * 450
+}
+
+// The cell is a 45 cm grid that peaks at 3 Hz, and after five minutes it has the `later` shape.
+fn verdict_on_weak_change(seed: Int, later: fn(Point) -> F64) -> Verdict {
+  recorded = recording_with(10 * minute, seed, (point, time) => {
+    0.1 + 3.0 * (if time < early.end { bumps(point, 45.0, 10.0) } else { later(point) })
+  })
+
+  next = Span { start: early.end, end: 10 * minute }
+  compare(Analysis.of(recorded, early, Method {}), Analysis.of(recorded, next, Method {})).verdict
+}
+
+test "a weak grid that turns by 20°, stretches by a third or shifts by 20 cm is still told so" {
+  seed = each(0..10)
+  expect verdict_on_weak_change(seed, point => bumps(point, 45.0, 30.0)) is :reshaped(_)
+  expect verdict_on_weak_change(seed, point => bumps(point, 60.0, 10.0)) is :reshaped(_)
+
+  // Chance may put its shape past the limits too.
+  expect verdict_on_weak_change(
+    seed,
+    p => bumps(Point { ..p, x: p.x + 20.0 }, 45.0, 10.0),
+  ) is :displaced(_) | :reshaped(_)
+}
+
+fn grid_of(spacing: F64, orientation: F64, margin: F64 = 3.0, height: F64 = 0.9) -> Lattice {
+  Lattice { spacing, orientation, gridness: 1.0, height, margin, peaks: [] }
+}
+
+test "clear grids hold within 8%, 5° and a match of 0.5, in either direction" {
+  before = grid_of(50.0, 58.0)
+  expect judge(before, grid_of(each(46.05, 53.95), each(53.1, 2.9)), 0.5) is :holds(_)
+  expect judge(before, grid_of(each(45.95, 54.05), 58.0), 1.0) is :reshaped(_)
+  expect judge(before, grid_of(50.0, each(52.9, 3.1)), 1.0) is :reshaped(_)
+  expect judge(before, before, 0.49) is :displaced(_)
+}
+
+test "a difference that's within the two grids' margins is unclear" {
+  // Together, the margins come to 15%, or 8.6°.
+  before = grid_of(50.0, 20.0, margin: 9.0, height: 0.6)
+  expect judge(before, grid_of(57.4, 28.5, margin: 12.0), 1.0) is :unclear(_)
+  expect judge(before, grid_of(57.6, 20.0, margin: 12.0), 1.0) is :reshaped(_)
+  expect judge(before, grid_of(50.0, 28.7, margin: 12.0), 1.0) is :reshaped(_)
+  expect judge(before, grid_of(50.0, 20.0), 0.36) is :unclear(_)
+  expect judge(before, grid_of(50.0, 20.0), 0.34) is :displaced(_)
+  expect judge(before, grid_of(57.4, 28.5, margin: 12.0), 0.34) is :reshaped(_)
+  expect judge(before, before, none) is :unclear(_)
 }

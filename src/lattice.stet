@@ -16,6 +16,10 @@ pub data Lattice {
   // How much better the ring of peaks matches itself turned by 60° and 120° than by 30°, 90° or
   // 150°.
   gridness: F64,
+  // The peaks' mean height, which is about how well the map would match another of the same grid.
+  height: F64,
+  // How far off chance may have put the spacing, as a percentage of it.
+  margin: F64,
   // Three of the six peaks. The others are opposite them.
   peaks: List<Peak>,
 }
@@ -30,18 +34,28 @@ const min_gridness = 0.3
 // Where a shift takes a cell's only fields out of the overlap, its stray spikes make the peaks.
 const min_repeated_share = 0.15
 
-// `correlogram` is the autocorrelogram of `map`.
-pub fn find(map: Field, correlogram: Field, box: Arena) -> Lattice? {
+// `map` was made from `spike_count` spikes, and `correlogram` is its autocorrelogram.
+pub fn find(map: Field, correlogram: Field, spike_count: Int, box: Arena) -> Lattice? {
   shifts = Shifts { correlogram, step_x: box.place_width(), step_y: box.place_height() }
   peaks = copy shifts.peaks().first_items(3)
   if peaks.size < 3 or not is_hexagon(peaks) { return none }
-  if peaks.sum(peak => peak.height) / 3.0 < min_mean_peak_height { return none }
+
+  height = peaks.sum(peak => peak.height) / 3.0
+  if height < min_mean_peak_height { return none }
   if not peaks.all(peak => peak.repeats_fields_of(map)) { return none }
 
   spacing = peaks.sum(peak => peak.distance()) / 3.0
   gridness = try shifts.gridness(spacing)
   if gridness < min_gridness { return none }
-  Lattice { spacing, orientation: orientation(peaks), gridness, peaks }
+  margin = chance_error(spacing, height, spike_count, box)
+  Lattice { spacing, orientation: orientation(peaks), gridness, height, margin, peaks }
+}
+
+// A spacing is less sure with fewer spikes, lower peaks, or fewer repeats in the box. The factor
+// was fitted to generated cells, so that the result is about three standard deviations.
+fn chance_error(spacing: F64, height: F64, spike_count: Int, box: Arena) -> F64 {
+  repeats = (box.width * box.height).sqrt() / spacing
+  230.0 / (F64(spike_count).sqrt() * height * repeats)
 }
 
 // Returns the smallest turn from one orientation to another, from -30° up to 30°.

@@ -9,7 +9,7 @@ fn find_in(box: Arena, rate: fn(Point) -> F64) -> Lattice? {
   })
 
   map = Field { columns: box.columns, rows: box.rows, values }
-  find(map, correlation.autocorrelogram(map), box)
+  find(map, correlation.autocorrelogram(map), 1000, box)
 }
 
 test "a clean grid is measured to a centimeter and a degree" {

@@ -213,7 +213,7 @@ fn verdict_style(verdict: Verdict) -> Style {
       color: :yellow,
       bold: true,
     }
-    :overlapping | :too_little_visited | :neither_has_grid => Style {}
+    :unclear(_) | :overlapping | :too_little_visited | :neither_has_grid => Style {}
   }
 }
 

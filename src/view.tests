@@ -94,6 +94,18 @@ test "the screen says whether the pattern holds" {
   expect screen_after("pG----").contains("Can't compare: too little")
 }
 
+test "the screen says when a cell is too weak to tell" {
+  // The cell is steady, but with this seed its two maps match by only 0.41.
+  recorded = fixtures.recording_with(10 * span.minute, 7, (point, _) => {
+    0.1 + 3.0 * fixtures.bumps(point, 30.0, 10.0)
+  })
+
+  var viewer = Viewer { app: App.new(recorded, Method {}), title: "A test" }
+  var session = ui.Session.new((80, 24))
+  session.send_keys("pG")
+  expect render(edit session, edit viewer).text().contains("Too noisy to tell: spacing ")
+}
+
 test "on a small screen, f flips to the pinned maps until the window moves" {
   expect not screen_after("pG").contains("Pinned: path")
   expect screen_after("pGf").contains("Pinned: path")
