@@ -62,11 +62,23 @@ pub fn fits(frame: Frame, map: Field, has_color: Bool) -> Bool {
   frame.columns >= map.columns and (if has_color { 2 * frame.rows } else { frame.rows }) >= map.rows
 }
 
-// A pixel shows the one place that's under its middle. Blending would paint over blank places.
+// A pixel shows just one value. Blending would paint over blank places.
 fn pixel(map: Field, x: Int, y: Int, width: Int, height: Int) -> F64? {
-  column = (2 * x + 1) * map.columns / (2 * width)
-  row_from_top = (2 * y + 1) * map.rows / (2 * height)
-  map.at(column, map.rows - 1 - row_from_top)
+  map.at(shown_by(x, width, map.columns), map.rows - 1 - shown_by(y, height, map.rows))
+}
+
+// When `count` values are stretched over so many pixels, returns the one that this pixel shows.
+// That's the one under its middle, except that the middle value is never skipped, since it's an
+// autocorrelogram's central peak.
+fn shown_by(at: Int, pixels: Int, count: Int) -> Int {
+  require 0 <= at < pixels and count > 0
+
+  // The value lies at least partly under the pixel.
+  claim result * pixels < (at + 1) * count and at * count < (result + 1) * pixels
+  claim if at == pixels / 2 and count % 2 == 1 { result == count / 2 }
+
+  is_middle = (2 * at + 1 - pixels).abs() <= 1
+  if is_middle and count % 2 == 1 { count / 2 } else { (2 * at + 1) * count / (2 * pixels) }
 }
 
 fn put_pixels(edit frame: Frame, column: Int, row: Int, top: Color?, bottom: Color?) {

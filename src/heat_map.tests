@@ -44,3 +44,26 @@ test "exactly the unvisited places are blank, at any zoom" (visited: [Bool; 12],
     }
   }
 }
+
+type Pixels = Int where 1 <= it <= 45
+
+test "a field's middle is drawn in the frame's middle, however small that is" (
+  columns: Pixels,
+  rows: Pixels,
+) {
+  values = List.filled_by(39 * 39, at => some(if at == 39 * 39 / 2 { 1.0 } else { 0.0 }))
+  lines = drawn(Field { columns: 39, rows: 39, values }, (columns, rows), 1.0, false).text().lines()
+  expect lines[rows / 2].char_list()[columns / 2] == '█'
+  expect lines == lines.reversed()
+  expect lines.all(line => line.char_list() == line.char_list().reversed())
+}
+
+test "every value is drawn exactly when the field is said to fit" {
+  (columns, rows) = (each(1..=7), each(1..=5))
+  map = Field { columns: 5, rows: 4, values: List.filled_by(20, at => some(F64(at))) }
+  frame = drawn(map, (columns, rows), 19.0, true)
+  scale = Scale { low: 0.0, high: 19.0, has_color: true }
+  colors =
+    frame.runs().flat_map(runs => runs.flat_map(run => [run.style.color, run.style.background]))
+  expect fits(frame, map, true) == map.values.all(v => v is some(n) and colors.has(scale.color(n)))
+}

@@ -2,6 +2,7 @@
 import extra/tui { Frame, Style }
 import ./analysis { Analysis }
 import ./arena { Arena }
+import ./field { Field }
 import ./heat_map { Scale }
 import ./lattice { Peak }
 import ./path_plot
@@ -57,10 +58,9 @@ fn path_panel(size: (Int, Int), recorded: Recording, shown: Analysis, look: Look
 
 fn rate_panel(size: (Int, Int), shown: Analysis, look: Look) -> Frame {
   map = if look.shows_raw_rates { shown.raw_rates } else { shown.smoothed_rates }
-  var picture = Frame.new(size), title = if look.shows_raw_rates { "Raw rate" } else { "Rate" }
-
-  // A small picture may skip an unvisited place, so it mustn't pass for the whole map.
-  if not heat_map.fits(picture, map, look.has_color) { title.add(", reduced") }
+  var picture = Frame.new(size)
+  (name, short_name) = if look.shows_raw_rates { ("Raw rate", "Raw") } else { ("Rate", "Rate") }
+  title = title_of(name, short_name, picture, map, look)
   peak = map.peak() else return framed(picture, title, look.style)
 
   heat_map.draw(edit picture, map, Scale { low: 0.0, high: peak, has_color: look.has_color })
@@ -77,9 +77,22 @@ fn correlogram_panel(size: (Int, Int), box: Arena, shown: Analysis, look: Look) 
     for peak in found.peaks { mark_peak(edit picture, peak, box, scale) }
   }
 
-  var panel = framed(picture, "Autocorrelogram", look.style)
+  title = title_of("Autocorrelogram", "Autocorr.", picture, shown.correlogram, look)
+  var panel = framed(picture, title, look.style)
   put_legend(edit panel, "≤{scale.low}", "{scale.high}", look.has_color)
   panel
+}
+
+// A small picture may skip an unvisited place or a peak, so it mustn't pass for the whole map. In a
+// narrow frame, the name makes way for the warning.
+fn title_of(name: Str, short_name: Str, picture: Frame, map: Field, look: Look) -> Text {
+  if heat_map.fits(picture, map, look.has_color) { return name }
+  for label in [name, short_name] {
+    title = "{label}, reduced"
+    if fits_in_border(title, picture.columns + 2) { return title }
+  }
+
+  "reduced"
 }
 
 // Marks the peak and its opposite, so that the user can see what the spacing was measured from.
@@ -116,8 +129,10 @@ fn framed(picture: Frame, title: Str, style: Style) -> Frame {
 
 // Text that doesn't fit is left out, since a number that was cut short would be a wrong one.
 fn put_in_border(edit panel: Frame, row: Int, text: Str, style: Style) {
-  if text.char_count() + 4 <= panel.columns { panel.put(1, row, " {text} ", style) }
+  if fits_in_border(text, panel.columns) { panel.put(1, row, " {text} ", style) }
 }
+
+fn fits_in_border(text: Str, columns: Int) -> Bool { text.char_count() + 4 <= columns }
 
 fn put_legend(edit panel: Frame, low: Str, high: Str, has_color: Bool) {
   room = min(panel.columns - low.char_count() - high.char_count() - 6, 20)

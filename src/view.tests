@@ -58,7 +58,7 @@ test "each key changes the window's length" {
 
 test "the maps are drawn, with the six peaks marked only if there's a grid" {
   screen = screen_after("")
-  expect screen.contains("Window: path") and screen.contains("Autocorrelogram")
+  expect screen.contains("Window: path") and screen.contains("Autocorr., reduced")
   expect screen.count("+") == 6
   expect screen_after("----").count("+") == 0
 }
@@ -185,6 +185,35 @@ test "any keys can be pressed on a screen of any size" (
 }
 
 test "a rate map that's too small to show every place says so" {
-  expect not screen_after("", size: (80, 22)).contains("reduced")
+  expect screen_after("", size: (80, 22)).contains("┌ Rate ─")
   expect screen_after("", size: (80, 21)).contains("Rate, reduced")
+  expect screen_after("r", size: (80, 21)).contains("Raw, reduced")
+  expect screen_after("", size: (80, 17)).count("┌ reduced ─") == 2
+}
+
+test "an autocorrelogram that's too small to show every shift says so" {
+  expect screen_after("", size: (120, 40)).contains("┌ Autocorrelogram, reduced ─")
+  expect screen_after("", size: (128, 40)).contains("┌ Autocorrelogram ─")
+}
+
+// Returns the colors on the right third of the screen, apart from the legend's.
+fn correlogram_colors(screen: Frame) -> List<tui.Color> {
+  var colors = List<tui.Color>()
+  for runs in screen.runs() {
+    var column = 0
+    for run in runs {
+      if 3 * column >= 2 * screen.columns and run.text.starts_with("▀") {
+        colors.extend([run.style.color, run.style.background])
+      }
+
+      column += run.text.char_count()
+    }
+  }
+
+  colors
+}
+
+test "the autocorrelogram's central peak is drawn at the top of the scale" {
+  var viewer = viewer_of(:turning), session = ui.Session.new(each((80, 24), (120, 40), (128, 40)))
+  expect correlogram_colors(render(edit session, edit viewer)).has(:rgb(225, 45, 35))
 }
