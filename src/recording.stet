@@ -40,6 +40,17 @@ pub spec fn in_order(spikes: [Spike]) -> Bool {
   }
 }
 
+spec fn is_step(steps: [Step], at: Int, from: Sample, to: Sample, activity: Activity) -> Bool {
+  0 <= at < steps.size
+    and steps[at].span.start == from.time
+    and steps[at].span.end == to.time
+    and steps[at].activity == activity
+}
+
+spec fn steps_before(session: Span, samples: [Sample]) -> Int {
+  if samples.size > 0 and session.start < samples[0].time { 1 } else { 0 }
+}
+
 // The session runs from the first sample or spike to the last. Tracking is lost in any part of it
 // that's before or after the samples. The spikes may be in any order.
 pub fn Recording.new(
@@ -54,6 +65,18 @@ pub fn Recording.new(
   // No spike is dropped or made up.
   claim is_permutation(result.spikes.map(spike => spike.time), spike_times)
 
+  // The time between each two samples has the activity that was found for it.
+  spec found = tracking.activities(samples, box, min_speed)
+  claim every at, activity in found {
+    is_step(
+      result.steps,
+      at + steps_before(result.session, samples),
+      samples[at],
+      samples[at + 1],
+      activity,
+    )
+  }
+
   times = spike_times.sorted()
   tracked = Span { start: samples[0].time, end: samples[samples.size - 1].time }
   var steps = List<Step>()
@@ -61,7 +84,13 @@ pub fn Recording.new(
     steps.push(Step { span: Span { start: first, end: tracked.start }, activity: :lost })
   }
 
+  spec first_steps = steps
   for at, activity in tracking.activities(samples, box, min_speed) {
+    invariant steps.size == first_steps.size + at and steps[..first_steps.size] == first_steps
+    invariant every done in 0..at {
+      is_step(steps, first_steps.size + done, samples[done], samples[done + 1], found[done])
+    }
+
     span = Span { start: samples[at].time, end: samples[at + 1].time }
     steps.push(Step { span, activity })
   }

@@ -36,10 +36,21 @@ fn count_spikes(recorded: Recording, window: Span) -> Counts {
   counts
 }
 
-// How much of the window this step spent moving in this place.
-spec fn time_in_place(step: Step, window: Span, box: Arena, place: Int) -> Int {
-  if not is_in_place(step.activity, box, place) { return 0 }
+// How much of the window this step takes up.
+spec fn time_in(step: Step, window: Span) -> Int {
   max(min(step.span.end, window.end) - max(step.span.start, window.start), 0)
+}
+
+spec fn time_in_place(step: Step, window: Span, box: Arena, place: Int) -> Int {
+  if is_in_place(step.activity, box, place) { time_in(step, window) } else { 0 }
+}
+
+spec fn time_lost(step: Step, window: Span) -> Int {
+  if step.activity is :lost { time_in(step, window) } else { 0 }
+}
+
+spec fn time_still(step: Step, window: Span) -> Int {
+  if step.activity is :still(_) { time_in(step, window) } else { 0 }
 }
 
 fn count_time(recorded: Recording, window: Span) -> Counts {
@@ -48,6 +59,8 @@ fn count_time(recorded: Recording, window: Span) -> Counts {
     result.by_place.sum() + result.lost + result.still == window.end - window.start
   }
 
+  claim result.lost == recorded.steps.sum(step => time_lost(step, window))
+  claim result.still == recorded.steps.sum(step => time_still(step, window))
   claim result.by_place.size == recorded.box.place_count()
   claim every place, time in result.by_place {
     time == recorded.steps.sum(step => time_in_place(step, window, recorded.box, place))
@@ -61,6 +74,8 @@ fn count_time(recorded: Recording, window: Span) -> Counts {
         == if at == 0 { 0 } else { min(steps[at - 1].span.end, window.end) - window.start }
     }
 
+    invariant counts.lost == steps[..at].sum(done => time_lost(done, window))
+    invariant counts.still == steps[..at].sum(done => time_still(done, window))
     invariant every place, time in counts.by_place {
       time == steps[..at].sum(done => time_in_place(done, window, recorded.box, place))
     }

@@ -31,6 +31,11 @@ test "a window that cuts through steps gets just its share of them" {
   }
 }
 
+test "still time and lost time are told apart" {
+  time = Tally.of(short_walk([]), Span { start: 1_100_000, end: 1_600_000 }).time
+  expect time.still == 400_000 and time.lost == 100_000
+}
+
 type Tenths = Int where -5 <= it <= 25
 
 test "two windows that touch add up to the one that covers both" (spikes: List<Tenths>, cut: u16) {

@@ -22,10 +22,22 @@ const jump_leeway = 10.0
 // would make a resting animal seem to run.
 const speed_reach = second / 4
 
+spec fn spot_of(activity: Activity) -> Spot? {
+  match activity {
+    :lost => none
+    :still(spot) | :moving(spot) => spot
+  }
+}
+
 // Returns the activity between each sample and the next. The samples are in order of time.
 pub fn activities(samples: [Sample], box: Arena, min_speed: F64) -> List<Activity> {
   require samples.size > 0
   claim result.size == samples.size - 1
+
+  // Tracking is lost just where two samples don't say where the animal was. Otherwise it's there.
+  claim every at, activity in result {
+    spot_of(activity) == spot_between(samples[at], samples[at + 1], box)
+  }
 
   spots = List.filled_by(samples.size - 1, at => spot_between(samples[at], samples[at + 1], box))
 
@@ -55,6 +67,11 @@ pub fn activities(samples: [Sample], box: Arena, min_speed: F64) -> List<Activit
 
 // Returns none if the two samples don't say where the animal was between them.
 fn spot_between(from: Sample, to: Sample, box: Arena) -> Spot? {
+  // No position is made up for an animal that wasn't seen.
+  claim if from.point is none or to.point is none or to.time - from.time > 500_000 {
+    result is none
+  }
+
   (start, end) = (try from.point, try to.point)
   gap = to.time - from.time
   if gap > max_gap { return none }

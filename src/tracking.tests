@@ -1,3 +1,4 @@
+import random
 import ./fixtures { meter_box }
 
 // Samples along the middle of the box, with this many milliseconds between them.
@@ -54,4 +55,46 @@ test "jitter isn't movement" {
 test "a start from rest is seen within a quarter of a second" {
   xs = List.filled_by(21, at => some(10.0 + 3.0 * F64(max(at - 10, 0))))
   expect letters(along(xs, 100)) == "s".repeat(8) + "m".repeat(12)
+}
+
+// The rules in NOTES.md, worked out afresh for one pair of samples.
+fn plain_letter(samples: [Sample], at: Int) -> Text {
+  if not is_plainly_tracked(samples[at], samples[at + 1]) { return "l" }
+  var first = at, last = at + 1
+  while first > 0
+      and is_plainly_tracked(samples[first - 1], samples[first])
+      and samples[first - 1].time >= samples[at].time - 250_000 {
+    first -= 1
+  }
+
+  while last < samples.size - 1
+      and is_plainly_tracked(samples[last], samples[last + 1])
+      and samples[last + 1].time <= samples[at + 1].time + 250_000 {
+    last += 1
+  }
+
+  (some(a), some(b)) = (samples[first].point, samples[last].point) else panic("both were tracked")
+  seconds = F64(samples[last].time - samples[first].time) / 1e6
+  if (a.x - b.x).hypot(a.y - b.y) / seconds < 2.5 { "s" } else { "m" }
+}
+
+fn is_plainly_tracked(from: Sample, to: Sample) -> Bool {
+  (some(a), some(b)) = (from.point, to.point) else return false
+  seconds = F64(to.time - from.time) / 1e6
+  [a.x, a.y, b.x, b.y].all(coordinate => 0.0 <= coordinate <= 100.0)
+    and seconds <= 0.5
+    and (a.x - b.x).hypot(a.y - b.y) <= 10.0 + 200.0 * seconds
+}
+
+test "an unevenly sampled walk with gaps and jumps agrees with the plain rules" (seed: u32) {
+  var rng = random.new(seed), time = 0, point = Point { x: 50.0, y: 50.0 }
+  var samples = List<Sample>()
+  for _ in 0..60 {
+    time += [10_000, 50_000, 50_000, 100_000, 250_000, 500_000, 500_001][rng.below(7)]
+    reach = if rng.chance(0.1) { 15.0 } else { 0.5 }
+    point = Point { x: point.x + reach * rng.normal(), y: point.y + reach * rng.normal() }
+    samples.push(Sample { time, point: if rng.chance(0.05) { none } else { point } })
+  }
+
+  expect letters(samples) == List.filled_by(59, at => plain_letter(samples, at)).join("")
 }
