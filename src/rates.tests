@@ -33,6 +33,33 @@ test "smoothing weighs places by their distance in centimeters" {
   expect is_about(map.at(0, 1), above / total)
 }
 
+// Weighs every place at once by its distance in centimeters, in a box of 5 by 3 that are 4 by 7 cm.
+fn plain_rate(spikes: [u8], seconds: [u8], place: Int, width: F64) -> F64 {
+  var all_spikes = 0.0, all_seconds = 0.0
+  for other in 0..15 {
+    distance = (4.0 * F64(other % 5 - place % 5)).hypot(7.0 * F64(other / 5 - place / 5))
+    share = (-distance * distance / (2.0 * width * width)).exp()
+    all_spikes += share * F64(spikes[other])
+    all_seconds += share * F64(seconds[other])
+  }
+
+  all_spikes / all_seconds
+}
+
+test "smoothing agrees with one round blur, in a box that isn't square" (
+  spikes: [u8; 15],
+  seconds: [u8; 15],
+) {
+  box = Arena { ..meter_box(1), width: 20.0, height: 21.0, columns: 5, rows: 3 }
+  width = each(1.0, 4.0, 50.0)
+  counted = tally_of(spikes.map(count => Int(count)), seconds.map(time => Int(time)))
+  for place, rate in smoothed(counted, box, width).values {
+    if seconds[place] > 0 {
+      expect is_about(rate, plain_rate(spikes, seconds, place, width))
+    }
+  }
+}
+
 test "the peak is the highest rate that isn't blank" {
   expect raw(tally_of([0, 10, 4, 0], [0, 5, 1, 0]), meter_box(2)).peak() == 4.0
   expect raw(tally_of([0], [0]), meter_box(1)).peak() is none
