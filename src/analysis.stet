@@ -43,7 +43,21 @@ pub fn Analysis.of(recorded: Recording, window: Span, method: Method) -> Analysi
       == window.end - window.start
   }
 
+  // Each map is made from this window's counts, and the grid is the one that's in those maps.
   claim identical(result.raw_rates, rates.raw(result.counted, recorded.box))
+  claim identical(
+    result.smoothed_rates,
+    rates.smoothed(result.counted, recorded.box, method.smoothing),
+  )
+  claim identical(result.correlogram, correlation.autocorrelogram(result.smoothed_rates))
+  spec in_maps = lattice.find(
+    result.smoothed_rates,
+    result.correlogram,
+    result.counted.spikes.mapped(),
+    recorded.box,
+  )
+  claim if result.estimate is :grid(found) { identical(in_maps, some(found)) }
+  claim if result.estimate is :no_grid { in_maps is none }
 
   // There's no spacing when too little of the box was visited, and that's the reason just then.
   claim (result.estimate is :too_little_visited)

@@ -74,12 +74,34 @@ pub fn between(a: Field, b: Field) -> F64? { shifted(a, b, 0, 0) }
 // The map's correlation with itself at every shift. No shift at all is in the middle.
 pub fn autocorrelogram(map: Field) -> Field {
   require map.columns > 0 and map.rows > 0
+  claim result.columns == 2 * map.columns - 1 and result.rows == 2 * map.rows - 1
+
+  // Up to the middle, each value is the correlation at its shift. The rest mirror those.
+  claim every at in 0..=result.values.size / 2 {
+    identical(
+      result.values[at],
+      shifted(
+        map,
+        map,
+        at % result.columns - (map.columns - 1),
+        at / result.columns - (map.rows - 1),
+      ),
+    ) and identical(result.values[result.values.size - 1 - at], result.values[at])
+  }
 
   (columns, rows) = (2 * map.columns - 1, 2 * map.rows - 1)
   var values = List<F64?>.filled(columns * rows, none)
 
   // Opposite shifts pair up the same places, so each answer is used twice.
-  for at in 0..=values.size / 2 {
+  for at in 0..values.size / 2 + 1 {
+    invariant values.size == columns * rows
+    invariant every done in 0..at {
+      identical(
+        values[done],
+        shifted(map, map, done % columns - columns / 2, done / columns - rows / 2),
+      ) and identical(values[values.size - 1 - done], values[done])
+    }
+
     values[at] = shifted(map, map, at % columns - columns / 2, at / columns - rows / 2)
     values[values.size - 1 - at] = values[at]
   }

@@ -36,12 +36,12 @@ test "a ripple beside a strong field correlates well, but little of the map repe
   expect is_about(repeated_share(with_field, 8, 0), 0.25 / 66.5)
 }
 
-// The textbook's formula, over every place at which both copies have a rate.
-fn plain_correlation(map: Field, right: Int, up: Int) -> F64? {
+// The textbook's formula, over every place at which both maps have a rate.
+fn plain_correlation(map: Field, other: Field, right: Int, up: Int) -> F64? {
   var pairs = List<(F64, F64)>()
   for row in 0..map.rows {
     for column in 0..map.columns {
-      if map.at(column, row) is some(a) and map.at(column + right, row + up) is some(b) {
+      if map.at(column, row) is some(a) and other.at(column + right, row + up) is some(b) {
         pairs.push((a, b))
       }
     }
@@ -62,10 +62,19 @@ test "every shift agrees with the plain formula, with blanks left out" (seed: u3
   for up in -6..=6 {
     for right in -8..=8 {
       value = found.at(8 + right, 6 + up)
-      match plain_correlation(map, right, up) {
+      match plain_correlation(map, map, right, up) {
         some(expected) => expect is_about(value, expected)
         none => expect value is none
       }
     }
   }
+}
+
+test "two different maps match as the plain formula says" (seed: u32) {
+  var rng = random.new(seed)
+  first = field_of(9, 7, (_, _) => if rng.chance(0.1) { none } else { rng.float() * 20.0 })
+  second =
+    field_of(9, 7, (column, _) => if rng.chance(0.1) { none } else { rng.float() + F64(column) })
+  expected = plain_correlation(first, second, 0, 0) else panic("most places have both rates")
+  expect is_about(between(first, second), expected)
 }

@@ -36,17 +36,25 @@ const min_repeated_share = 0.15
 
 // `map` was made from `spike_count` spikes, and `correlogram` is its autocorrelogram.
 pub fn find(map: Field, correlogram: Field, spike_count: Int, box: Arena) -> Lattice? {
+  // A grid has passed these tests of its strength, which a NaN doesn't.
+  claim if result is some(found) {
+    found.peaks.size == 3
+      and found.height >= 0.3
+      and found.gridness >= 0.3
+      and every peak in found.peaks { correlation.repeated_share(map, peak.right, peak.up) >= 0.15 }
+  }
+
   shifts = Shifts { correlogram, step_x: box.place_width(), step_y: box.place_height() }
   peaks = copy shifts.peaks().first_items(3)
   if peaks.size < 3 or not is_hexagon(peaks) { return none }
 
   height = peaks.sum(peak => peak.height) / 3.0
-  if height < min_mean_peak_height { return none }
+  if not (height >= min_mean_peak_height) { return none }
   if not peaks.all(peak => peak.repeats_fields_of(map)) { return none }
 
   spacing = peaks.sum(peak => peak.distance()) / 3.0
   gridness = try shifts.gridness(spacing)
-  if gridness < min_gridness { return none }
+  if not (gridness >= min_gridness) { return none }
   margin = chance_error(spacing, height, spike_count, box)
   Lattice { spacing, orientation: orientation(peaks), gridness, height, margin, peaks }
 }
