@@ -2,6 +2,7 @@
 import ./analysis { Analysis }
 import ./correlation
 import ./lattice { Lattice }
+import ./span { Span }
 
 // `stretch` is the percentage by which the spacing grew, and `turn` is in degrees counterclockwise.
 pub data Change { stretch: F64, turn: F64 }
@@ -31,12 +32,64 @@ pub const min_likeness = 0.5
 // By chance, two maps of one grid can match this much worse than either matches its own next field.
 const likeness_margin = 0.25
 
+pub spec fn are_apart(a: Span, b: Span) -> Bool { a.end <= b.start or b.end <= a.start }
+
+spec fn is_change(change: Change, before: Lattice, after: Lattice) -> Bool {
+  identical(change.stretch, 100.0 * (after.spacing / before.spacing - 1.0))
+    and identical(
+      change.turn,
+      (after.orientation - before.orientation + 30.0).floor_mod(60.0) - 30.0,
+    )
+}
+
+spec fn is_same_shape(change: Change) -> Bool {
+  -8.0 <= change.stretch <= 8.0 and -5.0 <= change.turn <= 5.0
+}
+
+// The change that's given is the one between the two grids. The pattern holds just when that's
+// within 8% and 5°, and the maps correlate by 0.5. No other verdict says the opposite of its own
+// numbers.
+spec fn is_fair(verdict: Verdict, before: Lattice, after: Lattice, likeness: F64?) -> Bool {
+  (:holds(change) | :displaced(change) | :reshaped(change) | :unclear(change)) =
+    verdict else return false
+  is_change(change, before, after)
+    and (verdict is :holds(_)) == (is_same_shape(change) and likeness is some(r) and r >= 0.5)
+    and (if verdict is :displaced(_) { is_same_shape(change) })
+    and (if verdict is :reshaped(_) { not is_same_shape(change) })
+}
+
 pub fn compare(pinned: Analysis, current: Analysis) -> Comparison {
   // A change in spacing is only given if both windows have a spacing, and they share no time.
   claim (result.verdict is :holds(_) | :displaced(_) | :reshaped(_) | :unclear(_))
     == (pinned.estimate is :grid(_)
       and current.estimate is :grid(_)
-      and (pinned.window.end <= current.window.start or current.window.end <= pinned.window.start))
+      and are_apart(pinned.window, current.window))
+  claim if are_apart(pinned.window, current.window)
+      and pinned.estimate is :grid(before)
+      and current.estimate is :grid(after) {
+    is_fair(result.verdict, before, after, result.likeness)
+  }
+
+  // The match is that of the two smoothed maps, if they can be compared at all.
+  claim if are_apart(pinned.window, current.window)
+      and pinned.estimate is not :too_little_visited
+      and current.estimate is not :too_little_visited {
+    identical(result.likeness, correlation.between(pinned.smoothed_rates, current.smoothed_rates))
+  } else {
+    result.likeness is none and result.verdict is :overlapping | :too_little_visited
+  }
+
+  claim if result.verdict is :only_pinned_has_grid {
+    pinned.estimate is :grid(_) and current.estimate is :no_grid
+  }
+
+  claim if result.verdict is :only_current_has_grid {
+    pinned.estimate is :no_grid and current.estimate is :grid(_)
+  }
+
+  claim if result.verdict is :neither_has_grid {
+    pinned.estimate is :no_grid and current.estimate is :no_grid
+  }
 
   if pinned.window.overlap(current.window) > 0 { return Comparison { verdict: :overlapping } }
   if pinned.estimate is :too_little_visited or current.estimate is :too_little_visited {
@@ -55,15 +108,17 @@ pub fn compare(pinned: Analysis, current: Analysis) -> Comparison {
 }
 
 fn judge(before: Lattice, after: Lattice, likeness: F64?) -> Verdict {
+  claim is_fair(result, before, after, likeness)
+
   change = Change {
     stretch: 100.0 * (after.spacing / before.spacing - 1.0),
     turn: lattice.turn(before.orientation, after.orientation),
   }
 
-  is_same_shape = change.stretch.abs() <= max_stretch and change.turn.abs() <= max_turn
-  if is_same_shape and likeness is some(r) and r >= min_likeness { return :holds(change) }
+  keeps_shape = change.stretch.abs() <= max_stretch and change.turn.abs() <= max_turn
+  if keeps_shape and likeness is some(r) and r >= min_likeness { return :holds(change) }
   if not is_beyond_chance(before, after, change, likeness) { return :unclear(change) }
-  if is_same_shape { :displaced(change) } else { :reshaped(change) }
+  if keeps_shape { :displaced(change) } else { :reshaped(change) }
 }
 
 // Returns whether any of the three measures misses its limit, and differs more than by chance.
@@ -76,4 +131,13 @@ fn is_beyond_chance(before: Lattice, after: Lattice, change: Change, likeness: F
   change.stretch.abs() > max(max_stretch, stretch_margin)
     or change.turn.abs() > max(max_turn, turn_margin)
     or (likeness is some(r) and r < min(min_likeness, lowest_likeness))
+}
+
+// Whatever the limits are tuned to, nobody is told that the pattern holds when the spacing has
+// changed by a tenth.
+pub proof fn holding_grids_are_alike(before: Lattice, after: Lattice, likeness: F64?) {
+  require 0.001 <= before.spacing <= 1e6 and 0.001 <= after.spacing <= 1e6
+  claim if judge(before, after, likeness) is :holds(_) {
+    0.9 * before.spacing < after.spacing < 1.1 * before.spacing
+  }
 }

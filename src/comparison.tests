@@ -2,7 +2,7 @@ import ./analysis { Method }
 import ./arena { Point }
 import ./fixtures { bumps, recording_of, recording_with }
 import ./generator { Cell, Plan }
-import ./span { Span, minute, second }
+import ./span { minute, second }
 
 const early = Span { start: 0, end: 5 * minute }
 const late = Span { start: 25 * minute, end: 30 * minute }
@@ -112,6 +112,16 @@ test "clear grids hold within 8%, 5° and a match of 0.5, in either direction" {
   expect judge(before, grid_of(each(45.95, 54.05), 58.0), 1.0) is :reshaped(_)
   expect judge(before, grid_of(50.0, each(52.9, 3.1)), 1.0) is :reshaped(_)
   expect judge(before, before, 0.49) is :displaced(_)
+}
+
+test "two orientations hold just when they're within 5° on a circle of 60°" {
+  for before in 0..60 {
+    for after in 0..60 {
+      apart = (before - after).abs()
+      verdict = judge(grid_of(40.0, F64(before)), grid_of(40.0, F64(after)), 1.0)
+      expect (verdict is :holds(_)) == (apart <= 5 or apart >= 55)
+    }
+  }
 }
 
 test "a difference that's within the two grids' margins is unclear" {
