@@ -81,7 +81,13 @@ pub fn Analysis.of(recorded: Recording, window: Span, method: Method) -> Analysi
 }
 
 // Returns whether enough of the box was visited to say anything about a pattern.
-pub fn Method.accepts(self, counted: Tally) -> Bool { coverage(counted) >= @min_coverage }
+pub fn Method.accepts(self, counted: Tally) -> Bool {
+  claim result
+    == (100 * counted.time.by_place.count(time => time > 0)
+      >= @min_coverage * counted.time.by_place.size)
+
+  coverage(counted) >= @min_coverage
+}
 
 // The percentage of places that were visited. It's rounded down, so that a window that's refused
 // never seems to have enough.

@@ -23,6 +23,11 @@ pub type App {
     identical(pin.analysis, Analysis.of(@recorded.value, pin.analysis.window, @method))
   }
 
+  // Nor is the Match row left over from another pin.
+  claim if @pinned is some(pin) {
+    identical(pin.likenesses, survey.likenesses(@recorded.value, pin.analysis, @method))
+  }
+
 pub fn App.new(take recorded: Recording, method: Method) -> App {
   window = recorded.session.window_at(recorded.session.start, first_length)
   current = Analysis.of(recorded, window, method)
@@ -40,7 +45,10 @@ pub type Move =
   | shorten
 
 pub fn App.move(edit self, move: Move) {
+  // Only the current window changes, and it goes where the move says.
   claim identical(@pinned, old @pinned)
+  claim identical(@recorded, old @recorded) and identical(@method, old @method)
+  claim @current.window == moved(old @current.window, move, @recorded.session)
 
   window = moved(@current.window, move, @recorded.session)
   if window != @current.window { @current = Analysis.of(@recorded.value, window, @method) }

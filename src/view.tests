@@ -128,6 +128,25 @@ test "the timeline shows both windows, and the match away from the pin" {
   expect lines.any(line => line.starts_with("Match  {" ".repeat(27)}") and line.char_count() == 80)
 }
 
+fn line_after(keys: Str, label: Str) -> Text {
+  screen_after(keys, :turning).lines().first_where(line => line.starts_with(label)) else ""
+}
+
+test "the Match row is the latest pin's, wherever the window is and however long" {
+  expect line_after(each("pG", "pL--", "Gpgp"), "Match") == line_after("p", "Match")
+  expect line_after("pGp", "Match") == line_after("Gp", "Match")
+  expect line_after("Gp", "Match") != line_after("p", "Match")
+  expect line_after("pu", "Match") == ""
+}
+
+test "each window's numbers are shown under its own name" {
+  (early, late) = (screen_after("", :turning).lines(), screen_after("G", :turning).lines())
+  both = screen_after("pG", :turning).lines()
+  expect early[15].starts_with("Window 0:00") and early[16] != late[16]
+  expect both[15..17] == late[15..17]
+  expect both[17] == early[15].replace("Window", "Pinned") and both[18] == early[16]
+}
+
 // Returns the screen after so many beats of playing.
 fn played(edit session: ui.Session, edit viewer: Viewer, beats: Int) -> Text {
   for _ in 0..beats {
