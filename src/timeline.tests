@@ -24,6 +24,12 @@ test "a bar's height is its likeness, and there's none where nothing was compare
     == "██  ▅▅▁▁"
 }
 
+test "a bar is green if the maps match well enough to hold" {
+  var frame = Frame.new((2, 1))
+  draw_likenesses(edit frame, [0.5, 0.49])
+  expect frame.runs()[0].map(run => run.style.color) == [:green, :yellow]
+}
+
 test "times are counted from the session's start, and left out if they'd collide" {
   long = Span { start: span.hour, end: span.hour + 20 * span.minute }
   expect line_of(40, (edit frame) => draw_times(edit frame, long))

@@ -120,6 +120,13 @@ test "the maps that f shows are the ones that were pinned" {
 test "a tall screen shows both windows' maps" {
   screen = screen_after("pG", size: (80, 40))
   expect screen.contains("Window: path") and screen.contains("Pinned: path")
+  flipped = screen_after("pGf", size: (80, 40))
+  expect row_with(flipped, "Window: path") == row_with(screen, "Pinned: path")
+  expect row_with(flipped, "Pinned: path") == row_with(screen, "Window: path")
+}
+
+fn row_with(screen: Str, text: Str) -> Int? {
+  screen.lines().find_where(line => line.contains(text))
 }
 
 test "the timeline shows both windows, and the match away from the pin" {

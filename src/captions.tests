@@ -1,0 +1,24 @@
+import ./fixtures { recording_of }
+import ./generator { Plan }
+
+test "a grid's numbers each go with their own name" {
+  recorded = recording_of(Plan { cell: :steady, length: 5 * span.minute, seed: 1 })
+  shown = Analysis.of(recorded, recorded.session, Method {})
+  :grid(found) = shown.estimate else panic("it's a grid cell")
+  visited = shown.counted.time.by_place.count(time => time > 0) / 4
+  expect pattern(shown, Method {}).split_text(" · ").list() == [
+    "{visited}% visited",
+    "spacing {found.spacing.to_fixed(1)} cm",
+    "orientation {found.orientation.to_fixed(1)}°",
+    "gridness {found.gridness.to_fixed(2)}",
+  ]
+}
+
+test "a verdict's numbers each go with their own name" {
+  compared = Comparison {
+    verdict: :reshaped(Change { stretch: 12.34, turn: -6.78 }),
+    likeness: 0.256,
+  }
+
+  expect verdict(compared) == "The grid has changed: spacing +12.3% · turn -6.8° · map match 0.26"
+}

@@ -1,0 +1,60 @@
+// With no colors and a cell for each value, a picture can be read back and checked cell by cell.
+import ./analysis { Method }
+import ./fixtures { recording_of }
+import ./generator { Plan }
+import ./span { Span, minute }
+
+const plain = Look { name: "Window", style: Style {}, has_color: false, shows_raw_rates: false }
+const window = Span { start: 2 * minute, end: 6 * minute }
+
+fn recorded() -> Recording {
+  recording_of(Plan { cell: :steady, length: 8 * minute, seed: 1 })
+}
+
+fn analyzed() -> Analysis { Analysis.of(recorded(), window, Method {}) }
+
+// Returns the characters inside the frame, from the bottom row up.
+fn cells(panel: Frame) -> List<List<Char>> {
+  lines = panel.text().lines()[1..panel.rows - 1].reversed()
+  lines.map(line => copy line.char_list()[1..panel.columns - 1])
+}
+
+// The five shades divide the scale evenly.
+fn shade(value: F64?, low: F64, high: F64) -> Char {
+  level = ((value else return ' ') - low) / (high - low)
+  ['·', '░', '▒', '▓', '█'][(5.0 * level).floor().to_int_clamped(0, 4)]
+}
+
+test "each place is drawn at its own rate, raw or smoothed, or left blank" {
+  (shown, is_raw) = (analyzed(), each(false, true))
+  map = if is_raw { shown.raw_rates } else { shown.smoothed_rates }
+  peak = map.peak() else panic("the rat moved")
+  drawn = cells(rate_panel((20, 20), shown, Look { ..plain, shows_raw_rates: is_raw }))
+  expect map.values.has(none)
+  for place, rate in map.values {
+    expect drawn[place / 20][place % 20] == shade(rate, 0.0, peak)
+  }
+}
+
+test "each shift is drawn at its own correlation, with a + on the six peaks" {
+  shown = analyzed()
+  :grid(found) = shown.estimate else panic("it's a grid cell")
+  marks = found.peaks.flat_map(peak => [(peak.right, peak.up), (-peak.right, -peak.up)])
+  drawn = cells(correlogram_panel((39, 39), recorded().box, shown, plain))
+  for at, value in shown.correlogram.values {
+    (column, row) = (at % 39, at / 39)
+    expected = if marks.has((column - 19, row - 19)) { '+' } else { shade(value, -0.5, 1.0) }
+    expect drawn[row][column] == expected
+  }
+}
+
+test "the path and the time spent moving are the window's" {
+  shown = analyzed()
+  panel = path_panel((20, 10), recorded(), shown, plain)
+  var picture = Frame.new((20, 10))
+  path_plot.draw(edit picture, recorded(), window)
+  expect cells(panel) == cells(framed(picture, "", Style {}))
+
+  moving = window.length() - shown.counted.time.still - shown.counted.time.lost
+  expect panel.text().contains(" moving {span.clock(moving)} ")
+}
