@@ -40,6 +40,19 @@ test "a faint ripple under one strong field isn't the cell's grid" {
   expect find_in(meter_box(20), p => bump(p, center, 7.0) + ripple * bumps(p, 65.0, 10.0)) is none
 }
 
+fn peak_toward(degrees: F64, distance: F64 = 40.0) -> Peak {
+  angle = degrees.to_radians()
+  offset = Point { x: distance * angle.cos(), y: distance * angle.sin() }
+  Peak { offset, right: 0, up: 0, height: 1.0 }
+}
+
+test "peaks make a hexagon if they're 45° to 75° apart, and within 1.4 times as far" {
+  (first, second) = (peak_toward(0.0), peak_toward(60.0))
+  expect is_hexagon([first, second, peak_toward(each(106.0, 134.0), 55.0)])
+  expect not is_hexagon([first, second, peak_toward(each(104.0, 136.0))])
+  expect not is_hexagon([first, second, peak_toward(120.0, 57.0)])
+}
+
 test "a box of one place has no grid" { expect find_in(meter_box(1), _ => 1.0) is none }
 
 test "a turn takes the short way round" {

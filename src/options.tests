@@ -1,7 +1,11 @@
 // These tests run the real main on a simulated machine, to see what it makes of its command line.
 import extra/tui
 import server/scenarios { CommandResult, HostProcess, becomes_true, run_command, start_command }
+import ./analysis { Analysis }
+import ./captions
+import ./fixtures { meter_box }
 import ./main
+import ./recording { Recording }
 
 // The rat runs for a second, rests for half of one, and is then lost.
 const walk = "time,x,y\n100,-20,0\n100.5,-10,0\n101,0,0\n101.5,0,0\n102,,\n"
@@ -55,6 +59,27 @@ test "a recording is generated as asked" with scenarios {
   with_files(() => {
     expect_to_show("--cell fading --minutes 2", "A generated cell that slowly fades")
     expect_to_show("--minutes 2 --seed 5", "Window 0:00–2:00")
+  })
+}
+
+fn expect_to_match(arguments: Str, plan: Plan, min_speed: F64, method: Method) {
+  made = generator.generate(plan, meter_box(20))
+  recorded = Recording.new(meter_box(20), made.samples, made.spike_times, min_speed)
+  expected = Analysis.of(recorded, recorded.session, method)
+  expect_to_show(arguments, captions.spikes(expected))
+  expect_to_show(arguments, captions.pattern(expected, method))
+}
+
+test "each option reaches the generated recording and its analysis" with scenarios {
+  with_files(() => {
+    usual = Plan { cell: :turning, length: 4 * span.minute, seed: 1 }
+    expect_to_match("--minutes 4", usual, 2.5, Method { smoothing: 4.0, min_coverage: 70 })
+    expect_to_match(
+      "--minutes 4 --cell steady --seed 3 --min-speed 12 --smoothing 6",
+      Plan { ..usual, cell: :steady, seed: 3 },
+      12.0,
+      Method { smoothing: 6.0 },
+    )
   })
 }
 
