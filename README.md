@@ -3,7 +3,7 @@
 A terminal viewer that shows whether a grid cell's firing pattern holds over a long recording. Slide a window along the session, and it redraws the animal's path, the firing rate at each place and that map's autocorrelogram. It estimates the grid's spacing and orientation, and compares the window with one that you've pinned.
 
 ## Running it
-Build it with `stet build`, which writes tmp/main. It needs a terminal of about 80 by 24 or more, and from 34 rows it shows the pinned maps too.
+Build it with `stet build`, which writes tmp/main. It needs a terminal of about 80 by 24 or more, and from 34 rows it shows the pinned maps too. A map that has too little room for all its values says "reduced", as the autocorrelogram does below about 128 by 40.
 
     tmp/main                                     # a generated hour, whose grid turns halfway through
     tmp/main --cell stretching --minutes 90
@@ -40,17 +40,23 @@ spikes.txt has one firing time on each line, in any order, and may begin with th
 
 ## What's proved
 These hold for what the program works out. Drawing it and printing it are only tested.
-- Every spike in a window is counted once: in its place, as still or as lost tracking. So is every moment, and a spike is treated just as its moment is. Telling moving from still and lost, and finding a position's place, are only tested.
-- A place's raw rate is its spikes divided by the time spent moving there. The smoothed rates' values are only tested.
+- Every spike in a window is counted once: in its place, as still or as lost tracking. So is every moment, each under its own heading, and a spike is treated just as its moment is. Tracking is lost next to a missing position, and across a gap of over half a second. The other reasons for lost tracking, telling moving from still, and finding a position's place are only tested.
+- A place's raw rate is its spikes divided by the time spent moving there. Its smoothed rate is the window's blurred spikes divided by its blurred time, with the same bell curve for both.
 - A place's rate, raw or smoothed, is blank exactly when no time was spent moving there.
-- There's no spacing when fewer places were visited than `--min-coverage` asks for. A change in spacing is only given if both windows have one and don't overlap.
+- A window's autocorrelogram is made from its smoothed rates, with each shift in its place, and its grid is the one that was found in those two maps. The correlation's formula, and finding and measuring the grid, are only tested.
+- There's no spacing when fewer places were visited than `--min-coverage` asks for.
+- A change in spacing and orientation is given exactly when both windows have a grid and don't overlap, and it's the change from the pinned grid to the current one. "The pattern holds" exactly when that's within 8% and 5°, and the two smoothed maps correlate by at least 0.5. "The grid has changed" is only said outside the 8% or the 5°, and "Same shape, out of line" only inside both. Choosing between those and "Too noisy to tell" is only tested.
+- The Match row belongs to the pin that it's shown with. Each of its values is the map match that a window of the pin's length would show at that time, and is blank if the two overlap or either visited too little.
 - The window stays inside the session, and sliding keeps its length. Its maps and numbers are never left over from another window, and moving it doesn't change the pinned one.
 
 ## What's only tested
-- **The spacing and the orientation.** On generated cells with spacings of 30 to 60 cm, five minutes in a 1 m box give them to 8% and 3°. There are also tests on ideal maps, and on files from a separate generator. No real animal's recording has been tried.
-- **That noise isn't taken for a grid.** It sometimes is: a cell that fires at random gets a spacing in up to one window in a hundred. There's no shuffle test of significance.
-- The correlations, against the textbook formula, and the verdicts and the Match row, on cells that hold, turn, shift, stretch and fade.
-- Reading the files and the options, the keys and the screen.
+The figures are for generated cells, five-minute windows, a 1 m box and the default options. The tests try a sample of such cells, and the figures also take in a larger sweep that was run once. No real animal's recording has been tried, and there's no shuffle test of significance.
+- **The spacing and the orientation.** For a cell that peaks at 16 Hz, with a spacing of 30 to 60 cm, they're within 8% and 3°. At 3 Hz, the spacing is within about 8% in 19 windows of 20. With uneven fields or more stray spikes, it can be a quarter off. There are also tests on ideal maps, and on files from a separate generator.
+- **That a cell with no grid gets no spacing.** It sometimes does. A cell that fires at random gets one in up to one window in a hundred, and a cell with one or two round fields in up to one in two hundred. With three or four fields it's about one in twenty, since three that happen to lie in an even triangle look like a grid.
+- **That a steady grid isn't said to have changed.** At 3 Hz or less, that or "out of line" is said in up to one comparison in a hundred. Such a cell is often "Too noisy to tell", and its Match row may be yellow. Its grid may also be missed in one of the two windows, so that only the other is said to have one. Longer windows help with all of these.
+- **That a real change is reported,** on cells that turn, shift, stretch and fade. A 45 cm grid at 3 Hz has to change by about 17% or 10° to be told from chance.
+- The correlations, against the textbook formula, and still and lost time, against a plain version of the rules.
+- Reading the files and the options, the keys and the screen. The two maps are read back cell by cell.
 
 Indexes and sums that aren't proved to be in range are checked as the program runs.
 
