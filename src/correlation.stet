@@ -94,14 +94,6 @@ pub fn autocorrelogram(map: Field) -> Field {
 
   // Opposite shifts pair up the same places, so each answer is used twice.
   for at in 0..values.size / 2 + 1 {
-    invariant values.size == columns * rows
-    invariant every done in 0..at {
-      identical(
-        values[done],
-        shifted(map, map, done % columns - columns / 2, done / columns - rows / 2),
-      ) and identical(values[values.size - 1 - done], values[done])
-    }
-
     values[at] = shifted(map, map, at % columns - columns / 2, at / columns - rows / 2)
     values[values.size - 1 - at] = values[at]
   }

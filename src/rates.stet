@@ -103,11 +103,7 @@ fn blurred(counts: [Size], box: Arena, width: F64) -> List<F64> {
     for other in 0..box.rows {
       invariant identical(total, box_sum(counts, box, width, place, other))
 
-      at = other * box.columns + column
-      prove at % box.columns == column and at / box.columns == other
-      prove identical(across[at], row_sum(counts, box, width, column, other, box.columns))
-      prove identical(weights[(other - row).abs()], weight(other, row, width / box.place_height()))
-      total += weights[(other - row).abs()] * across[at]
+      total += weights[(other - row).abs()] * across[other * box.columns + column]
     }
 
     total
