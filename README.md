@@ -3,7 +3,7 @@
 A terminal viewer that shows whether a grid cell's firing pattern holds over a long recording. Slide a window along the session, and it redraws the animal's path, the firing rate at each place and that map's autocorrelogram. It estimates the grid's spacing and orientation, and compares the window with one that you've pinned.
 
 ## Running it
-Build it with `stet build`, which writes tmp/main. It needs a terminal of about 80 by 24 or more, and from 34 rows it shows the pinned maps too. A map that has too little room for all its values says "reduced", as the autocorrelogram does below about 128 by 40.
+Build it with `stet build`, which writes tmp/main. It needs a terminal of about 80 by 24 or more, and from 34 rows it shows the pinned maps too. A map that has too little room for all its values says "reduced", as the autocorrelogram does below 128 by 32 with the default options.
 
     tmp/main                                     # a generated hour, whose grid turns halfway through
     tmp/main --cell stretching --minutes 90
