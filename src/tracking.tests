@@ -52,6 +52,11 @@ test "jitter isn't movement" {
   expect letters(along(xs, 20)) == "s".repeat(99)
 }
 
+test "jitter isn't movement between two dropped frames either" {
+  xs = List.filled_by(100, at => [some(10.0), some(10.4), none][at % 3])
+  expect letters(along(xs, 20)) == "sll".repeat(33)
+}
+
 test "a start from rest is seen within a quarter of a second" {
   xs = List.filled_by(21, at => some(10.0 + 3.0 * F64(max(at - 10, 0))))
   expect letters(along(xs, 100)) == "s".repeat(8) + "m".repeat(12)
