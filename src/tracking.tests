@@ -1,4 +1,4 @@
-import random
+import random { Rng }
 import ./fixtures { meter_box }
 
 // Samples along the middle of the box, with this many milliseconds between them.
@@ -60,6 +60,44 @@ test "jitter isn't movement between two dropped frames either" {
 test "a start from rest is seen within a quarter of a second" {
   xs = List.filled_by(21, at => some(10.0 + 3.0 * F64(max(at - 10, 0))))
   expect letters(along(xs, 100)) == "s".repeat(8) + "m".repeat(12)
+}
+
+// Four seconds at 50 samples a second. The tracker keeps failing for up to `max_frames` at a time:
+// it gives no position, one beyond the wall at x = 0, or a reflection at the top of the box.
+fn badly_tracked(seed: u32, max_frames: Int, position: fn(F64, edit Rng) -> Point) -> List<Sample> {
+  var rng = random.new(seed), samples = List<Sample>(), fault = 0, frames_left = 0
+  chance_of_fault = 0.3 * rng.float()
+  for time in 0..4 * second by 20_000 {
+    point = position(span.seconds(time), edit rng)
+    if frames_left > 0 {
+      frames_left -= 1
+      faults: [Point?] = [none, Point { ..point, x: -0.1 }, Point { ..point, y: point.y + 45.0 }]
+      samples.push(Sample { time, point: faults[fault] })
+    } else {
+      samples.push(Sample { time, point })
+      if rng.chance(chance_of_fault) {
+        (fault, frames_left) = (rng.below(3), 1 + rng.below(max_frames))
+      }
+    }
+  }
+
+  samples
+}
+
+test "however tracking fails, a resting animal is never moving" (seed: u32) {
+  samples = badly_tracked(seed, each(1, 5, 40), (_, edit rng) => {
+    Point { x: 0.3 * rng.float(), y: 50.0 + 0.4 * rng.float() }
+  })
+
+  expect letters(samples).has('s') and not letters(samples).has('m')
+}
+
+test "a walking animal is never still for a failed frame, even in whole centimeters" (seed: u32) {
+  samples = badly_tracked(seed, 1, (seconds, edit _rng) => {
+    Point { x: 0.0, y: (5.0 + 10.0 * seconds).round() }
+  })
+
+  expect letters(samples).has('m') and not letters(samples).has('s')
 }
 
 // The rules in NOTES.md, worked out afresh for one pair of samples.
