@@ -21,7 +21,8 @@
 - Between two samples, the animal is taken to be halfway between them.
 - Tracking is lost between two samples if either has no position or is outside the box, if they're more than 0.5 s apart, or if they're further apart than 10 cm plus 2 m/s allows.
 - The screen warns if more than 5% of the positions are outside the box.
-- The animal is still below `--min-speed`, measured from 0.25 s before to 0.25 s after. A place where it was only ever still is unvisited. The path shows it there, but not those spikes.
+- The animal is still below `--min-speed`, measured from 0.25 s before to 0.25 s after. That reaches past lost tracking, to positions within 10 cm of the last tracked one. A glimpse that's shorter than 0.25 s is taken to have lasted that long, so it's still unless the animal is fast.
+- A place where the animal was only ever still is unvisited. The path shows it there, but not those spikes.
 - The session runs from the first sample or spike to the last, and the screen counts time from its start. Spikes before the first sample, or from the last one on, are lost tracking.
 - A window includes its start and not its end. It begins 5 minutes long, and ranges from 10 s to the whole session. A change of length keeps its start if there's room.
 - Places are stretched a little to fill the box exactly. A side has at most 128, since the autocorrelogram's work grows as the fourth power of that.

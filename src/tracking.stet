@@ -41,7 +41,7 @@ pub fn activities(samples: [Sample], box: Arena, min_speed: F64) -> List<Activit
 
   spots = List.filled_by(samples.size - 1, at => spot_between(samples[at], samples[at + 1], box))
 
-  // Speed is measured between these two samples, which never have lost tracking between them.
+  // These are the furthest samples within reach that have no lost tracking between them.
   var before = 0, after = 0, found = List<Activity>()
   for at, tracked in spots {
     spot = tracked else {
@@ -58,8 +58,9 @@ pub fn activities(samples: [Sample], box: Arena, min_speed: F64) -> List<Activit
       after += 1
     }
 
-    is_still = speed(samples[before], samples[after]) < min_speed
-    found.push(if is_still { :still(spot) } else { :moving(spot) })
+    first = past_lost_tracking(samples, before, -1, samples[at].time)
+    last = past_lost_tracking(samples, after, 1, samples[at + 1].time)
+    found.push(if speed(first, last) < min_speed { :still(spot) } else { :moving(spot) })
   }
 
   found
@@ -79,9 +80,24 @@ fn spot_between(from: Sample, to: Sample, box: Arena) -> Spot? {
   (try box.spot(start)).halfway_to(try box.spot(end))
 }
 
+// Goes on from the end of an unbroken stretch, and returns the furthest sample within reach of
+// `time` that has the animal near where it was. So a dropped frame doesn't cut a measure of speed
+// short, and a reflection doesn't get into it.
+fn past_lost_tracking(samples: [Sample], end: Int, direction: Int, time: Time) -> Sample {
+  last_seen = samples[end].point else panic("the stretch was tracked")
+  var furthest = end, at = end + direction
+  while samples.get(at) is some(sample) and (sample.time - time).abs() <= speed_reach {
+    if sample.point is some(point) and point.distance(last_seen) <= jump_leeway { furthest = at }
+    at += direction
+  }
+
+  samples[furthest]
+}
+
+// An animal that was only glimpsed has to get as far as it would in `speed_reach`.
 fn speed(from: Sample, to: Sample) -> F64 {
-  (some(start), some(end)) = (from.point, to.point) else panic("both samples were tracked")
-  start.distance(end) / span.seconds(to.time - from.time)
+  (some(start), some(end)) = (from.point, to.point) else panic("both samples have a position")
+  start.distance(end) / span.seconds(max(to.time - from.time, speed_reach))
 }
 
 // How many of the positions that the tracker gave are outside the box. If many are, the box's size

@@ -43,8 +43,9 @@ test "a jump to a reflection is lost tracking, and doesn't make a resting animal
   expect letters(along([10.0, 10.0, 10.0, 80.0, 10.0, 10.0, 10.0], 20)) == "ssllss"
 }
 
-test "a change of place while tracking was lost isn't speed" {
-  expect letters(along([10.0, 10.0, none, 15.0, 15.0], 20)) == "slls"
+test "a jump while tracking was lost isn't speed, but a step is" {
+  expect letters(along([10.0, 10.0, none, 20.1, 20.1], 20)) == "slls"
+  expect letters(along([10.0, 10.0, none, 15.0, 15.0], 20)) == "mllm"
 }
 
 test "jitter isn't movement" {
@@ -116,9 +117,17 @@ fn plain_letter(samples: [Sample], at: Int) -> Text {
     last += 1
   }
 
-  (some(a), some(b)) = (samples[first].point, samples[last].point) else panic("both were tracked")
-  seconds = F64(samples[last].time - samples[first].time) / 1e6
+  (some(from), some(to)) = (
+    samples.first_where(s => s.time >= samples[at].time - 250_000 and is_near(s, samples[first])),
+    samples.last_where(s => s.time <= samples[at + 1].time + 250_000 and is_near(s, samples[last])),
+  ) else panic("a sample is near itself")
+  (some(a), some(b)) = (from.point, to.point) else panic("both have a position")
+  seconds = max(F64(to.time - from.time) / 1e6, 0.25)
   if (a.x - b.x).hypot(a.y - b.y) / seconds < 2.5 { "s" } else { "m" }
+}
+
+fn is_near(one: Sample, other: Sample) -> Bool {
+  one.point is some(a) and other.point is some(b) and (a.x - b.x).hypot(a.y - b.y) <= 10.0
 }
 
 fn is_plainly_tracked(from: Sample, to: Sample) -> Bool {
