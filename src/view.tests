@@ -3,6 +3,7 @@ import ./analysis { Method }
 import ./arena
 import ./fixtures { recording_of }
 import ./generator { Cell, Plan }
+import ./recording { Recording }
 import ./span
 
 fn viewer_of(cell: Cell) -> Viewer {
@@ -110,6 +111,24 @@ test "on a small screen, f flips to the pinned maps until the window moves" {
   expect not screen_after("pG").contains("Pinned: path")
   expect screen_after("pGf").contains("Pinned: path")
   expect screen_after(each("pGff", "pGfh", "pGfu", "fp")).contains("Window: path")
+}
+
+// Returns the screen after these keys are typed, for a minute in a box of this size.
+fn screen_for_box(width: F64, height: F64, keys: Str, size: (Int, Int) = (80, 24)) -> Text {
+  box = arena.Arena.divided(arena.Point { x: 0.0, y: 0.0 }, width, height, 5.0)
+    else panic("the sides are in range")
+  made = generator.generate(Plan { cell: :steady, length: span.minute, seed: 1 }, box)
+  recorded = Recording.new(box, made.samples, made.spike_times, 2.5)
+  var viewer = Viewer { app: App.new(recorded, Method {}), title: "A test" }
+  var session = ui.Session.new(size)
+  session.send_keys(keys)
+  render(edit session, edit viewer).text()
+}
+
+test "a tall box's maps say that they're the pinned ones, raw and reduced, and give their scale" {
+  screen = screen_for_box(60.0, 180.0, "p-fr")
+  expect screen.contains("Pinned: path") and screen.contains("Raw rate, reduced")
+  expect screen.contains(" Hz ")
 }
 
 test "the maps that f shows are the ones that were pinned" {
