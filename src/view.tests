@@ -131,6 +131,25 @@ test "a tall box's maps say that they're the pinned ones, raw and reduced, and g
   expect screen.contains(" Hz ")
 }
 
+test "the maps are fully labeled for a box of any shape, on a screen of 80 by 24 or more" {
+  (across, along, is_raw) = (each(1, 6, 10, 20, 36), each(1, 6, 10, 20, 36), each(false, true))
+  size = each((80, 24), (80, 34), (160, 26))
+  screen =
+    screen_for_box(5.0 * F64(across), 5.0 * F64(along), if is_raw { "p-fr" } else { "p-f" }, size)
+  lines = screen.lines()
+  top = row_with(screen, "Pinned: path") else panic("the maps aren't named")
+  bottom = lines[top..].find_where(line => line.contains(" moving ")) else panic("there's no time")
+  (titles, legends) = (lines[top], lines[top + bottom])
+  expect titles.contains(if is_raw { " Raw" } else { " Rate" }) and titles.contains(" Autocorr")
+  expect legends.contains(" Hz ") and legends.contains(" ≤-0.5 ")
+
+  // Each map is said to be reduced just if it has more values than pixels.
+  (pixels_across, pixels_along) =
+    (lines[top + 1].split_text("│").list()[1].char_count(), 2 * (bottom - 1))
+  maps = [(across, along), (2 * across - 1, 2 * along - 1)]
+  expect titles.count("reduced") == maps.count(((x, y)) => x > pixels_across or y > pixels_along)
+}
+
 test "the maps that f shows are the ones that were pinned" {
   expect screen_after("pGf").lines()[3..12] == screen_after("").lines()[3..12]
   expect screen_after("pG").lines()[3..12] != screen_after("").lines()[3..12]
