@@ -14,10 +14,15 @@ pub data Look { name: Str, style: Style, has_color: Bool, shows_raw_rates: Bool 
 
 const gap = 1
 
+// A panel this wide has room for every label that it needs, such as "Autocorr., reduced".
+const labeled_width = 22
+
+fn max_panel_width(columns: Int) -> Int { (columns - 2 * gap) / 3 }
+
 // Returns the columns and rows of the largest pictures that fit in so many, with their frames.
 // They have the box's shape, given that a cell is twice as tall as it's wide.
 pub fn picture_size(box: Arena, columns: Int, rows: Int) -> (Int, Int) {
-  (max_columns, max_rows) = ((columns - 2 * gap) / 3 - 2, rows - 2)
+  (max_columns, max_rows) = (max_panel_width(columns) - 2, rows - 2)
   if max_columns < 1 or max_rows < 1 { return (0, 0) }
   columns_per_row = 2.0 * (box.width / box.height)
   height = (F64(max_columns) / columns_per_row).floor().to_int_clamped(1, max_rows)
@@ -33,20 +38,27 @@ pub fn draw(
   shown: Analysis,
   look: Look,
 ) {
-  stride = size.0 + 2 + gap
+  width = max(size.0 + 2, min(labeled_width, max_panel_width(frame.columns)))
+  stride = width + gap
   left = (frame.columns - 3 * stride + gap) / 2
   panels = [
-    path_panel(size, recorded, shown, look),
-    rate_panel(size, shown, look),
-    correlogram_panel(size, recorded.box, shown, look),
+    path_panel(size, width, recorded, shown, look),
+    rate_panel(size, width, shown, look),
+    correlogram_panel(size, width, recorded.box, shown, look),
   ]
   for at, panel in panels { frame.put_frame(left + at * stride, top, panel) }
 }
 
-fn path_panel(size: (Int, Int), recorded: Recording, shown: Analysis, look: Look) -> Frame {
+fn path_panel(
+  size: (Int, Int),
+  width: Int,
+  recorded: Recording,
+  shown: Analysis,
+  look: Look,
+) -> Frame {
   var picture = Frame.new(size)
   path_plot.draw(edit picture, recorded, shown.window)
-  var panel = framed(picture, "{look.name}: path", look.style)
+  var panel = framed(picture, width, "{look.name}: path", look.style)
   put_in_border(
     edit panel,
     panel.rows - 1,
@@ -56,20 +68,26 @@ fn path_panel(size: (Int, Int), recorded: Recording, shown: Analysis, look: Look
   panel
 }
 
-fn rate_panel(size: (Int, Int), shown: Analysis, look: Look) -> Frame {
+fn rate_panel(size: (Int, Int), width: Int, shown: Analysis, look: Look) -> Frame {
   map = if look.shows_raw_rates { shown.raw_rates } else { shown.smoothed_rates }
   var picture = Frame.new(size)
   (name, short_name) = if look.shows_raw_rates { ("Raw rate", "Raw") } else { ("Rate", "Rate") }
-  title = title_of(name, short_name, picture, map, look)
-  peak = map.peak() else return framed(picture, title, look.style)
+  title = title_of(name, short_name, width, picture, map, look)
+  peak = map.peak() else return framed(picture, width, title, look.style)
 
   heat_map.draw(edit picture, map, Scale { low: 0.0, high: peak, has_color: look.has_color })
-  var panel = framed(picture, title, look.style)
+  var panel = framed(picture, width, title, look.style)
   put_legend(edit panel, "0", "{peak.to_fixed(1)} Hz", look.has_color)
   panel
 }
 
-fn correlogram_panel(size: (Int, Int), box: Arena, shown: Analysis, look: Look) -> Frame {
+fn correlogram_panel(
+  size: (Int, Int),
+  width: Int,
+  box: Arena,
+  shown: Analysis,
+  look: Look,
+) -> Frame {
   var picture = Frame.new(size)
   scale = Scale { low: -0.5, high: 1.0, has_color: look.has_color }
   heat_map.draw(edit picture, shown.correlogram, scale)
@@ -77,19 +95,26 @@ fn correlogram_panel(size: (Int, Int), box: Arena, shown: Analysis, look: Look) 
     for peak in found.peaks { mark_peak(edit picture, peak, box, scale) }
   }
 
-  title = title_of("Autocorrelogram", "Autocorr.", picture, shown.correlogram, look)
-  var panel = framed(picture, title, look.style)
+  title = title_of("Autocorrelogram", "Autocorr.", width, picture, shown.correlogram, look)
+  var panel = framed(picture, width, title, look.style)
   put_legend(edit panel, "≤{scale.low}", "{scale.high}", look.has_color)
   panel
 }
 
 // A small picture may skip an unvisited place or a peak, so it mustn't pass for the whole map. In a
-// narrow frame, the name makes way for the warning.
-fn title_of(name: Str, short_name: Str, picture: Frame, map: Field, look: Look) -> Text {
+// narrow panel, the name makes way for the warning.
+fn title_of(
+  name: Str,
+  short_name: Str,
+  width: Int,
+  picture: Frame,
+  map: Field,
+  look: Look,
+) -> Text {
   if heat_map.fits(picture, map, look.has_color) { return name }
   for label in [name, short_name] {
     title = "{label}, reduced"
-    if fits_in_border(title, picture.columns + 2) { return title }
+    if fits_in_border(title, width) { return title }
   }
 
   "reduced"
@@ -112,17 +137,22 @@ fn mark_peak(edit picture: Frame, peak: Peak, box: Arena, scale: Scale) {
   }
 }
 
-fn framed(picture: Frame, title: Str, style: Style) -> Frame {
-  var panel = Frame.new((picture.columns + 2, picture.rows + 2))
-  line = "─".repeat(picture.columns)
-  panel.put(0, 0, "┌{line}┐", style)
+// The sides are the box's walls, so they stay next to the picture, where a margin would look
+// unvisited. The top and the bottom run on past them to the panel's width, to hold the labels.
+fn framed(picture: Frame, width: Int, title: Str, style: Style) -> Frame {
+  var panel = Frame.new((width, picture.rows + 2))
+  left = (width - picture.columns - 2) / 2
+  right = left + picture.columns + 1
+  line = "─".repeat(width - 2)
+  has_corners = width == picture.columns + 2
+  panel.put(0, 0, if has_corners { "┌{line}┐" } else { "─{line}─" }, style)
+  panel.put(0, picture.rows + 1, if has_corners { "└{line}┘" } else { "─{line}─" }, style)
   for row in 1..=picture.rows {
-    panel.put(0, row, "│", style)
-    panel.put(picture.columns + 1, row, "│", style)
+    panel.put(left, row, "│", style)
+    panel.put(right, row, "│", style)
   }
 
-  panel.put(0, picture.rows + 1, "└{line}┘", style)
-  panel.put_frame(1, 1, picture)
+  panel.put_frame(left + 1, 1, picture)
   put_in_border(edit panel, 0, title, Style { ..style, bold: true })
   panel
 }

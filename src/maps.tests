@@ -29,7 +29,7 @@ test "each place is drawn at its own rate, raw or smoothed, or left blank" {
   (shown, is_raw) = (analyzed(), each(false, true))
   map = if is_raw { shown.raw_rates } else { shown.smoothed_rates }
   peak = map.peak() else panic("the rat moved")
-  drawn = cells(rate_panel((20, 20), shown, Look { ..plain, shows_raw_rates: is_raw }))
+  drawn = cells(rate_panel((20, 20), 22, shown, Look { ..plain, shows_raw_rates: is_raw }))
   expect map.values.has(none)
   for place, rate in map.values {
     expect drawn[place / 20][place % 20] == shade(rate, 0.0, peak)
@@ -40,7 +40,7 @@ test "each shift is drawn at its own correlation, with a + on the six peaks" {
   shown = analyzed()
   :grid(found) = shown.estimate else panic("it's a grid cell")
   marks = found.peaks.flat_map(peak => [(peak.right, peak.up), (-peak.right, -peak.up)])
-  drawn = cells(correlogram_panel((39, 39), recorded().box, shown, plain))
+  drawn = cells(correlogram_panel((39, 39), 41, recorded().box, shown, plain))
   for at, value in shown.correlogram.values {
     (column, row) = (at % 39, at / 39)
     expected = if marks.has((column - 19, row - 19)) { '+' } else { shade(value, -0.5, 1.0) }
@@ -50,10 +50,10 @@ test "each shift is drawn at its own correlation, with a + on the six peaks" {
 
 test "the path and the time spent moving are the window's" {
   shown = analyzed()
-  panel = path_panel((20, 10), recorded(), shown, plain)
+  panel = path_panel((20, 10), 22, recorded(), shown, plain)
   var picture = Frame.new((20, 10))
   path_plot.draw(edit picture, recorded(), window)
-  expect cells(panel) == cells(framed(picture, "", Style {}))
+  expect cells(panel) == cells(framed(picture, 22, "", Style {}))
 
   moving = window.length() - shown.counted.time.still - shown.counted.time.lost
   expect panel.text().contains(" moving {span.clock(moving)} ")

@@ -251,8 +251,9 @@ test "any keys can be pressed on a screen of any size" (
 test "a rate map that's too small to show every place says so" {
   expect screen_after("", size: (80, 22)).contains("┌ Rate ─")
   expect screen_after("", size: (80, 21)).contains("Rate, reduced")
-  expect screen_after("r", size: (80, 21)).contains("Raw, reduced")
-  expect screen_after("", size: (80, 17)).count("┌ reduced ─") == 2
+  expect screen_after("r", size: (80, 21)).contains("Raw rate, reduced")
+  expect screen_after("r", size: (50, 24)).contains("Raw, reduced")
+  expect screen_after("", size: (44, 24)).count("┌ reduced ─") == 2
 }
 
 test "an autocorrelogram that's too small to show every shift says so" {
