@@ -2,6 +2,7 @@ import ./analysis { Method }
 import ./arena { Point }
 import ./fixtures { bumps, recording_of, recording_with }
 import ./generator { Cell, Plan }
+import ./recording { Recording }
 import ./span { minute, second }
 
 const early = Span { start: 0, end: 5 * minute }
@@ -39,6 +40,29 @@ test "a window with no grid is told apart from one that has changed" {
   expect compared(:patternless).verdict == :neither_has_grid
 }
 
+fn says_grid_came_or_went(verdict: Verdict) -> Bool {
+  verdict is :only_pinned_has_grid | :only_current_has_grid
+}
+
+test "a steady grid that's missed in one window isn't said to have come or gone" {
+  // A 70 cm grid barely fits in the box.
+  recorded = recording_of(Plan { cell: :steady, length: 30 * minute, seed: 1, spacing: 70.0 })
+  windows = five_minute_windows(recorded)
+  (some(found), some(missed)) = (
+    windows.first_where(window => window.estimate is :grid(_)),
+    windows.first_where(window => window.estimate is :no_grid),
+  ) else panic("it's found in some windows and not in others")
+  expect compare(found, missed).likeness is some(r) and r > 0.8
+  expect not says_grid_came_or_went(compare(found, missed).verdict)
+  expect not says_grid_came_or_went(compare(missed, found).verdict)
+}
+
+fn five_minute_windows(recorded: Recording) -> List<Analysis> {
+  List.filled_by(6, at => {
+    Analysis.of(recorded, recorded.session.window_at(5 * at * minute, 5 * minute), Method {})
+  })
+}
+
 test "windows that share any time aren't compared, and ones that only touch are" {
   next = Span { start: early.end, end: 10 * minute }
   expect compared(:steady, early, Span { ..next, start: early.end - 1 })
@@ -60,10 +84,7 @@ fn verdicts_on_weak_grids(spacing: F64) -> List<Verdict> {
       0.1 + 3.0 * bumps(point, spacing, 2.0 * F64(seed))
     })
 
-    windows = List.filled_by(6, at => {
-      Analysis.of(recorded, recorded.session.window_at(5 * at * minute, 5 * minute), Method {})
-    })
-
+    windows = five_minute_windows(recorded)
     for at, current in windows {
       for pinned in windows[..at] { verdicts.push(compare(pinned, current).verdict) }
     }
