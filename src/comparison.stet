@@ -87,6 +87,11 @@ pub fn compare(pinned: Analysis, current: Analysis) -> Comparison {
     pinned.estimate is :no_grid and current.estimate is :grid(_)
   }
 
+  // Nobody is told that a grid has come or gone while the two maps match.
+  claim if result.likeness is some(r) and r >= 0.5 {
+    result.verdict is not :only_pinned_has_grid | :only_current_has_grid
+  }
+
   claim if result.verdict is :neither_has_grid {
     pinned.estimate is :no_grid and current.estimate is :no_grid
   }

@@ -76,12 +76,12 @@ test "nothing is said if either window saw too little of the box" {
   expect compared(:steady, late, brief) == Comparison { verdict: :too_little_visited }
 }
 
-// Compares each two of six five-minute windows, for each of 30 cells that peak at 3 Hz.
-fn verdicts_on_weak_grids(spacing: F64) -> List<Verdict> {
+// Compares each two of six five-minute windows, for each of 30 cells that peak at so many Hz.
+fn verdicts_on_weak_grids(spacing: F64, peak: F64 = 3.0) -> List<Verdict> {
   var verdicts = List<Verdict>()
   for seed in 0..30 {
     recorded = recording_with(30 * minute, seed, (point, _) => {
-      0.1 + 3.0 * bumps(point, spacing, 2.0 * F64(seed))
+      0.1 + peak * bumps(point, spacing, 2.0 * F64(seed))
     })
 
     windows = five_minute_windows(recorded)
@@ -99,6 +99,13 @@ test "a weak grid that's steady is said to have changed or shifted at most twice
   verdicts = verdicts_on_weak_grids(spacing)
   expect verdicts.count(verdict => verdict is :reshaped(_) | :displaced(_)) <= 2
   expect 100 * verdicts.count(verdict => verdict is :holds(_)) >= min_percent_holding * 450
+}
+
+test "a steady grid that's hard to find is said to have come or gone at most 9 times in 450" {
+  set_time_limit(120s)
+  (spacing, peak) = each((30.0, 2.0), (60.0, 2.0), (80.0, 3.0))
+  expect verdicts_on_weak_grids(spacing, peak).count(verdict => says_grid_came_or_went(verdict))
+    <= 9
 }
 
 // The cell is a 45 cm grid that peaks at 3 Hz, and after five minutes it has the `later` shape.
