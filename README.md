@@ -46,6 +46,7 @@ These hold for what the program works out. Drawing it and printing it are only t
 - A window's autocorrelogram is made from its smoothed rates, with each shift in its place, and its grid is the one that was found in those two maps. The correlation's formula, and finding and measuring the grid, are only tested.
 - There's no spacing when fewer places were visited than `--min-coverage` asks for.
 - A change in spacing and orientation is given exactly when both windows have a grid and don't overlap, and it's the change from the pinned grid to the current one. "The pattern holds" exactly when that's within 8% and 5°, and the two smoothed maps correlate by at least 0.5. "The grid has changed" is only said outside the 8% or the 5°, and "Same shape, out of line" only inside both. Choosing between those and "Too noisy to tell" is only tested.
+- A grid is only said to have come or gone if it was found in just that window, and never while the maps correlate by 0.5 or more. Below that, choosing between it and "Can't tell" is only tested.
 - The Match row belongs to the pin that it's shown with. Each of its values is the map match that a window of the pin's length would show at that time, and is blank if the two overlap or either visited too little.
 - The window stays inside the session, and sliding keeps its length. Its maps and numbers are never left over from another window, and moving it doesn't change the pinned one.
 
@@ -53,7 +54,7 @@ These hold for what the program works out. Drawing it and printing it are only t
 The figures are for generated cells, five-minute windows, a 1 m box and the default options. The tests try a sample of such cells, and the figures also take in a larger sweep that was run once. No real animal's recording has been tried, and there's no shuffle test of significance.
 - **The spacing and the orientation.** For a cell that peaks at 16 Hz, with a spacing of 30 to 60 cm, they're within 8% and 3°. At 3 Hz, the spacing is within about 8% in 19 windows of 20. With uneven fields or more stray spikes, it can be a quarter off. There are also tests on ideal maps, and on files from a separate generator.
 - **That a cell with no grid gets no spacing.** It sometimes does. A cell that fires at random gets one in up to one window in a hundred, and a cell with one or two round fields in up to one in two hundred. With three or four fields it's about one in twenty, since three that happen to lie in an even triangle look like a grid.
-- **That a steady grid isn't said to have changed.** At 3 Hz or less, that or "out of line" is said in up to one comparison in a hundred. Such a cell is often "Too noisy to tell", and its Match row may be yellow. Its grid may also be missed in one of the two windows, so that only the other is said to have one. Longer windows help with all of these.
+- **That a steady grid isn't said to have changed.** At 3 Hz or less, that or "out of line" is said in up to one comparison in a hundred. Such a cell is often "Too noisy to tell", and its Match row may be yellow. Its grid may also be missed in one of the two windows, as may a wide one, and the result is then "Can't tell". Longer windows help with all of these.
 - **That a real change is reported,** on cells that turn, shift, stretch and fade. A 45 cm grid at 3 Hz has to change by about 17% or 10° to be told from chance.
 - The correlations, against the textbook formula, and still and lost time, against a plain version of the rules.
 - Reading the files and the options, the keys and the screen. The two maps are read back cell by cell.

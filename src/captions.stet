@@ -42,6 +42,7 @@ pub fn verdict(compared: Comparison) -> Text {
     :unclear(change) => "Too noisy to tell: {difference(change)}"
     :only_pinned_has_grid => "Only the pinned window has a grid"
     :only_current_has_grid => "This window has a grid, but the pinned one has none"
+    :found_in_one => "Can't tell: a grid was found in only one window"
     :neither_has_grid => "Neither window has a grid"
   }
 

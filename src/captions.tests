@@ -22,3 +22,6 @@ test "a verdict's numbers each go with their own name" {
 
   expect verdict(compared) == "The grid has changed: spacing +12.3% · turn -6.8° · map match 0.26"
 }
+
+expect verdict(Comparison { verdict: :found_in_one, likeness: 0.9 })
+  == "Can't tell: a grid was found in only one window · map match 0.90"

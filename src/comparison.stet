@@ -19,6 +19,9 @@ pub type Verdict =
   | unclear(Change)
   | only_pinned_has_grid
   | only_current_has_grid
+  // Only one window's grid was found, but the maps are so alike that the other's may have been
+  // missed.
+  | found_in_one
   | neither_has_grid
 
 // `likeness` is the correlation of the two rate maps, over the places that both windows visited.
@@ -92,6 +95,10 @@ pub fn compare(pinned: Analysis, current: Analysis) -> Comparison {
     result.verdict is not :only_pinned_has_grid | :only_current_has_grid
   }
 
+  claim if result.verdict is :found_in_one {
+    (pinned.estimate is :grid(_)) != (current.estimate is :grid(_))
+  }
+
   claim if result.verdict is :neither_has_grid {
     pinned.estimate is :no_grid and current.estimate is :no_grid
   }
@@ -104,6 +111,8 @@ pub fn compare(pinned: Analysis, current: Analysis) -> Comparison {
   likeness = correlation.between(pinned.smoothed_rates, current.smoothed_rates)
   verdict: Verdict = match (pinned.estimate, current.estimate) {
     (:grid(before), :grid(after)) => judge(before, after, likeness)
+    (:grid(found), _) if could_be_missed(found, likeness) => :found_in_one
+    (_, :grid(found)) if could_be_missed(found, likeness) => :found_in_one
     (:grid(_), _) => :only_pinned_has_grid
     (_, :grid(_)) => :only_current_has_grid
     else => :neither_has_grid
@@ -132,10 +141,20 @@ fn is_beyond_chance(before: Lattice, after: Lattice, change: Change, likeness: F
 
   // Chance moves a peak sideways as far as it does outward, and 1% sideways is 0.01 radians.
   turn_margin = (stretch_margin / 100.0).to_degrees()
-  lowest_likeness = min(before.height, after.height) - likeness_margin
   change.stretch.abs() > max(max_stretch, stretch_margin)
     or change.turn.abs() > max(max_turn, turn_margin)
-    or (likeness is some(r) and r < min(min_likeness, lowest_likeness))
+    or (likeness is some(r) and is_too_unlike(r, min(before.height, after.height)))
+}
+
+// Returns whether the other map is as like this grid's as a second map of it could be. A cell that
+// has fallen silent has no likeness.
+fn could_be_missed(found: Lattice, likeness: F64?) -> Bool {
+  likeness is some(r) and not is_too_unlike(r, found.height)
+}
+
+// Returns whether two maps miss the limit, and match worse than two of a grid of this height would.
+fn is_too_unlike(likeness: F64, height: F64) -> Bool {
+  likeness < min_likeness and likeness < height - likeness_margin
 }
 
 // Whatever the limits are tuned to, nobody is told that the pattern holds when the spacing has

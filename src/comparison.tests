@@ -40,10 +40,6 @@ test "a window with no grid is told apart from one that has changed" {
   expect compared(:patternless).verdict == :neither_has_grid
 }
 
-fn says_grid_came_or_went(verdict: Verdict) -> Bool {
-  verdict is :only_pinned_has_grid | :only_current_has_grid
-}
-
 test "a steady grid that's missed in one window isn't said to have come or gone" {
   // A 70 cm grid barely fits in the box.
   recorded = recording_of(Plan { cell: :steady, length: 30 * minute, seed: 1, spacing: 70.0 })
@@ -53,8 +49,8 @@ test "a steady grid that's missed in one window isn't said to have come or gone"
     windows.first_where(window => window.estimate is :no_grid),
   ) else panic("it's found in some windows and not in others")
   expect compare(found, missed).likeness is some(r) and r > 0.8
-  expect not says_grid_came_or_went(compare(found, missed).verdict)
-  expect not says_grid_came_or_went(compare(missed, found).verdict)
+  expect compare(found, missed).verdict == :found_in_one
+  expect compare(missed, found).verdict == :found_in_one
 }
 
 fn five_minute_windows(recorded: Recording) -> List<Analysis> {
@@ -104,7 +100,8 @@ test "a weak grid that's steady is said to have changed or shifted at most twice
 test "a steady grid that's hard to find is said to have come or gone at most 9 times in 450" {
   set_time_limit(120s)
   (spacing, peak) = each((30.0, 2.0), (60.0, 2.0), (80.0, 3.0))
-  expect verdicts_on_weak_grids(spacing, peak).count(verdict => says_grid_came_or_went(verdict))
+  expect verdicts_on_weak_grids(spacing, peak)
+      .count(verdict => verdict is :only_pinned_has_grid | :only_current_has_grid)
     <= 9
 }
 
@@ -128,6 +125,19 @@ test "a weak grid that turns by 20°, stretches by a third or shifts by 20 cm is
     seed,
     p => bumps(Point { ..p, x: p.x + 20.0 }, 45.0, 10.0),
   ) is :displaced(_) | :reshaped(_)
+}
+
+test "a weak grid that gives way to random firing is still said to have gone" {
+  expect verdict_on_weak_change(each(0..10), _ => 0.2) == :only_pinned_has_grid
+}
+
+test "a grid that falls silent is said to have gone" {
+  recorded = recording_with(30 * minute, 1, (point, time) => {
+    if time < early.end { 10.0 * bumps(point, 45.0, 10.0) } else { 0.0 }
+  })
+
+  expect compare(Analysis.of(recorded, early, Method {}), Analysis.of(recorded, late, Method {}))
+    == Comparison { verdict: :only_pinned_has_grid }
 }
 
 fn grid_of(spacing: F64, orientation: F64, margin: F64 = 3.0, height: F64 = 0.9) -> Lattice {
@@ -162,4 +172,11 @@ test "a difference that's within the two grids' margins is unclear" {
   expect judge(before, grid_of(50.0, 20.0), 0.34) is :displaced(_)
   expect judge(before, grid_of(57.4, 28.5, margin: 12.0), 0.34) is :reshaped(_)
   expect judge(before, before, none) is :unclear(_)
+}
+
+test "a grid could have been missed down to a match of 0.5, or 0.25 below its peaks' height" {
+  expect could_be_missed(grid_of(50.0, 20.0), 0.5)
+    and not could_be_missed(grid_of(50.0, 20.0), 0.49)
+  weak = grid_of(50.0, 20.0, height: 0.6)
+  expect could_be_missed(weak, 0.36) and not could_be_missed(weak, 0.34)
 }

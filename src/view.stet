@@ -213,7 +213,7 @@ fn verdict_style(verdict: Verdict) -> Style {
       color: :yellow,
       bold: true,
     }
-    :unclear(_) | :overlapping | :too_little_visited | :neither_has_grid => Style {}
+    :unclear(_) | :found_in_one | :overlapping | :too_little_visited | :neither_has_grid => Style {}
   }
 }
 
