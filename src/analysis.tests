@@ -123,3 +123,9 @@ test "a silent cell has rates of zero, and no grid" {
   found = Analysis.of(recorded, recorded.session, Method {})
   expect found.smoothed_rates.peak() == 0.0 and found.estimate == :no_grid
 }
+
+test "three stray spikes aren't given a spacing" {
+  recorded = recording_with(5 * minute, 25, (_, _) => 0.015)
+  found = Analysis.of(recorded, minutes(0, 5), Method {})
+  expect found.counted.spikes.mapped() == 3 and found.estimate is not :grid(_)
+}
