@@ -30,8 +30,8 @@ test "a cell that fires at random gets a spacing in at most one window in a hund
 }
 
 // Counts the windows that get a spacing, out of six from each of 100 cells. Each cell has so many
-// round fields, anywhere in the box, that peak at 10 Hz.
-fn spacings_in_600_windows(field_count: Int) -> Int {
+// round fields, anywhere in the box. The rates are in Hz.
+fn spacings_in_600_windows(field_count: Int, peak: F64 = 10.0, background: F64 = 0.1) -> Int {
   var grids = 0, rng = random.new(field_count)
   for seed in 0..100 {
     centers = List.filled_by(field_count, _ => Point {
@@ -40,7 +40,7 @@ fn spacings_in_600_windows(field_count: Int) -> Int {
     })
 
     recorded = recording_with(30 * minute, seed, (point, _) => {
-      0.1 + 10.0 * centers.sum(center => bump(point, center, 7.0))
+      background + peak * centers.sum(center => bump(point, center, 7.0))
     })
 
     for start in 0..30 by 5 {
@@ -61,6 +61,12 @@ test "a cell with one round field gets a spacing in at most one window in two hu
 test "a cell with two round fields gets a spacing in at most one window in two hundred" {
   set_time_limit(120s)
   expect spacings_in_600_windows(2) <= 3
+}
+
+test "a quiet cell with no grid gets a spacing in at most one window in two hundred" {
+  set_time_limit(120s)
+  (field_count, peak, background) = each((0, 0.0, 0.02), (2, 3.0, 0.1))
+  expect spacings_in_600_windows(field_count, peak, background) <= 3
 }
 
 // Three fields that happen to lie in an even triangle are just what a wide grid would show.
