@@ -2,6 +2,7 @@
 
 ## Open questions
 - **How little of the box is too little?** The spec gives no number. It's under 70% of the places, unless `--min-coverage` says otherwise.
+- **How few spikes are too few for a spacing?** The spec sets no limit, but three stray spikes can look like a grid. It's under 100 mapped spikes. That also refuses a real grid that peaks at 1 Hz, until the window is about ten minutes long. A lower limit would allow those, and more false ones.
 - **Which files do real recordings come in?** The spec names no format, so the program reads plain text, in seconds and centimeters.
 - **Does "a pinned earlier one" mean earlier in the session?** It's taken to mean pinned earlier, so the window may slide to either side of it.
 - **Do three fields in an even triangle count as a grid?** They're all that a wide grid shows in a small box, so they get a spacing. So does about one window in twenty of a cell with three or four scattered fields. Asking for more fields would refuse wide grids too.

@@ -44,7 +44,7 @@ These hold for what the program works out. Drawing it and printing it are only t
 - A place's raw rate is its spikes divided by the time spent moving there. Its smoothed rate is the window's blurred spikes divided by its blurred time, with the same bell curve for both.
 - A place's rate, raw or smoothed, is blank exactly when no time was spent moving there.
 - A window's autocorrelogram is made from its smoothed rates, with each shift in its place, and its grid is the one that was found in those two maps. The correlation's formula, and finding and measuring the grid, are only tested.
-- There's no spacing when fewer places were visited than `--min-coverage` asks for.
+- There's no spacing when fewer places were visited than `--min-coverage` asks for, or fewer than 100 spikes were mapped.
 - A change in spacing and orientation is given exactly when both windows have a grid and don't overlap, and it's the change from the pinned grid to the current one. "The pattern holds" exactly when that's within 8% and 5°, and the two smoothed maps correlate by at least 0.5. "The grid has changed" is only said outside the 8% or the 5°, and "Same shape, out of line" only inside both. Choosing between those and "Too noisy to tell" is only tested.
 - A grid is only said to have come or gone if it was found in just that window, and never while the maps correlate by 0.5 or more. Below that, choosing between it and "Can't tell" is only tested.
 - The Match row belongs to the pin that it's shown with. Each of its values is the map match that a window of the pin's length would show at that time, and is blank if the two overlap or either visited too little.

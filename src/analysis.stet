@@ -11,13 +11,16 @@ pub type Percent = Int where 1 <= it <= 100
 
 pub const usual_min_coverage = 70
 
+// A handful of spikes makes a few sharp fields, and those can lie like a grid's by chance.
+pub const min_spikes = 100
+
 // `smoothing` is in centimeters, and `min_coverage` is the share of places that a spacing needs.
 pub data Method {
   smoothing: F64 = rates.usual_smoothing,
   min_coverage: Percent = usual_min_coverage,
 }
 
-pub type Estimate = too_little_visited | no_grid | grid(Lattice)
+pub type Estimate = too_little_visited | too_few_spikes | no_grid | grid(Lattice)
 
 pub type Analysis {
   pub readonly window: Span,
@@ -64,11 +67,18 @@ pub fn Analysis.of(recorded: Recording, window: Span, method: Method) -> Analysi
     == (100 * result.counted.time.by_place.count(time => time > 0)
       < method.min_coverage * recorded.box.columns * recorded.box.rows)
 
+  // Nor is there one from under 100 spikes, and otherwise a grid is looked for.
+  claim if result.estimate is not :too_little_visited {
+    (result.estimate is :too_few_spikes) == (result.counted.spikes.by_place.sum() < 100)
+  }
+
   counted = Tally.of(recorded, window)
   smoothed_rates = rates.smoothed(counted, recorded.box, method.smoothing)
   correlogram = correlation.autocorrelogram(smoothed_rates)
   estimate: Estimate = if not method.accepts(counted) {
     :too_little_visited
+  } else if counted.spikes.mapped() < min_spikes {
+    :too_few_spikes
   } else if lattice.find(smoothed_rates, correlogram, counted.spikes.mapped(), recorded.box)
       is some(found) {
     :grid(found)

@@ -55,7 +55,9 @@ fn spacings_in_600_windows(field_count: Int, peak: F64 = 10.0, background: F64 =
 
 test "a cell with one round field gets a spacing in at most one window in two hundred" {
   set_time_limit(120s)
-  expect spacings_in_600_windows(1) <= 3
+
+  // At 10 Hz, half of the windows have too few spikes for a grid to be looked for.
+  expect spacings_in_600_windows(1, peak: each(10.0, 20.0)) <= 3
 }
 
 test "a cell with two round fields gets a spacing in at most one window in two hundred" {
@@ -127,11 +129,11 @@ test "a silent cell has rates of zero, and no grid" {
   made = generator.generate(Plan { cell: :steady, length: 5 * minute, seed: 1 }, meter_box(20))
   recorded = Recording.new(meter_box(20), made.samples, [], tracking.usual_min_speed)
   found = Analysis.of(recorded, recorded.session, Method {})
-  expect found.smoothed_rates.peak() == 0.0 and found.estimate == :no_grid
+  expect found.smoothed_rates.peak() == 0.0 and found.estimate == :too_few_spikes
 }
 
 test "three stray spikes aren't given a spacing" {
   recorded = recording_with(5 * minute, 25, (_, _) => 0.015)
   found = Analysis.of(recorded, minutes(0, 5), Method {})
-  expect found.counted.spikes.mapped() == 3 and found.estimate is not :grid(_)
+  expect found.counted.spikes.mapped() == 3 and found.estimate == :too_few_spikes
 }

@@ -18,6 +18,7 @@ pub fn spikes(shown: Analysis) -> Text {
 pub fn pattern(shown: Analysis, method: Method) -> Text {
   finding = match shown.estimate {
     :too_little_visited => "no spacing: that needs {method.min_coverage}% of the box"
+    :too_few_spikes => "no spacing: that needs {analysis.min_spikes} mapped spikes"
     :no_grid => "no spacing: no grid was found"
     :grid(found) =>
       "spacing {found.spacing.to_fixed(1)} cm · orientation {orientation(found.orientation)} · "
@@ -36,6 +37,7 @@ pub fn verdict(compared: Comparison) -> Text {
   finding = match compared.verdict {
     :overlapping => "Slide clear of the pinned window to compare with it"
     :too_little_visited => "Can't compare: too little of the box was visited"
+    :too_few_spikes => "Can't tell: there are too few spikes to find a grid"
     :holds(change) => "The pattern holds: {difference(change)}"
     :displaced(change) => "Same shape, out of line: {difference(change)}"
     :reshaped(change) => "The grid has changed: {difference(change)}"

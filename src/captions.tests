@@ -23,5 +23,11 @@ test "a verdict's numbers each go with their own name" {
   expect verdict(compared) == "The grid has changed: spacing +12.3% · turn -6.8° · map match 0.26"
 }
 
+test "a window with too few spikes says so" {
+  recorded = fixtures.recording_with(5 * span.minute, 1, (_, _) => 0.1)
+  expect pattern(Analysis.of(recorded, recorded.session, Method {}), Method {})
+    .ends_with("no spacing: that needs 100 mapped spikes")
+}
+
 expect verdict(Comparison { verdict: :found_in_one, likeness: 0.9 })
   == "Can't tell: a grid was found in only one window · map match 0.90"

@@ -11,6 +11,8 @@ pub type Verdict =
   // Windows that share spikes would match whatever the cell did.
   | overlapping
   | too_little_visited
+  // No grid was found, but in at least one window there were too few spikes to look for it.
+  | too_few_spikes
   | holds(Change)
   // The spacing and the orientation are the same, but the maps don't line up.
   | displaced(Change)
@@ -83,11 +85,11 @@ pub fn compare(pinned: Analysis, current: Analysis) -> Comparison {
   }
 
   claim if result.verdict is :only_pinned_has_grid {
-    pinned.estimate is :grid(_) and current.estimate is :no_grid
+    pinned.estimate is :grid(_) and current.estimate is :no_grid | :too_few_spikes
   }
 
   claim if result.verdict is :only_current_has_grid {
-    pinned.estimate is :no_grid and current.estimate is :grid(_)
+    pinned.estimate is :no_grid | :too_few_spikes and current.estimate is :grid(_)
   }
 
   // Nobody is told that a grid has come or gone while the two maps match.
@@ -115,7 +117,8 @@ pub fn compare(pinned: Analysis, current: Analysis) -> Comparison {
     (_, :grid(found)) if could_be_missed(found, likeness) => :found_in_one
     (:grid(_), _) => :only_pinned_has_grid
     (_, :grid(_)) => :only_current_has_grid
-    else => :neither_has_grid
+    (:no_grid, :no_grid) => :neither_has_grid
+    else => :too_few_spikes
   }
 
   Comparison { verdict, likeness }

@@ -128,7 +128,15 @@ test "a weak grid that turns by 20°, stretches by a third or shifts by 20 cm is
 }
 
 test "a weak grid that gives way to random firing is still said to have gone" {
-  expect verdict_on_weak_change(each(0..10), _ => 0.2) == :only_pinned_has_grid
+  rate = each(0.2, 0.6)
+  expect verdict_on_weak_change(each(0..10), _ => rate) == :only_pinned_has_grid
+}
+
+test "a grid that's too quiet to look for isn't said to be absent" {
+  recorded = recording_with(30 * minute, 1, (point, _) => bumps(point, 45.0, 10.0))
+  (pinned, current) =
+    (Analysis.of(recorded, early, Method {}), Analysis.of(recorded, late, Method {}))
+  expect compare(pinned, current).verdict == :too_few_spikes
 }
 
 test "a grid that falls silent is said to have gone" {

@@ -213,7 +213,12 @@ fn verdict_style(verdict: Verdict) -> Style {
       color: :yellow,
       bold: true,
     }
-    :unclear(_) | :found_in_one | :overlapping | :too_little_visited | :neither_has_grid => Style {}
+    :unclear(_)
+      | :found_in_one
+      | :too_few_spikes
+      | :overlapping
+      | :too_little_visited
+      | :neither_has_grid => Style {}
   }
 }
 
