@@ -40,6 +40,14 @@ test "a mistake in the positions is refused with its line" {
   expect read_positions("time,x,y\n0,1,2\n1,1") fails csv.ParseError { line: 3, .. }
 }
 
+test "a column that's named twice is refused, however it's spelled" {
+  header = each("time,X,Y,x,y", "time,x,y, x, y", "Time,x,y,time,heading")
+  expect read_positions("{header}\n0,310,220,1,2\n1,320,230,3,4\n") fails csv.ParseError {
+    line: 1,
+    kind: :duplicate_column,
+  }
+}
+
 test "spikes are read one to a line, with repeats and in any order" {
   expect read_spikes("{each("", "time\n", "\u{feff}\"Time\"\r\n")}0.5\n\n 0.25\r\n0.5")
     == [500_000, 250_000, 500_000]
