@@ -28,6 +28,7 @@
 - A window includes its start and not its end. It begins 5 minutes long, and ranges from 10 s to the whole session. A change of length keeps its start if there's room.
 - Places are stretched a little to fill the box exactly. A side has at most 128, since the autocorrelogram's work grows as the fourth power of that.
 - Times are rounded to microseconds, and have to be within 4 billion seconds of 0. A generated recording is at most a day long.
+- Columns are named without regard to case or surrounding spaces, and a header that then repeats a name is refused.
 - A line that can't be read, or a position whose time isn't later than the last, stops the program with exit code 1 and the line's number. A wrong option exits with 2.
 - The autocorrelogram, the estimates and the comparison use the smoothed rates, even while raw ones are shown. A correlation needs 20 pairs of visited places.
 - A grid needs its six nearest peaks to be 45° to 75° apart, the furthest to be within 1.4 times the nearest, their mean height to be at least 0.3 and the gridness to be at least 0.3. At each of them, at least 15% of the whole map's variance has to repeat, so that stray spikes around one or two fields don't pass. Spacing is their mean distance.

@@ -27,7 +27,8 @@ pub fn read_positions(text: Str) -> List<Sample> {
   }
 
   var rows = csv.named_reader(text, csv.guess_separator(text)), samples = List<Sample>()
-  names = rows.names.map(name => name.trim().lower_ascii())
+  rows.rename_columns(name => name.trim().lower_ascii())
+  names = rows.names
   (some(time_at), some(x_at), some(y_at)) = (names.find("time"), names.find("x"), names.find("y"))
     else fail BadLine { line: 1, mistake: :no_header }
 
