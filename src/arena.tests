@@ -32,3 +32,8 @@ test "a box can't have no places, or too many" {
   expect Arena.divided(Point { x: 0.0, y: 0.0 }, 100.0, 100.0, each(0.0, -5.0, 0.5, 300.0)) is none
   expect Arena.divided(Point { x: 0.0, y: 0.0 }, -100.0, -100.0, each(-5.0, 5.0)) is none
 }
+
+test "a point on the far wall is in a box whose corner has a fraction" {
+  box = Arena { ..centered_box(), corner: Point { x: 28.3, y: 0.0 } }
+  expect box.spot(Point { x: 128.3, y: 1.0 }) is not none
+}
