@@ -37,3 +37,16 @@ test "a point on the far wall is in a box whose corner has a fraction" {
   box = Arena { ..centered_box(), corner: Point { x: 28.3, y: 0.0 } }
   expect box.spot(Point { x: 128.3, y: 1.0 }) is not none
 }
+
+test "every box that's given in millimeters has its walls, and nothing a millimeter beyond" {
+  size = each(503, 1000, 1507)
+  for start in -2000..2000 {
+    (low, high) = (F64(start) / 10.0, F64(start + size) / 10.0)
+    box = Arena.divided(Point { x: low, y: low }, F64(size) / 10.0, F64(size) / 10.0, 5.0)
+      else panic("it has places")
+    expect box.spot(Point { x: low, y: high }) == Spot { x: 0, y: 65_535 }
+    expect box.spot(Point { x: high, y: low }) == Spot { x: 65_535, y: 0 }
+    expect box.spot(Point { x: high + 0.1, y: low }) is none
+    expect box.spot(Point { x: low, y: low - 0.1 }) is none
+  }
+}
