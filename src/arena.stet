@@ -49,7 +49,8 @@ pub fn Arena.spot(self, point: Point) -> Spot? {
 }
 
 fn share(distance: F64, side: F64) -> u16? {
-  if not (0.0 <= distance <= side) { return none }
+  // Rounding can put the far wall just beyond the side, as 128.3 - 28.3 is just over 100.
+  if not (0.0 <= distance <= side * (1.0 + 1e-9)) { return none }
   u16((distance / side * F64(spot_scale)).floor().to_int_clamped(0, spot_scale - 1))
 }
 
