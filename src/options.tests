@@ -17,6 +17,7 @@ fn with_files(scene: fn()) {
     files: [
       ("walk.csv", walk),
       ("cell.txt", "100.1\n100.2\n100.7\n101.2\n101.3\n101.9\n"),
+      ("stray.csv", "time,x,y\n{List.filled_by(18, at => "{100 + at},{at - 1},0\n").join("")}"),
       ("bad.txt", "100.1\nsoon\n"),
     ],
     scene,
@@ -53,6 +54,10 @@ test "a recording is read from its files" with scenarios {
 
 test "a box in the wrong place is pointed out" with scenarios {
   with_files(() => expect_to_show("walk.csv cell.txt --box 100", "50% of positions are outside"))
+}
+
+test "a box is pointed out when one position in 18 is outside it" with scenarios {
+  with_files(() => expect_to_show("stray.csv cell.txt --box 100", "of positions are outside"))
 }
 
 test "a recording is generated as asked" with scenarios {
