@@ -103,6 +103,13 @@ fn speed(from: Sample, to: Sample) -> F64 {
 // How many of the positions that the tracker gave are outside the box. If many are, the box's size
 // or corner is likely to be wrong.
 pub fn percent_outside(samples: [Sample], box: Arena) -> Int {
+  // It's over a whole percentage just when the exact share is.
+  claim every limit in 0..=100 {
+    (result > limit)
+      == (100 * samples.count(sample => sample.point is some(point) and box.spot(point) is none)
+        > limit * samples.count(sample => sample.point is not none))
+  }
+
   outside = samples.count(sample => sample.point is some(point) and box.spot(point) is none)
   if outside == 0 {
     0
