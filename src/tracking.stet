@@ -114,6 +114,6 @@ pub fn percent_outside(samples: [Sample], box: Arena) -> Int {
   if outside == 0 {
     0
   } else {
-    100 * outside / samples.count(sample => sample.point is not none)
+    (100 * outside).ceil_div(samples.count(sample => sample.point is not none))
   }
 }
