@@ -27,3 +27,13 @@ test "each part has the match that sliding the window there would show" {
     expect likeness == comparison.compare(pinned, there).likeness
   }
 }
+
+test "the match is blank where the cell has fallen silent" {
+  recorded = fixtures.recording_with(30 * minute, 1, (point, time) => {
+    if time < 15 * minute { 10.0 * fixtures.bumps(point, 45.0, 10.0) } else { 0.0 }
+  })
+
+  pinned = Analysis.of(recorded, Span { start: 0, end: 5 * minute }, Method {})
+  found = likenesses(recorded, pinned, Method {})
+  expect not found[30..50].has(none) and found[70..].all(likeness => likeness is none)
+}

@@ -238,7 +238,8 @@ const help = """
                    + marks the peaks that give spacing and orientation
   Orientation      counterclockwise from the x axis, from 0° to 60°
   Match            the pinned map against a window around each time;
-                   blank if they overlap, or too little was visited
+                   blank if they overlap, too little was visited,
+                   or the cell was silent
   """
 
 fn help_dialog(edit viewer: Viewer) {
