@@ -81,7 +81,18 @@ pub fn compare(pinned: Analysis, current: Analysis) -> Comparison {
       and current.estimate is not :too_little_visited {
     identical(result.likeness, correlation.between(pinned.smoothed_rates, current.smoothed_rates))
   } else {
-    result.likeness is none and result.verdict is :overlapping | :too_little_visited
+    result.likeness is none
+  }
+
+  // Each reason for having no answer is given only when it's the true one.
+  claim (result.verdict is :overlapping) == not are_apart(pinned.window, current.window)
+  claim (result.verdict is :too_little_visited)
+    == (are_apart(pinned.window, current.window)
+      and (pinned.estimate is :too_little_visited or current.estimate is :too_little_visited))
+  claim if result.verdict is :too_few_spikes {
+    (pinned.estimate is :too_few_spikes or current.estimate is :too_few_spikes)
+      and pinned.estimate is not :grid(_)
+      and current.estimate is not :grid(_)
   }
 
   claim if result.verdict is :only_pinned_has_grid {
