@@ -6,16 +6,18 @@
 - **Which files do real recordings come in?** The spec names no format, so the program reads plain text, in seconds and centimeters.
 - **Does "a pinned earlier one" mean earlier in the session?** It's taken to mean pinned earlier, so the window may slide to either side of it.
 - **Do three fields in an even triangle count as a grid?** They're all that a wide grid shows in a small box, so they get a spacing. So does about one window in twenty of a cell with three or four scattered fields. Asking for more fields would refuse wide grids too.
+- **Should a burst count as one spike when judging chance?** Every spike counts, so a steady cell that bursts is said to have changed in up to 3% of comparisons. Counting bursts would give "Too noisy to tell" more often, and needs a definition of a burst.
+- **Should a coarse `--place-size` or a wide `--smoothing` be refused, or warned of?** Both are taken as given. With 10 cm places, a 15 cm grid gets a wrong spacing in about 2% of windows, and none in the rest. With 8 cm of smoothing, a cell that fires at random gets one about as often. The program can't know what spacing to expect.
 
 ## Rules that must always hold
 1. Every spike in my window is counted once: on the map, as lost tracking or as stillness.
 2. A place's rate is its spikes divided by the time spent there, and a moment that's excluded adds to neither.
 3. A place that the animal didn't visit stays blank. It's never shown as silent, or filled in from its neighbors.
-4. I'm never given a spacing when too little of the box was visited.
+4. I'm never given a spacing when too little of the box was visited, or too few spikes were mapped.
 5. A spacing and an orientation that I'm given are the cell's, and a cell with no pattern gets none, apart from rare chance.
 6. The window stays inside the session, and the maps and numbers on the screen are that window's.
 7. The pinned window stays as I pinned it, wherever I slide.
-8. I'm only told that the pattern holds if the two grids and maps agree, and a steady cell isn't said to have changed, apart from rare chance.
+8. I'm only told that the pattern holds if the two grids and maps agree, and a steady cell isn't said to have changed or lost its grid, apart from rare chance.
 9. The Match row is the pinned window's, and is blank wherever the two windows can't be compared.
 
 ## Other rules

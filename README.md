@@ -43,7 +43,7 @@ These hold for what the program works out. Drawing it and printing it are only t
 - Every spike in a window is counted once: in its place, as still or as lost tracking. So is every moment, each under its own heading, and a spike is treated just as its moment is. Tracking is lost next to a missing position, and across a gap of over half a second. The other reasons for lost tracking, telling moving from still, and finding a position's place are only tested.
 - A place's raw rate is its spikes divided by the time spent moving there. Its smoothed rate is the window's blurred spikes divided by its blurred time, with the same bell curve for both.
 - A place's rate, raw or smoothed, is blank exactly when no time was spent moving there.
-- A window's autocorrelogram is made from its smoothed rates, with each shift in its place, and its grid is the one that was found in those two maps. The correlation's formula, and finding and measuring the grid, are only tested.
+- A window's autocorrelogram is made from its smoothed rates, with each shift's correlation in its place, and its grid is the one that was found in those two maps. Pairing up the places at a shift, the correlation's formula, and finding and measuring the grid, are only tested.
 - There's no spacing when fewer places were visited than `--min-coverage` asks for, or fewer than 100 spikes were mapped.
 - A change in spacing and orientation is given exactly when both windows have a grid and don't overlap, and it's the change from the pinned grid to the current one. "The pattern holds" exactly when that's within 8% and 5°, and the two smoothed maps correlate by at least 0.5. "The grid has changed" is only said outside the 8% or the 5°, and "Same shape, out of line" only inside both. Choosing between those and "Too noisy to tell" is only tested.
 - A grid is only said to have come or gone if it was found in just that window, and never while the maps correlate by 0.5 or more. Below that, choosing between it and "Can't tell" is only tested.
@@ -52,11 +52,11 @@ These hold for what the program works out. Drawing it and printing it are only t
 
 ## What's only tested
 The figures are for generated cells, five-minute windows, a 1 m box and the default options. The tests try a sample of such cells, and the figures also take in a larger sweep that was run once. No real animal's recording has been tried, and there's no shuffle test of significance.
-- **The spacing and the orientation.** For a cell that peaks at 16 Hz, with a spacing of 30 to 60 cm, they're within 8% and 3°. At 3 Hz, the spacing is within about 8% in 19 windows of 20. With uneven fields or more stray spikes, it can be a quarter off. There are also tests on ideal maps, and on files from a separate generator.
-- **That a cell with no grid gets no spacing.** It sometimes does. A cell that fires at random gets one in up to one window in a hundred, and a cell with one or two round fields in up to one in two hundred. With three or four fields it's about one in twenty, since three that happen to lie in an even triangle look like a grid.
-- **That a steady grid isn't said to have changed.** At 3 Hz or less, that or "out of line" is said in up to one comparison in a hundred. Such a cell is often "Too noisy to tell", and its Match row may be yellow. Its grid may also be missed in one of the two windows, as may a wide one, and the result is then "Can't tell". Longer windows help with all of these.
+- **The spacing and the orientation.** For a cell that peaks at 16 Hz, with a spacing of 30 to 60 cm, they're within 8% and 3°. At 3 Hz, the spacing is within about 8% in 19 windows of 20. With uneven fields or more stray spikes, it can be a quarter off. A grid that's under 20 cm, or about 70 cm or more, is often not found. There are also tests on ideal maps, and on files from a separate generator.
+- **That a cell with no grid gets no spacing.** It sometimes does. A cell that fires at random gets one in up to one window in a hundred, and a cell with one or two round fields in up to one in two hundred. With three or four fields it's about one in twenty, since three that happen to lie in an even triangle look like a grid. More smoothing makes it worse: with `--smoothing 8`, a cell that fires at random gets one in about one window in forty.
+- **That a steady grid isn't said to have changed.** At 3 Hz or less, that or "out of line" is said in up to one comparison in a hundred. Such a cell is often "Too noisy to tell", and its Match row may be yellow. Its grid may also be missed in one of the two windows, as may a wide one, and the result is then "Can't tell". Below 3 Hz, up to one comparison in fifty says that only one window has a grid. Longer windows help with all of these. Spikes are taken to be independent, so a steady cell that fires in bursts of three to five is said to have changed in up to three comparisons in a hundred, even at 16 Hz.
 - **That a real change is reported,** on cells that turn, shift, stretch and fade. A 45 cm grid at 3 Hz has to change by about 17% or 10° to be told from chance.
-- The correlations, against the textbook formula, and still and lost time, against a plain version of the rules.
+- The correlations, against the textbook formula, and still and lost time, against a plain version of the rules and with a tracker that keeps failing.
 - Reading the files and the options, the keys and the screen. The two maps are read back cell by cell.
 
 Indexes and sums that aren't proved to be in range are checked as the program runs.
