@@ -31,3 +31,6 @@ test "a window with too few spikes says so" {
 
 expect verdict(Comparison { verdict: :found_in_one, likeness: 0.9 })
   == "Can't tell: a grid was found in only one window · map match 0.90"
+
+// A grid can be there and not be found, as in a box that's barely wider than its spacing.
+expect verdict(Comparison { verdict: :neither_has_grid }) == "No grid was found in either window"
