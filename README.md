@@ -52,7 +52,7 @@ These hold for what the program works out. Drawing it and printing it are only t
 
 ## What's only tested
 The figures are for generated cells, five-minute windows, a 1 m box and the default options. The tests try a sample of such cells, and the figures also take in a larger sweep that was run once. No real animal's recording has been tried, and there's no shuffle test of significance.
-- **The spacing and the orientation.** For a cell that peaks at 16 Hz, with a spacing of 30 to 60 cm, they're within 8% and 3°. At 3 Hz, the spacing is within about 8% in 19 windows of 20. With uneven fields or more stray spikes, it can be a quarter off. A grid that's under 20 cm, or about 70 cm or more, is often not found. There are also tests on ideal maps, and on files from a separate generator.
+- **The spacing and the orientation.** For a cell that peaks at 16 Hz, with a spacing of 30 to 60 cm, they're within 8% and 3°. At 3 Hz, the spacing is within about 8% in 19 windows of 20. With uneven fields or more stray spikes, it can be a quarter off. A grid that's under 20 cm, or about 70 cm or more, is often not found, and so is any grid in a box that's barely wider than its spacing. There are also tests on ideal maps, and on files from a separate generator.
 - **That a cell with no grid gets no spacing.** It sometimes does. A cell that fires at random gets one in up to one window in a hundred, and a cell with one or two round fields in up to one in two hundred. With three or four fields it's about one in twenty, since three that happen to lie in an even triangle look like a grid. More smoothing makes it worse: with `--smoothing 8`, a cell that fires at random gets one in about one window in forty.
 - **That a steady grid isn't said to have changed.** At 3 Hz or less, that or "out of line" is said in up to one comparison in a hundred. Such a cell is often "Too noisy to tell", and its Match row may be yellow. Its grid may also be missed in one of the two windows, as may a wide one, and the result is then "Can't tell". Below 3 Hz, up to one comparison in fifty says that only one window has a grid. Longer windows help with all of these. Spikes are taken to be independent, so a steady cell that fires in bursts of three to five is said to have changed in up to three comparisons in a hundred, even at 16 Hz.
 - **That a real change is reported,** on cells that turn, shift, stretch and fade. A 45 cm grid at 3 Hz has to change by about 17% or 10° to be told from chance.

@@ -45,7 +45,7 @@ pub fn verdict(compared: Comparison) -> Text {
     :only_pinned_has_grid => "Only the pinned window has a grid"
     :only_current_has_grid => "This window has a grid, but the pinned one has none"
     :found_in_one => "Can't tell: a grid was found in only one window"
-    :neither_has_grid => "Neither window has a grid"
+    :neither_has_grid => "No grid was found in either window"
   }
 
   if compared.likeness is some(r) { "{finding} · map match {r.to_fixed(2)}" } else { finding }
