@@ -1,6 +1,6 @@
 import ./analysis { Method }
 import ./arena { Point }
-import ./fixtures { bumps, recording_of, recording_with }
+import ./fixtures { Firing, bumps, recording_of, recording_with }
 import ./generator { Cell, Plan }
 import ./recording { Recording }
 import ./span { minute, second }
@@ -73,12 +73,16 @@ test "nothing is said if either window saw too little of the box" {
 }
 
 // Compares each two of six five-minute windows, for each of 30 cells that peak at so many Hz.
-fn verdicts_on_weak_grids(spacing: F64, peak: F64 = 3.0) -> List<Verdict> {
+fn verdicts_on_steady_grids(
+  spacing: F64,
+  peak: F64 = 3.0,
+  firing: Firing = :singly,
+) -> List<Verdict> {
   var verdicts = List<Verdict>()
   for seed in 0..30 {
     recorded = recording_with(30 * minute, seed, (point, _) => {
       0.1 + peak * bumps(point, spacing, 2.0 * F64(seed))
-    })
+    }, firing)
 
     windows = five_minute_windows(recorded)
     for at, current in windows {
@@ -92,15 +96,21 @@ fn verdicts_on_weak_grids(spacing: F64, peak: F64 = 3.0) -> List<Verdict> {
 test "a weak grid that's steady is said to have changed or shifted at most twice in 450 times" {
   set_time_limit(120s)
   (spacing, min_percent_holding) = each((30.0, 40), (45.0, 85), (60.0, 70))
-  verdicts = verdicts_on_weak_grids(spacing)
+  verdicts = verdicts_on_steady_grids(spacing)
   expect verdicts.count(verdict => verdict is :reshaped(_) | :displaced(_)) <= 2
   expect 100 * verdicts.count(verdict => verdict is :holds(_)) >= min_percent_holding * 450
+}
+
+test "a steady 60 cm grid that bursts is said to have changed at most once in a hundred times" {
+  set_time_limit(120s)
+  verdicts = verdicts_on_steady_grids(60.0, 8.0, :in_bursts)
+  expect 100 * verdicts.count(verdict => verdict is :reshaped(_)) <= verdicts.size
 }
 
 test "a steady grid that's hard to find is said to have come or gone at most 9 times in 450" {
   set_time_limit(120s)
   (spacing, peak) = each((30.0, 2.0), (60.0, 2.0), (80.0, 3.0))
-  expect verdicts_on_weak_grids(spacing, peak)
+  expect verdicts_on_steady_grids(spacing, peak)
       .count(verdict => verdict is :only_pinned_has_grid | :only_current_has_grid)
     <= 9
 }

@@ -23,16 +23,38 @@ pub fn recording_of(plan: Plan) -> Recording {
   Recording.new(meter_box(20), made.samples, made.spike_times, tracking.usual_min_speed)
 }
 
+pub type Firing =
+  | singly
+  // Three to five spikes, 3 to 8 ms apart. The rate is still that of the spikes.
+  | in_bursts
+  // The spikes that `singly` gives, each listed so many times.
+  | repeated(Int)
+
 // A generated walk in that box, with a cell whose rate at each point and time the caller gives.
-pub fn recording_with(length: Time, seed: Int, rate: fn(Point, Time) -> F64) -> Recording {
+pub fn recording_with(
+  length: Time,
+  seed: Int,
+  rate: fn(Point, Time) -> F64,
+  firing: Firing = :singly,
+) -> Recording {
   samples = generator.generate(Plan { cell: :patternless, length, seed }, meter_box(20)).samples
 
   // The walk has used `seed` itself.
   var rng = random.new(-1 - seed), spike_times = List<Time>()
+  mean_burst_size = if firing is :in_bursts { 4.0 } else { 1.0 }
   for at in 1..samples.size {
     (sample, gap) = (samples[at - 1], samples[at].time - samples[at - 1].time)
-    if sample.point is some(point) and rng.chance(rate(point, sample.time) * span.seconds(gap)) {
-      spike_times.push(sample.time + rng.below(gap))
+    point = sample.point else continue
+    if not rng.chance(rate(point, sample.time) * span.seconds(gap) / mean_burst_size) { continue }
+
+    var time = sample.time + rng.below(gap)
+    match firing {
+      :singly => spike_times.push(time)
+      :repeated(copies) => spike_times.grow_by(copies, time)
+      :in_bursts => for _ in 0..3 + rng.below(3) {
+        spike_times.push(time)
+        time += 3000 + rng.below(5001)
+      }
     }
   }
 
