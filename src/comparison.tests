@@ -101,10 +101,64 @@ test "a weak grid that's steady is said to have changed or shifted at most twice
   expect 100 * verdicts.count(verdict => verdict is :holds(_)) >= min_percent_holding * 450
 }
 
-test "a steady 60 cm grid that bursts is said to have changed at most once in a hundred times" {
+test "a steady grid that bursts is said to have changed or shifted at most once in 100 times" {
   set_time_limit(120s)
-  verdicts = verdicts_on_steady_grids(60.0, 8.0, :in_bursts)
-  expect 100 * verdicts.count(verdict => verdict is :reshaped(_)) <= verdicts.size
+  (spacing, peak) = each((30.0, 8.0), (45.0, 8.0), (60.0, 8.0), (60.0, 16.0), (70.0, 12.0))
+  verdicts = verdicts_on_steady_grids(spacing, peak, :in_bursts)
+  expect 100 * verdicts.count(verdict => verdict is :reshaped(_) | :displaced(_)) <= verdicts.size
+}
+
+// Analyzes the first five minutes and the next five, between which the grid turns by `turn`.
+fn windows_around_turn(
+  seed: Int,
+  spacing: F64,
+  peak: F64,
+  turn: F64,
+  firing: Firing,
+) -> (Analysis, Analysis) {
+  recorded = recording_with(10 * minute, seed, (point, time) => {
+    0.1 + peak * bumps(point, spacing, F64(seed) + if time < early.end { 0.0 } else { turn })
+  }, firing)
+
+  next = Span { start: early.end, end: 10 * minute }
+  (Analysis.of(recorded, early, Method {}), Analysis.of(recorded, next, Method {}))
+}
+
+type Spacing = Int where 25 <= it <= 80
+type PeakRate = Int where 2 <= it <= 16
+type Turn = Int where 0 <= it <= 15
+
+// Four times a float is exact, so nothing may differ even by rounding.
+test "listing every spike four times multiplies the counts and rates, and changes no finding" (
+  seed: u16,
+  spacing: Spacing,
+  peak: PeakRate,
+  turn: Turn,
+) {
+  set_time_limit(120s)
+  once = windows_around_turn(seed, F64(spacing), F64(peak), F64(turn), :singly)
+  repeated = windows_around_turn(seed, F64(spacing), F64(peak), F64(turn), :repeated(4))
+  for (before, after) in [(once.0, repeated.0), (once.1, repeated.1)] {
+    expect after.counted.spikes.mapped() == 4 * before.counted.spikes.mapped()
+    expect after.raw_rates.values == four_times(before.raw_rates.values)
+    expect after.smoothed_rates.values == four_times(before.smoothed_rates.values)
+  }
+
+  if min(once.0.counted.spikes.mapped(), once.1.counted.spikes.mapped()) >= 100 {
+    expect compare(repeated.0, repeated.1) == compare(once.0, once.1)
+    expect repeated.0.estimate == once.0.estimate and repeated.1.estimate == once.1.estimate
+  }
+}
+
+fn four_times(rates: [F64?]) -> List<F64?> { rates.map(value => value.map(rate => 4.0 * rate)) }
+
+test "a strong grid that bursts and turns by 20° is told so at least nine times in ten" {
+  verdicts = List.filled_by(30, seed => {
+    (pinned, current) = windows_around_turn(seed, 45.0, 16.0, 20.0, :in_bursts)
+    compare(pinned, current).verdict
+  })
+
+  expect verdicts.count(verdict => verdict is :reshaped(_)) >= 27
 }
 
 test "a steady grid that's hard to find is said to have come or gone at most 9 times in 450" {
