@@ -6,7 +6,6 @@
 - **Which files do real recordings come in?** The spec names no format, so the program reads plain text, in seconds and centimeters.
 - **Does "a pinned earlier one" mean earlier in the session?** It's taken to mean pinned earlier, so the window may slide to either side of it.
 - **Do three fields in an even triangle count as a grid?** They're all that a wide grid shows in a small box, so they get a spacing. So does about one window in twenty of a cell with three or four scattered fields. Asking for more fields would refuse wide grids too.
-- **Should a burst count as one spike when judging chance?** Every spike counts, so a steady cell that bursts is said to have changed in up to 3% of comparisons. Counting bursts would give "Too noisy to tell" more often, and needs a definition of a burst.
 - **Should a coarse `--place-size` or a wide `--smoothing` be refused, or warned of?** Both are taken as given. With 10 cm places, a 15 cm grid gets a wrong spacing in about 2% of windows, and none in the rest. With 8 cm of smoothing, a cell that fires at random gets one about as often. The program can't know what spacing to expect.
 
 ## Rules that must always hold
@@ -17,8 +16,9 @@
 5. A spacing and an orientation that I'm given are the cell's, and a cell with no pattern gets none, apart from rare chance.
 6. The window stays inside the session, and the maps and numbers on the screen are that window's.
 7. The pinned window stays as I pinned it, wherever I slide.
-8. I'm only told that the pattern holds if the two grids and maps agree, and a steady cell isn't said to have changed or lost its grid, apart from rare chance.
+8. I'm only told that the pattern holds if the two grids and maps agree, and a steady cell isn't said to have changed or lost its grid, apart from rare chance, whether or not it bursts.
 9. The Match row is the pinned window's, and is blank wherever the two windows can't be compared.
+10. Where both windows already have 100 mapped spikes, listing every spike four times doesn't change the result.
 
 ## Other rules
 - Between two samples, the animal is taken to be halfway between them.
@@ -35,7 +35,7 @@
 - The autocorrelogram, the estimates and the comparison use the smoothed rates, even while raw ones are shown. A correlation needs 20 pairs of visited places.
 - A grid needs its six nearest peaks to be 45° to 75° apart, the furthest to be within 1.4 times the nearest, their mean height to be at least 0.3 and the gridness to be at least 0.3. At each of them, at least 15% of the whole map's variance has to repeat, so that stray spikes around one or two fields don't pass. Spacing is their mean distance.
 - The pattern holds if the spacing is within 8%, the orientation is within 5° and the maps correlate by at least 0.5. Windows that overlap aren't compared.
-- If it doesn't hold, the result is "Too noisy to tell", unless one of the three misses its limit and differs by more than chance would give. For a spacing, chance gives 230% divided by the square root of the mapped spikes, the peaks' mean height and the number of spacings across the box. The two windows' margins add as squares, and each 1% allows a turn of 0.57°. For the maps' match, it gives 0.25 below the lower of the two mean heights.
+- If it doesn't hold, the result is "Too noisy to tell", unless one of the three misses its limit and differs by more than chance would give. For a spacing, chance gives 230% divided by the square root of the number of bursts, the peaks' mean height and the number of spacings across the box. The two windows' margins add as squares, and each 1% allows a turn of 0.57°. For the maps' match, it gives 0.25 below the lower of the two mean heights.
 - If a grid is found in only one window, the result is "Can't tell" unless the maps' match misses its limit and is more than 0.25 below that grid's mean height, or the maps have no match at all, as when the cell is silent.
 - The Match row uses windows as long as the pinned one, whatever the current length. It tries 120 of them, evenly spread, and each column shows the nearest. So in a very long session, a brief change can fall between two columns. It's blank where either window has no mapped spikes.
 - Each rate map's colors run from 0 to its own peak. A map with fewer pixels than places or shifts skips some, blank or not, and its title says "reduced". An autocorrelogram's middle is never skipped. With no colors, the maps are drawn in shades.

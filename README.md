@@ -38,6 +38,8 @@ spikes.txt has one firing time on each line, in any order, and may begin with th
 
 `--box` is the size of the real box, and `--corner` is where its bottom left corner is. Keep `--place-size` under a third of the spacing that you expect, since a coarser map can't show the grid, and can show a wider one that isn't there.
 
+When the program judges whether a difference could be chance, a burst counts as one. A window's mapped spike belongs to the same burst as the mapped spike before it, if it comes less than 10 ms later, and a lone spike is a burst of one. The counts on the screen, the rates, the maps and the limit of 100 mapped spikes count every spike.
+
 ## What's proved
 These hold for what the program works out. Drawing it and printing it are only tested.
 - Every spike in a window is counted once: in its place, as still or as lost tracking. So is every moment, each under its own heading, and a spike is treated just as its moment is. Tracking is lost next to a missing position, and across a gap of over half a second. The other reasons for lost tracking, telling moving from still, and finding a position's place are only tested.

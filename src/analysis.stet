@@ -56,7 +56,7 @@ pub fn Analysis.of(recorded: Recording, window: Span, method: Method) -> Analysi
   spec in_maps = lattice.find(
     result.smoothed_rates,
     result.correlogram,
-    result.counted.spikes.mapped(),
+    tally.count_bursts(recorded, window),
     recorded.box,
   )
   claim if result.estimate is :grid(found) { identical(in_maps, some(found)) }
@@ -75,12 +75,12 @@ pub fn Analysis.of(recorded: Recording, window: Span, method: Method) -> Analysi
   counted = Tally.of(recorded, window)
   smoothed_rates = rates.smoothed(counted, recorded.box, method.smoothing)
   correlogram = correlation.autocorrelogram(smoothed_rates)
+  burst_count = tally.count_bursts(recorded, window)
   estimate: Estimate = if not method.accepts(counted) {
     :too_little_visited
   } else if counted.spikes.mapped() < min_spikes {
     :too_few_spikes
-  } else if lattice.find(smoothed_rates, correlogram, counted.spikes.mapped(), recorded.box)
-      is some(found) {
+  } else if lattice.find(smoothed_rates, correlogram, burst_count, recorded.box) is some(found) {
     :grid(found)
   } else {
     :no_grid

@@ -1,5 +1,8 @@
 import ./fixtures { recording_of }
 import ./generator { Plan }
+import ./recording
+import ./tracking
+import ./tally
 
 test "a grid's numbers each go with their own name" {
   recorded = recording_of(Plan { cell: :steady, length: 5 * span.minute, seed: 1 })
@@ -21,6 +24,17 @@ test "a verdict's numbers each go with their own name" {
   }
 
   expect verdict(compared) == "The grid has changed: spacing +12.3% · turn -6.8° · map match 0.26"
+}
+
+test "five spikes in three bursts are five mapped spikes" {
+  box = fixtures.meter_box(20)
+  samples =
+    generator.generate(Plan { cell: :steady, length: 5 * span.minute, seed: 1 }, box).samples
+  spike_times: List<span.Time> = [10_000_000, 10_006_000, 10_012_000, 10_022_000, 11_000_000]
+  recorded = recording.Recording.new(box, samples, spike_times, tracking.usual_min_speed)
+  expect tally.count_bursts(recorded, recorded.session) == 3
+  expect spikes(Analysis.of(recorded, recorded.session, Method {}))
+    == "5 spikes: 5 mapped, 0 still, 0 lost tracking"
 }
 
 test "a window with too few spikes says so" {

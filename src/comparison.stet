@@ -17,7 +17,7 @@ pub type Verdict =
   // The spacing and the orientation are the same, but the maps don't line up.
   | displaced(Change)
   | reshaped(Change)
-  // The pattern doesn't seem to hold, but with so few spikes a steady cell could differ as much.
+  // The pattern doesn't seem to hold, but with so few bursts a steady cell could differ as much.
   | unclear(Change)
   | only_pinned_has_grid
   | only_current_has_grid

@@ -34,8 +34,8 @@ const min_gridness = 0.3
 // Where a shift takes a cell's only fields out of the overlap, its stray spikes make the peaks.
 const min_repeated_share = 0.15
 
-// `map` was made from `spike_count` spikes, and `correlogram` is its autocorrelogram.
-pub fn find(map: Field, correlogram: Field, spike_count: Int, box: Arena) -> Lattice? {
+// `map` was made from `burst_count` bursts, and `correlogram` is its autocorrelogram.
+pub fn find(map: Field, correlogram: Field, burst_count: Int, box: Arena) -> Lattice? {
   // A grid has passed these tests of its strength, which a NaN doesn't.
   claim if result is some(found) {
     found.peaks.size == 3
@@ -55,15 +55,15 @@ pub fn find(map: Field, correlogram: Field, spike_count: Int, box: Arena) -> Lat
   spacing = peaks.sum(peak => peak.distance()) / 3.0
   gridness = try shifts.gridness(spacing)
   if not (gridness >= min_gridness) { return none }
-  margin = chance_error(spacing, height, spike_count, box)
+  margin = chance_error(spacing, height, burst_count, box)
   Lattice { spacing, orientation: orientation(peaks), gridness, height, margin, peaks }
 }
 
-// A spacing is less sure with fewer spikes, lower peaks, or fewer repeats in the box. The factor
+// A spacing is less sure with fewer bursts, lower peaks, or fewer repeats in the box. The factor
 // was fitted to generated cells, so that the result is about three standard deviations.
-fn chance_error(spacing: F64, height: F64, spike_count: Int, box: Arena) -> F64 {
+fn chance_error(spacing: F64, height: F64, burst_count: Int, box: Arena) -> F64 {
   repeats = (box.width * box.height).sqrt() / spacing
-  230.0 / (F64(spike_count).sqrt() * height * repeats)
+  230.0 / (F64(burst_count).sqrt() * height * repeats)
 }
 
 // Returns the smallest turn from one orientation to another, from -30° up to 30°.

@@ -1,7 +1,7 @@
 // Accounts for every spike and every moment in a window.
 import ./arena { Arena }
 import ./recording { Recording, Spike, Step }
-import ./span { Span }
+import ./span { Span, second }
 import ./tracking { Activity }
 
 // Spikes or microseconds, by what became of them. `by_place` has those that are on the map.
@@ -34,6 +34,21 @@ fn count_spikes(recorded: Recording, window: Span) -> Counts {
   var counts = Counts.empty(recorded.box)
   for spike in recorded.spikes_in(window) { counts.add(recorded.box, spike.activity, 1) }
   counts
+}
+
+// A mapped spike that comes this long after the one before it, or longer, begins a new burst.
+const burst_gap = second / 100
+
+// A burst says no more about where a cell fires than one spike does, so chance is judged by this
+// count. A lone spike is a burst of one.
+pub fn count_bursts(recorded: Recording, window: Span) -> Int {
+  mapped = recorded.spikes_in(window).filter(spike => spike.activity is :moving(_))
+  var bursts = 0
+  for at, spike in mapped {
+    if at == 0 or spike.time - mapped[at - 1].time >= burst_gap { bursts += 1 }
+  }
+
+  bursts
 }
 
 // How much of the window this step takes up.

@@ -36,6 +36,37 @@ test "still time and lost time are told apart" {
   expect time.still == 400_000 and time.lost == 100_000
 }
 
+test "a burst ends with a gap of 10 ms" {
+  recorded = short_walk([0, 9_999, 19_998, 29_998, 29_998])
+  expect count_bursts(recorded, recorded.session) == 2
+  expect count_bursts(short_walk([]), recorded.session) == 0
+}
+
+test "a burst goes on into another place, and begins anew in another window" {
+  recorded = short_walk([498_000, 502_000, 506_000])
+  expect count_bursts(recorded, recorded.session) == 1
+  expect count_bursts(recorded, Span { start: 500_000, end: 1_000_000 }) == 1
+}
+
+test "spikes that aren't mapped neither begin a burst nor join two" {
+  // Tracking is lost from 100 ms to 112 ms, and the animal is still from 500 ms.
+  track: List<(Time, F64?)> = [
+    (0, 10.0),
+    (100_000, 12.0),
+    (106_000, none),
+    (112_000, 12.2),
+    (500_000, 20.0),
+    (1_000_000, 20.0),
+  ]
+
+  samples = track.map(((time, seen)) => Sample { time, point: seen.map(x => Point { x, y: 10.0 }) })
+  spike_times: List<Time> = [98_000, 106_000, 114_000, 700_000]
+  recorded = Recording.new(meter_box(2), samples, spike_times, tracking.usual_min_speed)
+  expect count_spikes(recorded, recorded.session)
+    == Counts { by_place: [2, 0, 0, 0], lost: 1, still: 1 }
+  expect count_bursts(recorded, recorded.session) == 2
+}
+
 type Tenths = Int where -5 <= it <= 25
 
 test "two windows that touch add up to the one that covers both" (spikes: List<Tenths>, cut: u16) {
