@@ -169,6 +169,13 @@ test "a steady grid that's hard to find is said to have come or gone at most 9 t
     <= 9
 }
 
+test "a weak grid that bursts is said to have come or gone at most 9 times in 450" {
+  set_time_limit(120s)
+  expect verdicts_on_steady_grids(60.0, 3.0, :in_bursts)
+      .count(verdict => verdict is :only_pinned_has_grid | :only_current_has_grid)
+    <= 9
+}
+
 // The cell is a 45 cm grid that peaks at 3 Hz, and after five minutes it has the `later` shape.
 fn verdict_on_weak_change(seed: Int, later: fn(Point) -> F64) -> Verdict {
   recorded = recording_with(10 * minute, seed, (point, time) => {
