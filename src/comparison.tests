@@ -6,6 +6,7 @@ import ./recording { Recording }
 import ./span { minute, second }
 
 const early = Span { start: 0, end: 5 * minute }
+const next = Span { start: 5 * minute, end: 10 * minute }
 const late = Span { start: 25 * minute, end: 30 * minute }
 
 fn compared(cell: Cell, pinned: Span = early, current: Span = late, seed: Int = 1) -> Comparison {
@@ -60,7 +61,6 @@ fn five_minute_windows(recorded: Recording) -> List<Analysis> {
 }
 
 test "windows that share any time aren't compared, and ones that only touch are" {
-  next = Span { start: early.end, end: 10 * minute }
   expect compared(:steady, early, Span { ..next, start: early.end - 1 })
     == Comparison { verdict: :overlapping }
   expect compared(:steady, early, next).verdict is :holds(_)
@@ -120,7 +120,6 @@ fn windows_around_turn(
     0.1 + peak * bumps(point, spacing, F64(seed) + if time < early.end { 0.0 } else { turn })
   }, firing)
 
-  next = Span { start: early.end, end: 10 * minute }
   (Analysis.of(recorded, early, Method {}), Analysis.of(recorded, next, Method {}))
 }
 
@@ -169,11 +168,12 @@ test "a steady grid that's hard to find is said to have come or gone at most 9 t
     <= 9
 }
 
-test "a weak grid that bursts is said to have come or gone at most 9 times in 450" {
+test "a steady grid with few bursts is said to differ in any way at most 9 times in 450" {
   set_time_limit(120s)
-  expect verdicts_on_steady_grids(60.0, 3.0, :in_bursts)
-      .count(verdict => verdict is :only_pinned_has_grid | :only_current_has_grid)
-    <= 9
+  (spacing, peak) = each((30.0, 3.0), (45.0, 3.0), (60.0, 2.0), (60.0, 3.0), (60.0, 5.0))
+  expect verdicts_on_steady_grids(spacing, peak, :in_bursts).count(verdict => {
+    verdict is :reshaped(_) | :displaced(_) | :only_pinned_has_grid | :only_current_has_grid
+  }) <= 9
 }
 
 // The cell is a 45 cm grid that peaks at 3 Hz, and after five minutes it has the `later` shape.
@@ -182,7 +182,6 @@ fn verdict_on_weak_change(seed: Int, later: fn(Point) -> F64) -> Verdict {
     0.1 + 3.0 * (if time < early.end { bumps(point, 45.0, 10.0) } else { later(point) })
   })
 
-  next = Span { start: early.end, end: 10 * minute }
   compare(Analysis.of(recorded, early, Method {}), Analysis.of(recorded, next, Method {})).verdict
 }
 
@@ -201,6 +200,25 @@ test "a weak grid that turns by 20°, stretches by a third or shifts by 20 cm is
 test "a weak grid that gives way to random firing is still said to have gone" {
   rate = each(0.2, 0.6)
   expect verdict_on_weak_change(each(0..10), _ => rate) == :only_pinned_has_grid
+}
+
+// Each of 30 cells is a 45 cm grid that peaks at 8 Hz, until it has the `later` rate.
+fn verdicts_on_bursting_change(later: fn(Point) -> F64) -> List<Verdict> {
+  List.filled_by(30, seed => {
+    recorded = recording_with(10 * minute, seed, (point, time) => {
+      0.1 + if time < early.end { 8.0 * bumps(point, 45.0, 10.0) } else { later(point) }
+    }, :in_bursts)
+
+    compare(Analysis.of(recorded, early, Method {}), Analysis.of(recorded, next, Method {})).verdict
+  })
+}
+
+// With some 110 bursts, the grid itself is now and then missed.
+test "a grid that bursts, and then shifts or fires at random, is told so nine times in ten" {
+  shifted = verdicts_on_bursting_change(p => 8.0 * bumps(Point { ..p, x: p.x + 20.0 }, 45.0, 10.0))
+  expect shifted.count(verdict => verdict is :displaced(_) | :reshaped(_)) >= 27
+  expect verdicts_on_bursting_change(_ => 2.0).count(verdict => verdict is :only_pinned_has_grid)
+    >= 27
 }
 
 test "a grid that's too quiet to look for isn't said to be absent" {
