@@ -35,8 +35,8 @@
 - The autocorrelogram, the estimates and the comparison use the smoothed rates, even while raw ones are shown. A correlation needs 20 pairs of visited places.
 - A grid needs its six nearest peaks to be 45° to 75° apart, the furthest to be within 1.4 times the nearest, their mean height to be at least 0.3 and the gridness to be at least 0.3. At each of them, at least 15% of the whole map's variance has to repeat, so that stray spikes around one or two fields don't pass. Spacing is their mean distance.
 - The pattern holds if the spacing is within 8%, the orientation is within 5° and the maps correlate by at least 0.5. Windows that overlap aren't compared.
-- If it doesn't hold, the result is "Too noisy to tell", unless one of the three misses its limit and differs by more than chance would give. For a spacing, chance gives 230% divided by the square root of the number of bursts, the peaks' mean height and the number of spacings across the box. The two windows' margins add as squares, and each 1% allows a turn of 0.57°. For the maps' match, it gives 0.25 below the lower of the two mean heights.
-- If a grid is found in only one window, the result is "Can't tell" unless the maps' match misses its limit and is more than 0.25 below that grid's mean height, or the maps have no match at all, as when the cell is silent.
+- If it doesn't hold, the result is "Too noisy to tell", unless one of the three misses its limit and differs by more than chance would give. For a spacing, chance gives 230% divided by the square root of the number of bursts, the peaks' mean height and the number of spacings across the box. The two windows' margins add as squares, and each 1% allows a turn of 0.57°. For the maps' match, it gives 0.25 below a grid's mean height, or 25 divided by its bursts if that's more, and the match has to be lower than that for both grids.
+- If a grid is found in only one window, the result is "Can't tell" unless the maps' match misses its limit and is lower than chance gives for that grid, or the maps have no match at all, as when the cell is silent.
 - The Match row uses windows as long as the pinned one, whatever the current length. It tries 120 of them, evenly spread, and each column shows the nearest. So in a very long session, a brief change can fall between two columns. It's blank where either window has no mapped spikes.
 - Each rate map's colors run from 0 to its own peak. A map with fewer pixels than places or shifts skips some, blank or not, and its title says "reduced". An autocorrelogram's middle is never skipped. With no colors, the maps are drawn in shades.
 - The maps have all their labels on a screen that's at least 68 columns wide, whatever the box's shape. On a narrower one, a label that doesn't fit is shortened or left out.

@@ -34,9 +34,6 @@ const max_stretch = 8.0
 const max_turn = 5.0
 pub const min_likeness = 0.5
 
-// By chance, two maps of one grid can match this much worse than either matches its own next field.
-const likeness_margin = 0.25
-
 pub spec fn are_apart(a: Span, b: Span) -> Bool { a.end <= b.start or b.end <= a.start }
 
 spec fn is_change(change: Change, before: Lattice, after: Lattice) -> Bool {
@@ -157,18 +154,18 @@ fn is_beyond_chance(before: Lattice, after: Lattice, change: Change, likeness: F
   turn_margin = (stretch_margin / 100.0).to_degrees()
   change.stretch.abs() > max(max_stretch, stretch_margin)
     or change.turn.abs() > max(max_turn, turn_margin)
-    or (likeness is some(r) and is_too_unlike(r, min(before.height, after.height)))
+    or (likeness is some(r) and is_too_unlike(r, before) and is_too_unlike(r, after))
 }
 
 // Returns whether the other map is as like this grid's as a second map of it could be. A cell that
 // has fallen silent has no likeness.
 fn could_be_missed(found: Lattice, likeness: F64?) -> Bool {
-  likeness is some(r) and not is_too_unlike(r, found.height)
+  likeness is some(r) and not is_too_unlike(r, found)
 }
 
-// Returns whether two maps miss the limit, and match worse than two of a grid of this height would.
-fn is_too_unlike(likeness: F64, height: F64) -> Bool {
-  likeness < min_likeness and likeness < height - likeness_margin
+// Returns whether two maps miss the limit, and match worse than two of this grid would.
+fn is_too_unlike(likeness: F64, grid: Lattice) -> Bool {
+  likeness < min_likeness and likeness < grid.height - grid.likeness_margin
 }
 
 // Whatever the limits are tuned to, nobody is told that the pattern holds when the spacing has

@@ -238,7 +238,7 @@ test "a grid that falls silent is said to have gone" {
 }
 
 fn grid_of(spacing: F64, orientation: F64, margin: F64 = 3.0, height: F64 = 0.9) -> Lattice {
-  Lattice { spacing, orientation, gridness: 1.0, height, margin, peaks: [] }
+  Lattice { spacing, orientation, gridness: 1.0, height, margin, likeness_margin: 0.25, peaks: [] }
 }
 
 test "clear grids hold within 8%, 5° and a match of 0.5, in either direction" {
@@ -276,4 +276,11 @@ test "a grid could have been missed down to a match of 0.5, or 0.25 below its pe
     and not could_be_missed(grid_of(50.0, 20.0), 0.49)
   weak = grid_of(50.0, 20.0, height: 0.6)
   expect could_be_missed(weak, 0.36) and not could_be_missed(weak, 0.34)
+}
+
+test "a poor match is only beyond chance if it's beyond it for each grid" {
+  (sure, unsure) = (grid_of(50.0, 20.0), Lattice { ..grid_of(50.0, 20.0), likeness_margin: 0.6 })
+  (before, after) = each((sure, unsure), (unsure, sure))
+  expect judge(before, after, 0.31) is :unclear(_) and judge(before, after, 0.29) is :displaced(_)
+  expect could_be_missed(unsure, 0.31) and not could_be_missed(unsure, 0.29)
 }

@@ -20,6 +20,8 @@ pub data Lattice {
   height: F64,
   // How far off chance may have put the spacing, as a percentage of it.
   margin: F64,
+  // How far below `height` chance may put the map's match with another of the same grid.
+  likeness_margin: F64,
   // Three of the six peaks. The others are opposite them.
   peaks: List<Peak>,
 }
@@ -56,7 +58,16 @@ pub fn find(map: Field, correlogram: Field, burst_count: Int, box: Arena) -> Lat
   gridness = try shifts.gridness(spacing)
   if not (gridness >= min_gridness) { return none }
   margin = chance_error(spacing, height, burst_count, box)
-  Lattice { spacing, orientation: orientation(peaks), gridness, height, margin, peaks }
+  likeness_margin = chance_mismatch(burst_count)
+  Lattice {
+    spacing,
+    orientation: orientation(peaks),
+    gridness,
+    height,
+    margin,
+    likeness_margin,
+    peaks,
+  }
 }
 
 // A spacing is less sure with fewer bursts, lower peaks, or fewer repeats in the box. The factor
@@ -65,6 +76,11 @@ fn chance_error(spacing: F64, height: F64, burst_count: Int, box: Arena) -> F64 
   repeats = (box.width * box.height).sqrt() / spacing
   230.0 / (F64(burst_count).sqrt() * height * repeats)
 }
+
+// This was fitted to generated cells too. With under 100 bursts, a grid is mostly found where
+// chance has raised its peaks, so their height promises a better match than a second map would
+// give.
+fn chance_mismatch(burst_count: Int) -> F64 { max(0.25, 25.0 / F64(burst_count)) }
 
 // Returns the smallest turn from one orientation to another, from -30° up to 30°.
 pub fn turn(from: F64, to: F64) -> F64 { (to - from + 30.0).floor_mod(60.0) - 30.0 }

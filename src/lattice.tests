@@ -53,6 +53,10 @@ test "peaks make a hexagon if they're 45° to 75° apart, and within 1.4 times a
   expect not is_hexagon([first, second, peak_toward(120.0, 57.0)])
 }
 
+test "the margin for a match is 0.25, and wider with under 100 bursts" {
+  expect chance_mismatch(each(100, 5000)) == 0.25 and chance_mismatch(50) == 0.5
+}
+
 test "a box of one place has no grid" { expect find_in(meter_box(1), _ => 1.0) is none }
 
 test "a turn takes the short way round" {
