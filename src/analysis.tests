@@ -90,6 +90,28 @@ test "a grid that peaks at 3 Hz is found, with its spacing to 12% and its orient
   }
 }
 
+// Returns the spacings that are found in six windows from each of 40 grids that peak at 12 Hz.
+fn spacings_in_240_windows(spacing: F64) -> List<F64> {
+  var spacings = List<F64>()
+  for seed in 0..40 {
+    recorded = recording_with(30 * minute, seed, (point, _) => {
+      0.1 + 12.0 * bumps(point, spacing, 1.5 * F64(seed))
+    })
+
+    for start in 0..30 by 5 {
+      estimate = Analysis.of(recorded, minutes(start, start + 5), Method {}).estimate
+      if estimate is :grid(found) { spacings.push(found.spacing) }
+    }
+  }
+
+  spacings
+}
+
+test "a 75 cm grid that peaks at 12 Hz gets a spacing in at least two windows of three" {
+  set_time_limit(120s)
+  expect spacings_in_240_windows(75.0).size >= 160
+}
+
 test "a grid whose fields are four times as strong at one wall as at the other is found" {
   spacing = each(30.0, 45.0, 60.0)
   recorded = recording_with(5 * minute, each(0..5), (point, _) => {
