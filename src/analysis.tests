@@ -1,6 +1,6 @@
 import random
 import ./arena { Arena, Point }
-import ./fixtures { bump, bumps, meter_box, recording_of, recording_with }
+import ./fixtures { Firing, bump, bumps, meter_box, recording_of, recording_with }
 import ./generator { Plan }
 import ./span { minute }
 import ./tracking { Sample }
@@ -31,7 +31,12 @@ test "a cell that fires at random gets a spacing in at most one window in a hund
 
 // Counts the windows that get a spacing, out of six from each of 100 cells. Each cell has so many
 // round fields, anywhere in the box. The rates are in Hz.
-fn spacings_in_600_windows(field_count: Int, peak: F64 = 10.0, background: F64 = 0.1) -> Int {
+fn spacings_in_600_windows(
+  field_count: Int,
+  peak: F64 = 10.0,
+  background: F64 = 0.1,
+  firing: Firing = :singly,
+) -> Int {
   var grids = 0, rng = random.new(field_count)
   for seed in 0..100 {
     centers = List.filled_by(field_count, _ => Point {
@@ -41,7 +46,7 @@ fn spacings_in_600_windows(field_count: Int, peak: F64 = 10.0, background: F64 =
 
     recorded = recording_with(30 * minute, seed, (point, _) => {
       background + peak * centers.sum(center => bump(point, center, 7.0))
-    })
+    }, firing)
 
     for start in 0..30 by 5 {
       estimate = Analysis.of(recorded, minutes(start, start + 5), Method {}).estimate
@@ -71,6 +76,12 @@ test "a quiet cell with no grid gets a spacing in at most one window in two hund
   expect spacings_in_600_windows(field_count, peak, background) <= 3
 }
 
+test "a cell with no grid that bursts gets a spacing in at most one window in a hundred" {
+  set_time_limit(120s)
+  (field_count, background) = each((0, 1.0), (1, 0.1), (2, 0.1))
+  expect spacings_in_600_windows(field_count, 10.0, background, :in_bursts) <= 6
+}
+
 // Three fields that happen to lie in an even triangle are just what a wide grid would show.
 test "a cell with three or four round fields gets a spacing in at most one window in twelve" {
   set_time_limit(120s)
@@ -90,12 +101,15 @@ test "a grid that peaks at 3 Hz is found, with its spacing to 12% and its orient
   }
 }
 
-// Returns the spacings that are found in six windows from each of 40 grids that peak at 12 Hz.
-fn spacings_in_240_windows(spacing: F64) -> List<F64> {
-  var spacings = List<F64>()
+// Returns the spacings that are found in six windows from each of 40 grids that peak at 12 Hz. Each
+// has a field near the middle of the box, which leaves the rest at the walls, or else lies
+// anywhere.
+fn spacings_in_240_windows(spacing: F64, is_centered: Bool) -> List<F64> {
+  var spacings = List<F64>(), rng = random.new(1)
   for seed in 0..40 {
+    (right, up) = if is_centered { (0.0, 0.0) } else { (100.0 * rng.float(), 100.0 * rng.float()) }
     recorded = recording_with(30 * minute, seed, (point, _) => {
-      0.1 + 12.0 * bumps(point, spacing, 1.5 * F64(seed))
+      0.1 + 12.0 * bumps(Point { x: point.x - right, y: point.y - up }, spacing, 1.5 * F64(seed))
     })
 
     for start in 0..30 by 5 {
@@ -107,9 +121,20 @@ fn spacings_in_240_windows(spacing: F64) -> List<F64> {
   spacings
 }
 
-test "a 75 cm grid that peaks at 12 Hz gets a spacing in at least two windows of three" {
+test "a wide grid is found about as often as README.md says, and mostly measured to 8%" {
   set_time_limit(120s)
-  expect spacings_in_240_windows(75.0).size >= 160
+  (spacing, is_centered, min_percent) = each(
+    (70.0, true, 95),
+    (75.0, true, 80),
+    (80.0, true, 40),
+    (70.0, false, 95),
+    (75.0, false, 88),
+    (80.0, false, 70),
+  )
+
+  spacings = spacings_in_240_windows(spacing, is_centered)
+  expect 100 * spacings.size >= min_percent * 240
+  expect 10 * spacings.count(found => (found / spacing - 1.0).abs() < 0.08) >= 9 * spacings.size
 }
 
 test "a grid whose fields are four times as strong at one wall as at the other is found" {

@@ -20,6 +20,17 @@ test "a clean grid is measured to a centimeter and a degree" {
   expect found.gridness > 1.0
 }
 
+test "a clean grid of up to 75 cm is found, however it's turned and wherever its fields lie" {
+  (spacing, right, up) = (each(65.0, 70.0, 75.0), each(0.0, 15.0, 30.0), each(0.0, -20.0, -40.0))
+  for degrees in 0..60 by 6 {
+    found = find_in(
+      meter_box(20),
+      p => bumps(Point { x: p.x - right, y: p.y - up }, spacing, F64(degrees)),
+    )
+    expect found is some(grid) and (grid.spacing / spacing - 1.0).abs() < 0.08
+  }
+}
+
 test "places that aren't square don't bend the grid" {
   box = Arena { ..meter_box(20), width: 150.0, columns: 24, rows: 25 }
   found = find_in(box, point => bumps(point, 40.0, 20.0)) else panic("it's a grid")
