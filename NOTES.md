@@ -33,7 +33,7 @@
 - Columns are named without regard to case or surrounding spaces, and a header that then repeats a name is refused.
 - A line that can't be read, or a position whose time isn't later than the last, stops the program with exit code 1 and the line's number. A wrong option exits with 2.
 - The autocorrelogram, the estimates and the comparison use the smoothed rates, even while raw ones are shown. A correlation needs 20 pairs of visited places.
-- A grid needs its six nearest peaks to be 45° to 75° apart, the furthest to be within 1.4 times the nearest, their mean height to be at least 0.3 and the gridness to be at least 0.3. At each of them, at least 15% of the whole map's variance has to repeat, so that stray spikes around one or two fields don't pass. Spacing is their mean distance.
+- A grid needs its six nearest peaks to be 45° to 75° apart, the furthest to be within 1.4 times the nearest, their mean height to be at least 0.3 and the gridness to be at least 0.3. At each of them, at least 15% of the whole map's variance has to repeat, so that stray spikes around one or two fields don't pass. That's waived if the mean height is at least 0.7 and the rate map has three fields, as a wide grid's does. Going down from the highest rate to 30% of it, a place is a new field if it's over half a spacing from those so far. Spacing is their mean distance.
 - The pattern holds if the spacing is within 8%, the orientation is within 5° and the maps correlate by at least 0.5. Windows that overlap aren't compared.
 - If it doesn't hold, the result is "Too noisy to tell", unless one of the three misses its limit and differs by more than chance would give. For a spacing, chance gives 230% divided by the square root of the number of bursts, the peaks' mean height and the number of spacings across the box. The two windows' margins add as squares, and each 1% allows a turn of 0.57°. For the maps' match, it gives 0.25 below a grid's mean height, or 25 divided by its bursts if that's more, and the match has to be lower than that for both grids.
 - If a grid is found in only one window, the result is "Can't tell" unless the maps' match misses its limit and is lower than chance gives for that grid, or the maps have no match at all, as when the cell is silent.

@@ -121,6 +121,7 @@ fn spacings_in_240_windows(spacing: F64, is_centered: Bool) -> List<F64> {
   spacings
 }
 
+// Asking every peak to repeat 15% of the map finds 49% of the centered 75 cm grids.
 test "a wide grid is found about as often as README.md says, and mostly measured to 8%" {
   set_time_limit(120s)
   (spacing, is_centered, min_percent) = each(

@@ -101,6 +101,12 @@ test "a weak grid that's steady is said to have changed or shifted at most twice
   expect 100 * verdicts.count(verdict => verdict is :holds(_)) >= min_percent_holding * 450
 }
 
+test "a wide grid that's steady is said to have changed or shifted at most once in 100 times" {
+  set_time_limit(120s)
+  verdicts = verdicts_on_steady_grids(each(75.0, 80.0), 12.0)
+  expect 100 * verdicts.count(verdict => verdict is :reshaped(_) | :displaced(_)) <= verdicts.size
+}
+
 test "a steady grid that bursts is said to have changed or shifted at most once in 100 times" {
   set_time_limit(120s)
   (spacing, peak) = each((30.0, 8.0), (45.0, 8.0), (60.0, 8.0), (60.0, 16.0), (70.0, 12.0))

@@ -36,6 +36,11 @@ const min_gridness = 0.3
 // Where a shift takes a cell's only fields out of the overlap, its stray spikes make the peaks.
 const min_repeated_share = 0.15
 
+// A wide grid's shifts take most of its fields out of the overlap too. It's told from such a cell
+// by having high peaks, and three fields that reach this share of the map's highest rate.
+const min_plain_height = 0.7
+const min_field_share = 0.3
+
 // `map` was made from `burst_count` bursts, and `correlogram` is its autocorrelogram.
 pub fn find(map: Field, correlogram: Field, burst_count: Int, box: Arena) -> Lattice? {
   // A grid has passed these tests of its strength, which a NaN doesn't.
@@ -43,7 +48,9 @@ pub fn find(map: Field, correlogram: Field, burst_count: Int, box: Arena) -> Lat
     found.peaks.size == 3
       and found.height >= 0.3
       and found.gridness >= 0.3
-      and every peak in found.peaks { correlation.repeated_share(map, peak.right, peak.up) >= 0.15 }
+      and (every peak in found.peaks {
+        correlation.repeated_share(map, peak.right, peak.up) >= 0.15
+      } or (found.height >= 0.7 and count_fields(map, found.spacing, box) >= 3))
   }
 
   shifts = Shifts { correlogram, step_x: box.place_width(), step_y: box.place_height() }
@@ -52,9 +59,12 @@ pub fn find(map: Field, correlogram: Field, burst_count: Int, box: Arena) -> Lat
 
   height = peaks.sum(peak => peak.height) / 3.0
   if not (height >= min_mean_peak_height) { return none }
-  if not peaks.all(peak => peak.repeats_fields_of(map)) { return none }
 
   spacing = peaks.sum(peak => peak.distance()) / 3.0
+  has_real_peaks = peaks.all(peak => peak.repeats_fields_of(map))
+    or (height >= min_plain_height and count_fields(map, spacing, box) >= 3)
+  if not has_real_peaks { return none }
+
   gridness = try shifts.gridness(spacing)
   if not (gridness >= min_gridness) { return none }
   margin = chance_error(spacing, height, burst_count, box)
@@ -68,6 +78,26 @@ pub fn find(map: Field, correlogram: Field, burst_count: Int, box: Arena) -> Lat
     likeness_margin,
     peaks,
   }
+}
+
+// Going down from the highest rate, a strong place is a new field if it's over half a spacing from
+// the fields so far.
+fn count_fields(map: Field, spacing: F64, box: Arena) -> Int {
+  highest = map.peak() else return 0
+  var strong = List<(F64, Point)>()
+  for place, value in map.values {
+    if value is some(rate) and rate >= min_field_share * highest {
+      (column, row) = (F64(place % map.columns), F64(place / map.columns))
+      strong.push((rate, Point { x: column * box.place_width(), y: row * box.place_height() }))
+    }
+  }
+
+  var fields = List<Point>()
+  for (_, point) in strong.sorted_by(((rate, _)) => -rate) {
+    if fields.all(field => field.distance(point) > spacing / 2.0) { fields.push(point) }
+  }
+
+  fields.size
 }
 
 // A spacing is less sure with fewer bursts, lower peaks, or fewer repeats in the box. The factor

@@ -1,14 +1,18 @@
 import ./fixtures { bump, bumps, is_about, meter_box }
 
-// Looks for a grid in the map that has this rate at the middle of each place.
-fn find_in(box: Arena, rate: fn(Point) -> F64) -> Lattice? {
+// The map that has this rate at the middle of each place.
+fn map_of(box: Arena, rate: fn(Point) -> F64) -> Field {
   values = List.filled_by(box.place_count(), place => {
     x = (F64(place % box.columns) + 0.5) * box.place_width()
     y = (F64(place / box.columns) + 0.5) * box.place_height()
     some(rate(Point { x, y }))
   })
 
-  map = Field { columns: box.columns, rows: box.rows, values }
+  Field { columns: box.columns, rows: box.rows, values }
+}
+
+fn find_in(box: Arena, rate: fn(Point) -> F64) -> Lattice? {
+  map = map_of(box, rate)
   find(map, correlation.autocorrelogram(map), 1000, box)
 }
 
@@ -49,6 +53,19 @@ test "a faint ripple under one strong field isn't the cell's grid" {
   center = Point { x: 50.0, y: 50.0 }
   ripple = each(0.01, 0.03)
   expect find_in(meter_box(20), p => bump(p, center, 7.0) + ripple * bumps(p, 65.0, 10.0)) is none
+}
+
+test "a field counts if it reaches 30% of the highest rate, over half a spacing from the others" {
+  // The places are 5 cm wide and 10 cm tall. The last two fields are 40 cm apart.
+  box = Arena { ..meter_box(20), rows: 10 }
+  (strength, spacing, count) = each((0.31, 79.0, 3), (0.29, 79.0, 2), (0.31, 81.0, 2))
+  map = map_of(box, point => {
+    bump(point, Point { x: 12.5, y: 15.0 }, 7.0)
+      + 0.8 * bump(point, Point { x: 82.5, y: 45.0 }, 7.0)
+      + strength * bump(point, Point { x: 82.5, y: 85.0 }, 7.0)
+  })
+
+  expect count_fields(map, spacing, box) == count
 }
 
 fn peak_toward(degrees: F64, distance: F64 = 40.0) -> Peak {
