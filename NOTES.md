@@ -1,19 +1,14 @@
 # Notes
 
 ## Open questions
-- **How little of the box is too little?** The spec gives no number. It's under 70% of the places, unless `--min-coverage` says otherwise.
-- **How few spikes are too few for a spacing?** The spec sets no limit, but three stray spikes can look like a grid. It's under 100 mapped spikes. That also refuses a real grid that peaks at 1 Hz, until the window is about ten minutes long. A lower limit would allow those, and more false ones.
-- **Which files do real recordings come in?** The spec names no format, so the program reads plain text, in seconds and centimeters.
-- **Does "a pinned earlier one" mean earlier in the session?** It's taken to mean pinned earlier, so the window may slide to either side of it.
-- **Do three fields in an even triangle count as a grid?** They're all that a wide grid shows in a small box, so they get a spacing. So does about one window in twenty of a cell with three or four scattered fields. Asking for more fields would refuse wide grids too.
-- **Should a coarse `--place-size` or a wide `--smoothing` be refused, or warned of?** Both are taken as given. With 10 cm places, a 15 cm grid gets a wrong spacing in about 2% of windows, and none in the rest. With 8 cm of smoothing, a cell that fires at random gets one about as often. The program can't know what spacing to expect.
+None.
 
 ## Rules that must always hold
 1. Every spike in my window is counted once: on the map, as lost tracking or as stillness.
 2. A place's rate is its spikes divided by the time spent there, and a moment that's excluded adds to neither.
 3. A place that the animal didn't visit stays blank. It's never shown as silent, or filled in from its neighbors.
 4. I'm never given a spacing when too little of the box was visited, or too few spikes were mapped.
-5. A spacing and an orientation that I'm given are the cell's, and a cell with no pattern gets none, apart from rare chance.
+5. A spacing and an orientation that I'm given are the cell's, and a cell with one or two fields, or with none, gets no spacing, apart from rare chance.
 6. The window stays inside the session, and the maps and numbers on the screen are that window's.
 7. The pinned window stays as I pinned it, wherever I slide.
 8. I'm only told that the pattern holds if the two grids and maps agree, and a steady cell isn't said to have changed or lost its grid, apart from rare chance, whether or not it bursts.
@@ -21,6 +16,11 @@
 10. Where both windows already have 100 mapped spikes, listing every spike four times doesn't change the result.
 
 ## Other rules
+- A spacing needs 70% of the places to be visited, unless `--min-coverage` says otherwise, and 100 mapped spikes.
+- Files are plain text, in seconds and centimeters.
+- "A pinned earlier one" means pinned earlier, so the window may slide to either side of it.
+- Three fields in an even triangle may count as a grid.
+- A coarse `--place-size` and a wide `--smoothing` are taken as given, with no warning but README.md's advice.
 - Between two samples, the animal is taken to be halfway between them.
 - Tracking is lost between two samples if either has no position or is outside the box, if they're more than 0.5 s apart, or if they're further apart than 10 cm plus 2 m/s allows.
 - The screen warns if more than 5% of the positions are outside the box.
