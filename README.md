@@ -55,7 +55,7 @@ These hold for what the program works out. Drawing it and printing it are only t
 ## What's only tested
 The figures are for generated cells, five-minute windows, a 1 m box and the default options. The tests try a sample of such cells, and the figures also take in a larger sweep that was run once. No real animal's recording has been tried, and there's no shuffle test of significance.
 - **The spacing and the orientation.** For a cell that peaks at 16 Hz, with a spacing of 30 to 60 cm, they're within 8% and 3°. At 3 Hz, the spacing is within about 8% in 19 windows of 20. With uneven fields or more stray spikes, it can be a quarter off. A grid that's under 20 cm is often not found, and so is any grid in a box that's barely wider than its spacing. Bursts hide a weak grid too: a 45 cm one that peaks at 3 Hz in bursts is found in three windows of five. There are also tests on ideal maps, and on files from a separate generator.
-- **That a wide grid is found.** Some are missed, most of all when one field is near the middle and the walls cut off the rest. These are the shares of windows that get a spacing, for a steady grid that peaks at 12 Hz, with fields whose standard deviation is a sixth of the spacing. They're lower with narrower fields or with bursts, and can be near zero at 80 cm if a field is in the very middle.
+- **That a wide grid is found.** Some are missed, most of all when one field is near the middle and the walls cut off the rest. These are the shares of windows that get a spacing, for a steady grid that peaks at 12 Hz, with fields whose standard deviation is a sixth of the spacing. They're lower with narrower fields or with bursts, and from 75 cm they can be under a tenth if a field is in the very middle.
 
   | Spacing | Fields anywhere | A field 10 cm from the middle |
   |-|-|-|
@@ -64,8 +64,8 @@ The figures are for generated cells, five-minute windows, a 1 m box and the defa
   | 80 cm | 75% | 48% |
 
 - **That a cell with no grid gets no spacing.** It sometimes does. A cell that fires at random gets one in up to one window in a hundred, and a cell with one or two round fields in up to one in two hundred. That rises to one in a hundred if it has two fields and bursts, and is weak or fires often outside them. With three or four fields it's about one in twenty, since three that happen to lie in an even triangle look like a grid. More smoothing makes it worse: with `--smoothing 8`, a cell that fires at random gets one in about one window in forty.
-- **That a steady grid isn't said to have changed.** At 3 Hz or less, that or "out of line" is said in up to one comparison in a hundred. Such a cell is often "Too noisy to tell", and its Match row may be yellow. Its grid may also be missed in one of the two windows, as may a wide one, and the result is then "Can't tell". Below 3 Hz, up to one comparison in fifty says that only one window has a grid. Longer windows help with all of these. A grid of 70 cm or more is said to have changed in up to one comparison in two hundred, but in two in a hundred if it fires at 1 Hz between its fields, and in four if those are a third wider than in the table.
-- **That bursts aren't taken for a change.** A steady cell that fires in bursts of three to five, and peaks at 2 to 16 Hz, is said to have changed or to be out of line in up to one comparison in five hundred. It's said to have gained or lost its grid in up to one in fifty. Counting the bursts is only tested, as is that listing every spike four times leaves the result alone, where both windows already have 100 mapped spikes.
+- **That a steady grid isn't said to have changed.** At 3 Hz or less, that or "out of line" is said in up to one comparison in a hundred. Such a cell is often "Too noisy to tell", and its Match row may be yellow. Its grid may also be missed in one of the two windows, as may a wide one, and the result is then "Can't tell". Below 3 Hz, up to one comparison in fifty says that only one window has a grid. Longer windows help with all of these. A grid of 70 cm or more is said to have changed in up to one comparison in two hundred, but in two in a hundred if it fires at 1 Hz between its fields, and in four in a hundred if its fields are a third wider than in the table.
+- **That bursts aren't taken for a change.** A steady cell that fires in bursts of three to five, and peaks at 2 to 16 Hz, is said to have changed or to be out of line in about one comparison in five hundred, or fewer. It's said to have gained or lost its grid in up to one in fifty. Counting the bursts is only tested, as is that listing every spike four times leaves the result alone, where both windows already have 100 mapped spikes.
 - **That a real change is reported,** on cells that turn, shift, stretch and fade. A 45 cm grid at 3 Hz has to change by about 17% or 10° to be told from chance. A cell that bursts needs larger changes or longer windows, and with under 100 bursts in a window, even a shift or the loss of its grid is often "Too noisy to tell" or "Can't tell".
 - The correlations, against the textbook formula, and still and lost time, against a plain version of the rules and with a tracker that keeps failing.
 - Reading the files and the options, the keys and the screen. The two maps are read back cell by cell.
