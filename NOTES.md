@@ -14,6 +14,9 @@ None.
 8. I'm only told that the pattern holds if the two grids and maps agree, and a steady cell isn't said to have changed or lost its grid, apart from rare chance, whether or not it bursts.
 9. The Match row is the pinned window's, and is blank wherever the two windows can't be compared.
 10. Where both windows already have 100 mapped spikes, listing every spike four times doesn't change the result.
+11. Every spike and every moment of the session is in exactly one row of the table.
+12. A row says just what the viewer would say of that window with that pin, whether it's shown, saved or printed.
+13. Saving never changes a file that's already there, and a save that fails leaves no partial table.
 
 ## Other rules
 - A spacing needs 70% of the places to be visited, unless `--min-coverage` says otherwise, and 100 mapped spikes.
@@ -27,7 +30,7 @@ None.
 - The animal is still below `--min-speed`, measured from 0.25 s before to 0.25 s after. That reaches past lost tracking, to positions within 10 cm of the last tracked one. A glimpse that's shorter than 0.25 s is taken to have lasted that long, so it's still unless the animal is fast.
 - A place where the animal was only ever still is unvisited. The path shows it there, but not those spikes.
 - The session runs from the first sample or spike to the last, and the screen counts time from its start. Spikes before the first sample, or from the last one on, are lost tracking.
-- A window includes its start and not its end. It begins 5 minutes long, and ranges from 10 s to the whole session. A change of length keeps its start if there's room.
+- A window includes its start and not its end. It begins 5 minutes long unless `--window` says otherwise, and ranges from 10 s to the whole session. A change of length keeps its start if there's room.
 - Places are stretched a little to fill the box exactly. A side has at most 128, since the autocorrelogram's work grows as the fourth power of that.
 - Times are rounded to microseconds, and have to be within 4 billion seconds of 0. A generated recording is at most a day long.
 - Columns are named without regard to case or surrounding spaces, and a header that then repeats a name is refused.
@@ -40,3 +43,11 @@ None.
 - The Match row uses windows as long as the pinned one, whatever the current length. It tries 120 of them, evenly spread, and each column shows the nearest. So in a very long session, a brief change can fall between two columns. It's blank where either window has no mapped spikes.
 - Each rate map's colors run from 0 to its own peak. A map with fewer pixels than places or shifts skips some, blank or not, and its title says "reduced". An autocorrelogram's middle is never skipped. With no colors, the maps are drawn in shades.
 - The maps have all their labels on a screen that's at least 68 columns wide, whatever the box's shape. On a narrower one, a label that doesn't fit is shortened or left out.
+- One row of the table is the current window, even while the maps are flipped. The others are as long, and run back to back before and after it. What's left at either end is one shorter row, however short. A table of over 10,000 rows is refused.
+- A row's mean rate is its mapped spikes divided by its time spent moving, and its peak rate is its smoothed map's highest, even while raw rates are shown. With no time spent moving, it has neither.
+- While the table is open, the keys that move the window, play or pin do nothing. Enter puts the window's start at the row's, or as near as the session allows.
+- A narrow screen gives its room to the table's columns in this order, and skips one that doesn't fit: times, the grid, result, mean rate, map match, mapped spikes, share visited. Spacing, orientation and gridness come and go together, since the reason for no spacing is written across them.
+- `t` pauses play even if the table is refused, and closing the table doesn't resume it. `s` doesn't pause it. What either has to say takes the place of the bottom line until the next key.
+- A name isn't free for a saved table if anything has it, even a folder or a broken link.
+- `--window` and `--pin` are rounded to microseconds, as the files' times are. `--pin` alone leaves the first window where it usually is.
+- `--table` doesn't warn of positions outside the box. Their spikes are in its `lost` column.
