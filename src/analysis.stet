@@ -76,10 +76,8 @@ pub fn Analysis.of(recorded: Recording, window: Span, method: Method) -> Analysi
   smoothed_rates = rates.smoothed(counted, recorded.box, method.smoothing)
   correlogram = correlation.autocorrelogram(smoothed_rates)
   burst_count = tally.count_bursts(recorded, window)
-  estimate: Estimate = if not method.accepts(counted) {
-    :too_little_visited
-  } else if counted.spikes.mapped() < min_spikes {
-    :too_few_spikes
+  estimate: Estimate = if method.refusal(counted) is some(reason) {
+    reason
   } else if lattice.find(smoothed_rates, correlogram, burst_count, recorded.box) is some(found) {
     :grid(found)
   } else {
@@ -88,6 +86,12 @@ pub fn Analysis.of(recorded: Recording, window: Span, method: Method) -> Analysi
 
   raw_rates = rates.raw(counted, recorded.box)
   Analysis { window, counted, raw_rates, smoothed_rates, correlogram, estimate }
+}
+
+// Returns why no grid is looked for in a window with these counts, or none if one is.
+pub fn Method.refusal(self, counted: Tally) -> Estimate? {
+  if not @accepts(counted) { return :too_little_visited }
+  if counted.spikes.mapped() < min_spikes { :too_few_spikes } else { none }
 }
 
 // Returns whether enough of the box was visited to say anything about a pattern.

@@ -1,6 +1,7 @@
 // Says whether the pattern in the pinned window holds in another.
-import ./analysis { Analysis }
+import ./analysis { Analysis, Estimate }
 import ./correlation
+import ./field { Field }
 import ./lattice { Lattice }
 import ./span { Span }
 
@@ -113,13 +114,23 @@ pub fn compare(pinned: Analysis, current: Analysis) -> Comparison {
     pinned.estimate is :no_grid and current.estimate is :no_grid
   }
 
-  if pinned.window.overlap(current.window) > 0 { return Comparison { verdict: :overlapping } }
-  if pinned.estimate is :too_little_visited or current.estimate is :too_little_visited {
+  compare_parts(pinned, current.window, current.smoothed_rates, current.estimate)
+}
+
+// Takes just the parts of the other window's analysis that a comparison needs.
+pub fn compare_parts(
+  pinned: Analysis,
+  window: Span,
+  smoothed_rates: Field,
+  estimate: Estimate,
+) -> Comparison {
+  if pinned.window.overlap(window) > 0 { return Comparison { verdict: :overlapping } }
+  if pinned.estimate is :too_little_visited or estimate is :too_little_visited {
     return Comparison { verdict: :too_little_visited }
   }
 
-  likeness = correlation.between(pinned.smoothed_rates, current.smoothed_rates)
-  verdict: Verdict = match (pinned.estimate, current.estimate) {
+  likeness = correlation.between(pinned.smoothed_rates, smoothed_rates)
+  verdict: Verdict = match (pinned.estimate, estimate) {
     (:grid(before), :grid(after)) => judge(before, after, likeness)
     (:grid(found), _) if could_be_missed(found, likeness) => :found_in_one
     (_, :grid(found)) if could_be_missed(found, likeness) => :found_in_one

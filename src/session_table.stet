@@ -1,5 +1,12 @@
 // The whole session, cut into rows that are as long as the current window.
+import parallel
+import ./analysis { Analysis, Estimate, Method }
+import ./app { App }
+import ./comparison { Comparison }
+import ./rates
+import ./recording { Recording }
 import ./span { Span }
+import ./tally { Tally }
 
 const max_rows = 10_000
 
@@ -8,6 +15,80 @@ pub data TooManyRows { count: Int }
 pub TooManyRows is Shown {
   fn text(self) -> LogLine {
     "the table would have {@count} rows, and the limit is {max_rows}: lengthen the window"
+  }
+}
+
+// `pinned` is the window that each row was compared with.
+pub data SessionTable { rows: List<Row>, pinned: Span? }
+
+// A row keeps no maps, since there may be thousands.
+pub data Row {
+  window: Span,
+  // The window's spikes, by what became of them.
+  mapped: Int,
+  still: Int,
+  lost: Int,
+  moving_time: Int,
+  percent_visited: Int,
+  // In spikes a second. Both are none if no time was spent moving.
+  mean_rate: F64?,
+  peak_rate: F64?,
+  estimate: Estimate,
+  compared: Comparison?,
+}
+
+pub fn Row.spike_count(self) -> Int { @mapped + @still + @lost }
+
+pub fn SessionTable.of(app: App) -> SessionTable {
+  pinned = app.pinned?.analysis
+  rows = parallel.map(
+    windows(app.recorded.session, app.current.window),
+    window => Row.of(app.recorded.value, window, app.method, pinned),
+  )
+  SessionTable { rows, pinned: pinned?.window }
+}
+
+// It says of the window just what the viewer's analysis and comparison do.
+spec fn agrees(row: Row, shown: Analysis, pinned: Analysis?) -> Bool {
+  row.window == shown.window
+    and row.mapped == shown.counted.spikes.by_place.sum()
+    and row.still == shown.counted.spikes.still
+    and row.lost == shown.counted.spikes.lost
+    and row.moving_time == shown.counted.time.by_place.sum()
+    and row.percent_visited == analysis.coverage(shown.counted)
+    and identical(row.peak_rate, shown.smoothed_rates.peak())
+    and identical(row.estimate, shown.estimate)
+    and if pinned is some(pin) {
+      identical(row.compared, some(comparison.compare(pin, shown)))
+    } else {
+      row.compared is none
+    }
+}
+
+fn Row.of(recorded: Recording, window: Span, method: Method, pinned: Analysis?) -> Row {
+  claim if Analysis.of(recorded, window, method) returns shown { agrees(result, shown, pinned) }
+  claim (result.mean_rate is none) == (result.moving_time == 0)
+  claim if result.mean_rate is some(rate) {
+    identical(rate, F64(result.mapped) / (F64(result.moving_time) / 1e6))
+  }
+
+  counted = Tally.of(recorded, window)
+  (mapped, moving_time) = (counted.spikes.mapped(), counted.time.mapped())
+  smoothed_rates = rates.smoothed(counted, recorded.box, method.smoothing)
+
+  // The autocorrelogram is most of an analysis's work, and a short row seldom has any use for it.
+  estimate = method.refusal(counted) else Analysis.of(recorded, window, method).estimate
+  Row {
+    window,
+    mapped,
+    still: counted.spikes.still,
+    lost: counted.spikes.lost,
+    moving_time,
+    percent_visited: analysis.coverage(counted),
+    mean_rate: if moving_time == 0 { none } else { F64(mapped) / span.seconds(moving_time) },
+    peak_rate: smoothed_rates.peak(),
+    estimate,
+    compared: pinned.map(pin => comparison.compare_parts(pin, window, smoothed_rates, estimate)),
   }
 }
 

@@ -1,4 +1,6 @@
-import ./span { second }
+import ./fixtures { recording_of, recording_with }
+import ./generator { Cell, Plan }
+import ./span { minute, second }
 
 fn between(start: Int, end: Int) -> Span { Span { start, end } }
 
@@ -25,4 +27,48 @@ test "the longest session is refused before any row is made" {
     between(-span.max_time, span.max_time),
     between(0, 10 * second),
   ) fails TooManyRows { count: 800_000_000 }
+}
+
+// The cell has a grid for 20 minutes. It fires at `late_share` of that rate from 10:00 on.
+fn weakening_cell(late_share: F64) -> App {
+  recorded = recording_with(20 * minute, 1, (point, time) => {
+    12.0 * fixtures.bumps(point, 45.0, 10.0) * if time < 10 * minute { 1.0 } else { late_share }
+  })
+
+  App.new(recorded, Method {})
+}
+
+test "a rate that falls to 40% shows in the rows, though the pattern holds" {
+  var app = weakening_cell(0.4)
+  app.pin()
+  [first, _, _, last] = SessionTable.of(app).rows else panic("four rows fill the session")
+  (some(before), some(after)) = (first.mean_rate, last.mean_rate) else panic("the rat moved")
+  expect 0.3 < after / before < 0.5
+  expect last.compared?.verdict is some(:holds(_))
+}
+
+test "each row has what the viewer would say of its window, with or without a spacing" {
+  var app = weakening_cell(each(1.0, 0.05, 0.0))
+  if each(false, true) { app.pin() }
+  app.move(:step_forward)
+  for _ in 0..each(0, 3, 5) { app.move(:shorten) }
+
+  for row in SessionTable.of(app).rows {
+    shown = Analysis.of(app.recorded.value, row.window, app.method)
+    Tally { spikes, time } = shown.counted
+    expect (row.mapped, row.still, row.lost) == (spikes.mapped(), spikes.still, spikes.lost)
+    expect row.moving_time == time.mapped()
+    expect row.percent_visited == analysis.coverage(shown.counted)
+    expect row.peak_rate == shown.smoothed_rates.peak() and row.estimate == shown.estimate
+    expect row.compared == app.pinned.map(pin => comparison.compare(pin.analysis, shown))
+  }
+}
+
+test "the rows add up to the session, wherever the window is" (moves: [app.Move; 6], cell: Cell) {
+  var moved = App.new(recording_of(Plan { cell, length: 431 * second, seed: 1 }), Method {})
+  for move in moves { moved.move(move) }
+  rows = SessionTable.of(moved).rows
+  expect rows.sum(row => row.spike_count()) == moved.recorded.spikes.size
+  expect rows.sum(row => row.window.length()) == 431 * second
+  expect rows.count(row => row.window == moved.current.window) == 1
 }
