@@ -28,8 +28,11 @@ pub type App {
     identical(pin.likenesses, survey.likenesses(@recorded.value, pin.analysis, @method))
   }
 
-pub fn App.new(take recorded: Recording, method: Method) -> App {
-  window = recorded.session.window_at(recorded.session.start, first_length)
+pub fn App.new(take recorded: Recording, method: Method, first: Span? = none) -> App {
+  require if first is some(window) { recorded.session.covers(window) }
+  claim if first is some(window) { result.current.window == window }
+
+  window = first else recorded.session.window_at(recorded.session.start, first_length)
   current = Analysis.of(recorded, window, method)
   App { recorded: Frozen.of(recorded), method, current }
 }
@@ -77,10 +80,19 @@ fn moved(window: Span, move: Move, session: Span) -> Span {
 pub fn App.pin(edit self) {
   claim @pinned is some(pin) and identical(pin.analysis, old @current)
 
-  @pinned = Pin {
-    analysis: @current,
-    likenesses: survey.likenesses(@recorded.value, @current, @method),
-  }
+  @pinned = Pin.of(@recorded.value, @current, @method)
+}
+
+pub fn App.pin_window(edit self, window: Span) {
+  require @recorded.session.covers(window)
+  claim @pinned is some(pin) and pin.analysis.window == window
+  claim identical(@current, old @current)
+
+  @pinned = Pin.of(@recorded.value, Analysis.of(@recorded.value, window, @method), @method)
+}
+
+fn Pin.of(recorded: Recording, pinned: Analysis, method: Method) -> Pin {
+  Pin { analysis: pinned, likenesses: survey.likenesses(recorded, pinned, method) }
 }
 
 pub fn App.unpin(edit self) { @pinned = none }

@@ -11,12 +11,14 @@ import ./app { App }
 import ./arena { Arena }
 import ./formats
 import ./generator
-import ./options { Options }
+import ./options { Options, Period }
 import ./recording { Recording }
+import ./span { Span }
 import ./tracking
 import ./view { Viewer }
 
 type BadFile { message: LogLine }
+type BadWindow { message: LogLine }
 
 fn read_file<T: Owned>(
   file: cli.File,
@@ -26,18 +28,36 @@ fn read_file<T: Owned>(
   parse(text) catch e { fail BadFile { message: "{file}: {e}" } }
 }
 
+// Returns none if the option wasn't given.
+fn chosen_window(option: LogLine, period: Period?, session: Span) -> Span? {
+  if (try period).window_in(session) is some(window) { return window }
+  (start, end) = (span.exact_seconds(session.start), span.exact_seconds(session.end))
+  rule: LogLine = "last at least 10 s or the whole session"
+  fail BadWindow {
+    message: "{option} has to lie inside the session, from {start} to {end} s, and {rule}",
+  }
+}
+
+fn first_app(take recorded: Recording, chosen: Options) -> App {
+  window = chosen_window("--window", chosen.window, recorded.session)
+  pin = chosen_window("--pin", chosen.pin, recorded.session)
+  var started = App.new(recorded, chosen.method(), window)
+  if pin is some(pinned) { started.pin_window(pinned) }
+  started
+}
+
 fn load(chosen: Options, box: Arena) -> Viewer {
   (some(positions), some(spikes)) = (chosen.positions, chosen.spikes) else {
     made = generator.generate(chosen.plan(), box)
     recorded = Recording.new(box, made.samples, made.spike_times, chosen.min_speed)
     title = "A generated cell that {chosen.plan().cell.story}"
-    return Viewer { app: App.new(recorded, chosen.method()), title }
+    return Viewer { app: first_app(recorded, chosen), title }
   }
 
   samples = read_file(positions, text => formats.read_positions(text))
   spike_times = read_file(spikes, text => formats.read_spikes(text))
   Viewer {
-    app: App.new(Recording.new(box, samples, spike_times, chosen.min_speed), chosen.method()),
+    app: first_app(Recording.new(box, samples, spike_times, chosen.min_speed), chosen),
     title: spikes.text(),
     percent_outside: tracking.percent_outside(samples, box),
   }
@@ -67,7 +87,13 @@ fn main() -> u8 {
     return cli.report(cli.invalid("firingmap", message))
   }
 
-  var viewer = load(chosen, box) catch e { return io.report(1, "firingmap: {e.message}") }
+  var viewer = load(chosen, box) catch e {
+    return match e {
+      BadFile(bad) => io.report(1, "firingmap: {bad.message}")
+      BadWindow(bad) => cli.report(cli.invalid("firingmap", bad.message))
+    }
+  }
+
   viewer.has_color = terminal.palette(:output) is :ansi16 | :ansi256 | :true_color
   ending = run_on_screen(edit viewer) catch e {
     return io.report(1, "firingmap: can't use the terminal: {e}")

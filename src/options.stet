@@ -4,7 +4,7 @@ import ./analysis { Method, Percent }
 import ./arena { Arena, Point }
 import ./generator { Cell, Plan }
 import ./rates
-import ./span
+import ./span { Span }
 import ./tracking
 
 // Shows where a nerve cell fired, in a window that slides along a recording. With no files, it
@@ -21,6 +21,8 @@ pub data Options {
   cell: Cell?,  // what the generated cell does (default: turning)
   minutes: Minutes?,  // how long the generated recording is (default: 60)
   seed: Int?,  // which recording to generate (default: 1)
+  window: Period?,  // the first window, in seconds on the recording's own clock
+  pin: Period?,  // a window to pin, on the same clock
 }
   where (positions is none) == (spikes is none), "expected both POSITIONS and SPIKES, or neither",
     // The positions can't say how large the box is, since the animal may have kept to part of it.
@@ -37,7 +39,9 @@ pub Options is cli.Cli {
   smoothing as "--smoothing CM",
   min_speed as "--min-speed SPEED",
   min_coverage as "--min-coverage PERCENT",
-  cell as "--cell"
+  cell as "--cell",
+  window as "--window FROM,TO",
+  pin as "--pin FROM,TO"
 }
 
 pub type Positive = F64 where it > 0.0, "has to be more than 0"
@@ -73,6 +77,26 @@ pub Corner is FromText {
     (x, y) = text.cut(',')
     Corner { point: Point { x: try x.to_float(), y: try (try y).to_float() } }
   }
+}
+
+// In seconds. Whether it makes a window isn't known until the recording has been read.
+pub data Period { from: F64, to: F64 }
+
+pub Period is Shown {
+  fn text(self) -> Text { "{@from},{@to}" }
+}
+
+pub Period is FromText {
+  misfit = "must be two times in seconds, such as 0,300"
+
+  fn read(text: Str) -> Period? {
+    (from, to) = text.cut(',')
+    Period { from: try from.to_float(), to: try (try to).to_float() }
+  }
+}
+
+pub fn Period.window_in(self, session: Span) -> Span? {
+  session.window_between(try span.microseconds(@from), try span.microseconds(@to))
 }
 
 // Returns none if the box would have no places, or too many.

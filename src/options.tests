@@ -10,6 +10,14 @@ import ./recording { Recording }
 // The rat runs for a second, rests for half of one, and is then lost.
 const walk = "time,x,y\n100,-20,0\n100.5,-10,0\n101,0,0\n101.5,0,0\n102,,\n"
 
+// The rat crosses the box in 25 s, and the cell also fires a second before and after that.
+fn crossing() -> Text {
+  lines = List.filled_by(251, at => "{1000 + at / 10}.{at % 10},{1.0 + 0.36 * F64(at)},52\n")
+  "time,x,y\n{lines.join("")}"
+}
+
+const crossing_files = "crossing.csv five.txt --box 100"
+
 fn with_files(scene: fn()) {
   scenarios.run(
     main.main,
@@ -18,6 +26,8 @@ fn with_files(scene: fn()) {
       ("walk.csv", walk),
       ("cell.txt", "100.1\n100.2\n100.7\n101.2\n101.3\n101.9\n"),
       ("stray.csv", "time,x,y\n{List.filled_by(18, at => "{100 + at},{at - 1},0\n").join("")}"),
+      ("crossing.csv", crossing()),
+      ("five.txt", "999\n1000\n1003\n1005\n1026\n"),
       ("bad.txt", "100.1\nsoon\n"),
     ],
     scene,
@@ -117,4 +127,42 @@ test "a command line that makes no sense is refused" with scenarios {
     expect_refusal("--smoothing inf", "--smoothing")
     expect_refusal("--min-coverage 0", "--min-coverage")
   })
+}
+
+test "--window and --pin are on the recording's clock, and may differ in length" with scenarios {
+  with_files(() => {
+    expect_to_show("{crossing_files} --window 1005,1015", "Window 0:06–0:16")
+    expect_to_show("{crossing_files} --pin 1005,1015", "Window 0:00–0:27")
+    both = "{crossing_files} --window 1016.000001,1026.000001 --pin 999,1011"
+    expect_to_show(both, "Window 0:17–0:27")
+    expect_to_show(both, "Pinned 0:00–0:12")
+  })
+}
+
+test "a window that's outside the session or too short is refused" with scenarios {
+  option = each("--window", "--pin")
+  periods = [
+    "0,300", "1005,1014", "1015,1005", "1005,1005", "1005,1014.999999", "998.999999,1010",
+    "1010,1026.000002", "-5,1010", "1000,1e300",
+  ]
+  with_files(
+    () => for period in periods {
+      expect_refusal(
+        "{crossing_files} {option} {period}",
+        "{option} has to lie inside the session, from 999.000000 to 1026.000001 s",
+      )
+    }
+  )
+}
+
+test "a window may be under ten seconds only if it's the whole session" with scenarios {
+  with_files(() => {
+    expect_to_show("walk.csv cell.txt --box 100 --window 100,102 --pin 100,102", "Pinned 0:00–0:02")
+    expect_refusal("walk.csv cell.txt --box 100 --window 100,101.9", "100.000000 to 102.000000")
+  })
+}
+
+test "a window has to be two numbers" with scenarios {
+  period = each("5", "0,", "0,10,20", "0:00,5:00", "nan,10")
+  with_files(() => expect_refusal("--window {period}", "two times in seconds"))
 }

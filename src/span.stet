@@ -35,6 +35,18 @@ pub fn Span.window_at(self, start: Int, length: Int) -> Span {
   Span { start: first, end: first + fitted }
 }
 
+// Returns the window between two times in microseconds, or none if the session has no such window.
+pub fn Span.window_between(self, start: Int, end: Int) -> Span? {
+  claim (result is not none)
+    == (@start <= start
+      and end <= @end
+      and (end - start >= 10_000_000 or (start == @start and end == @end)))
+  claim if result is some(window) { window.start == start and window.end == end }
+
+  if not (@start <= start < end <= @end) { return none }
+  if end - start < min(10 * second, @length()) { none } else { Span { start, end } }
+}
+
 // Window lengths go up and down in round steps, which grow with the length.
 fn length_step(length: Int) -> Int {
   if length < minute { return 10 * second }
@@ -61,9 +73,17 @@ pub fn shorter(length: Size) -> Int {
 
 pub fn seconds(length: Int) -> F64 { F64(length) / F64(second) }
 
+pub fn microseconds(time: F64) -> Int? { (time * F64(second)).round().to_int() }
+
 // Returns none if the time is out of range. There's always room for a span to end just after it.
 pub fn from_seconds(time: F64) -> Time? {
-  Time.of(try (time * F64(second)).round().to_int(-max_time, max_time - 1))
+  rounded = try microseconds(time)
+  if rounded < max_time { Time.of(rounded) } else { none }
+}
+
+// Writes a time or a length in seconds, with all six decimals.
+pub fn exact_seconds(time: Int) -> Text {
+  "{if time < 0 { "-" } else { "" }}{time.abs() / second}.{(time.abs() % second).zero_pad(6)}"
 }
 
 // Writes a length of time as 4:05 or 1:04:05, without its fraction of a second.

@@ -37,5 +37,8 @@ expect from_seconds(0.02) == 20_000
 expect from_seconds(1_800_000_000.000_001) == 1_800_000_000_000_001
 expect from_seconds(1e10) is none
 expect from_seconds(4e9) is none
+expect from_seconds(-4e9) == -max_time and from_seconds(-4.1e9) is none
+expect exact_seconds(0) == "0.000000" and exact_seconds(-1) == "-0.000001"
+expect exact_seconds(max_time - 1) == "3999999999.999999"
 expect clock(245 * second + 999_999) == "4:05"
 expect clock(hour + 245 * second) == "1:04:05"
