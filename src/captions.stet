@@ -21,17 +21,27 @@ pub fn pattern(shown: Analysis, method: Method) -> Text {
     :too_few_spikes => "no spacing: that needs {analysis.min_spikes} mapped spikes"
     :no_grid => "no spacing: no grid was found"
     :grid(found) =>
-      "spacing {found.spacing.to_fixed(1)} cm · orientation {orientation(found.orientation)} · "
-        + "gridness {found.gridness.to_fixed(2)}"
+      "spacing {spacing(found.spacing)} cm · orientation {orientation(found.orientation)}° · "
+        + "gridness {gridness(found.gridness)}"
   }
 
   "{analysis.coverage(shown.counted)}% visited · {finding}"
 }
 
-// An angle that rounds up to 60° is the same as 0°.
-fn orientation(degrees: F64) -> Text { "{degrees.round_to(1).floor_mod(60.0).to_fixed(1)}°" }
+// The viewer and the table both round their numbers by these, so that they agree.
+pub fn spacing(centimeters: F64) -> Text { centimeters.to_fixed(1) }
 
-expect orientation(59.96) == "0.0°" and orientation(59.94) == "59.9°"
+pub fn gridness(score: F64) -> Text { score.to_fixed(2) }
+
+pub fn likeness(r: F64) -> Text { r.to_fixed(2) }
+
+// An angle that rounds up to 60° is the same as 0°.
+pub fn orientation(degrees: F64) -> Text { degrees.round_to(1).floor_mod(60.0).to_fixed(1) }
+
+expect orientation(59.96) == "0.0" and orientation(59.94) == "59.9"
+
+// A row's rate, whether it's shown or saved.
+pub fn rate(hertz: F64) -> Text { hertz.to_fixed(2) }
 
 pub fn verdict(compared: Comparison) -> Text {
   finding = match compared.verdict {
@@ -48,14 +58,14 @@ pub fn verdict(compared: Comparison) -> Text {
     :neither_has_grid => "No grid was found in either window"
   }
 
-  if compared.likeness is some(r) { "{finding} · map match {r.to_fixed(2)}" } else { finding }
+  if compared.likeness is some(r) { "{finding} · map match {likeness(r)}" } else { finding }
 }
 
 fn difference(change: Change) -> Text {
   "spacing {signed(change.stretch)}% · turn {signed(change.turn)}°"
 }
 
-fn signed(number: F64) -> Text {
+pub fn signed(number: F64) -> Text {
   "{if number.round_to(1) < 0.0 { "-" } else { "+" }}{number.abs().to_fixed(1)}"
 }
 

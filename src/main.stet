@@ -13,7 +13,9 @@ import ./formats
 import ./generator
 import ./options { Options, Period }
 import ./recording { Recording }
+import ./session_table { SessionTable }
 import ./span { Span }
+import ./table_csv
 import ./tracking
 import ./view { Viewer }
 
@@ -79,6 +81,16 @@ fn run_on_screen(edit viewer: Viewer) -> ui.Ending {
   ending
 }
 
+fn print_table(shown: App) -> u8 {
+  whole = SessionTable.of(shown) catch e { return io.report(2, "firingmap: {e}") }
+  io.write_stdout(table_csv.text(whole)) catch e {
+    if e.reason is :closed { return 141 }  // as a shell reports `| head` ending a program
+    return io.report(1, "firingmap: can't print the table: {e}")
+  }
+
+  0
+}
+
 fn main() -> u8 {
   chosen = cli.read<Options>("firingmap") catch e { return cli.report(e) }
   box = chosen.divided_box() else {
@@ -93,6 +105,8 @@ fn main() -> u8 {
       BadWindow(bad) => cli.report(cli.invalid("firingmap", bad.message))
     }
   }
+
+  if chosen.prints_table { return print_table(viewer.app) }
 
   viewer.has_color = terminal.palette(:output) is :ansi16 | :ansi256 | :true_color
   ending = run_on_screen(edit viewer) catch e {

@@ -23,6 +23,7 @@ pub data Options {
   seed: Int?,  // which recording to generate (default: 1)
   window: Period?,  // the first window, in seconds on the recording's own clock
   pin: Period?,  // a window to pin, on the same clock
+  prints_table: Bool,  // print the whole session's table as CSV, and exit
 }
   where (positions is none) == (spikes is none), "expected both POSITIONS and SPIKES, or neither",
     // The positions can't say how large the box is, since the animal may have kept to part of it.
@@ -41,7 +42,8 @@ pub Options is cli.Cli {
   min_coverage as "--min-coverage PERCENT",
   cell as "--cell",
   window as "--window FROM,TO",
-  pin as "--pin FROM,TO"
+  pin as "--pin FROM,TO",
+  prints_table as "--table"
 }
 
 pub type Positive = F64 where it > 0.0, "has to be more than 0"

@@ -28,6 +28,7 @@ fn with_files(scene: fn()) {
       ("stray.csv", "time,x,y\n{List.filled_by(18, at => "{100 + at},{at - 1},0\n").join("")}"),
       ("crossing.csv", crossing()),
       ("five.txt", "999\n1000\n1003\n1005\n1026\n"),
+      ("long.csv", "time,x,y\n0,1,1\n100001,1,1\n"),
       ("bad.txt", "100.1\nsoon\n"),
     ],
     scene,
@@ -165,4 +166,47 @@ test "a window may be under ten seconds only if it's the whole session" with sce
 test "a window has to be two numbers" with scenarios {
   period = each("5", "0,", "0,10,20", "0:00,5:00", "nan,10")
   with_files(() => expect_refusal("--window {period}", "two times in seconds"))
+}
+
+const header = "start_s,end_s,spikes,mapped,still,lost,moving_s,visited_percent,mean_hz,peak_hz,spacing_cm,orientation_deg,gridness,no_spacing,pin_start_s,pin_end_s,match,stretch_percent,turn_deg,result"
+
+test "--table prints every spike and moment, even those after the last position" with scenarios {
+  rows = """
+    999.000000,1005.000000,3,2,0,1,5.000000,1,0.40,0.58,,,,too_little_visited,,,,,,
+    1005.000000,1015.000000,1,1,0,0,10.000000,2,0.10,1.00,,,,too_little_visited,,,,,,
+    1015.000000,1025.000000,0,0,0,0,10.000000,2,0.00,0.00,,,,too_little_visited,,,,,,
+    1025.000000,1026.000001,1,0,0,1,0.000000,0,,,,,,too_little_visited,,,,,,
+    """
+  with_files(() => {
+    expect run_command("{crossing_files} --table --window 1005,1015")
+      == CommandResult { exit_code: 0, stdout: "{header}\n{rows}\n" }
+    expect scenarios.read_file("table-1.csv") is none
+  })
+}
+
+test "--table shows where the default hour's grid turns" with scenarios {
+  with_files(() => {
+    printed = run_command("--table --pin 0,300")
+    lines = printed.stdout.lines()
+    expect printed.exit_code == 0 and lines.size == 13 and lines[0] == header
+
+    rows = lines[1..].map(line => line.split(',').list())
+    expect lines[1].ends_with(",0.000000,300.000000,,,,overlapping")
+    expect rows[1..6].all(row => row[19] == "holds") and rows[6..].all(row => row[19] == "changed")
+    expect lines[8].starts_with("2100.000000,2400.000000,617,584,6,27,") and rows[7][7] == "98"
+    expect lines[8].ends_with(",40.5,31.8,1.44,,0.000000,300.000000,0.05,-0.2,18.9,changed")
+    expect rows.sum(row => row[2].to_int() else panic("it's a count")) == 8051
+  })
+}
+
+test "--table prints no rows if it's refused" with scenarios {
+  with_files(() => {
+    expect run_command("long.csv five.txt --box 100 --window 0,10 --table") == CommandResult {
+      exit_code: 2,
+      stderr: "firingmap: the table would have 10001 rows, and the limit is 10000: lengthen the window\n",
+    }
+
+    refused = run_command("{crossing_files} --pin 0,300 --table")
+    expect refused.exit_code == 2 and refused.stdout == ""
+  })
 }

@@ -2,7 +2,8 @@
 import parallel
 import ./analysis { Analysis, Estimate, Method }
 import ./app { App }
-import ./comparison { Comparison }
+import ./comparison { Change, Comparison }
+import ./lattice { Lattice }
 import ./rates
 import ./recording { Recording }
 import ./span { Span }
@@ -38,6 +39,18 @@ pub data Row {
 }
 
 pub fn Row.spike_count(self) -> Int { @mapped + @still + @lost }
+
+pub fn Row.grid(self) -> Lattice? {
+  if @estimate is :grid(found) { found } else { none }
+}
+
+pub fn Row.likeness(self) -> F64? { (try @compared).likeness }
+
+pub fn Row.change(self) -> Change? {
+  (:holds(change) | :displaced(change) | :reshaped(change) | :unclear(change)) =
+    (try @compared).verdict else return none
+  change
+}
 
 pub fn SessionTable.of(app: App) -> SessionTable {
   pinned = app.pinned?.analysis
