@@ -1,7 +1,7 @@
 // What the viewer is looking at, and what the user can do to it. It knows nothing about the screen.
 import ./analysis { Analysis, Method }
 import ./recording { Recording }
-import ./span { Span }
+import ./span { Span, Time }
 import ./survey
 
 const first_length = 5 * span.minute
@@ -55,6 +55,19 @@ pub fn App.move(edit self, move: Move) {
 
   window = moved(@current.window, move, @recorded.session)
   if window != @current.window { @current = Analysis.of(@recorded.value, window, @method) }
+}
+
+// The window starts as near to `start` as the session allows.
+pub fn App.slide_to(edit self, start: Time) {
+  claim identical(@pinned, old @pinned)
+  claim identical(@recorded, old @recorded) and identical(@method, old @method)
+  spec length = (old @current.window).length()
+  claim @current.window.length() == length
+  claim @current.window.start
+    == max(@recorded.session.start, min(start, @recorded.session.end - length))
+
+  window = @recorded.session.window_at(start, @current.window.length())
+  @current = Analysis.of(@recorded.value, window, @method)
 }
 
 fn moved(window: Span, move: Move, session: Span) -> Span {

@@ -8,6 +8,12 @@ pub fn period(window: Span, session: Span) -> Text {
   "{span.clock(window.start - session.start)}–{span.clock(window.end - session.start)}"
 }
 
+pub fn table_summary(row_count: Int, pinned: Span?, session: Span) -> Text {
+  rows = row_count.with_noun("row", "rows")
+  pin = pinned else return "{rows} · nothing is pinned to compare with"
+  "{rows} · compared with the pinned window, {period(pin, session)}"
+}
+
 pub fn spikes(shown: Analysis) -> Text {
   counts = shown.counted.spikes
   total = counts.mapped() + counts.still + counts.lost

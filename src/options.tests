@@ -203,7 +203,7 @@ test "--table prints no rows if it's refused" with scenarios {
   with_files(() => {
     expect run_command("long.csv five.txt --box 100 --window 0,10 --table") == CommandResult {
       exit_code: 2,
-      stderr: "firingmap: the table would have 10001 rows, and the limit is 10000: lengthen the window\n",
+      stderr: "firingmap: a table can't have 10001 rows, only 10000: lengthen the window\n",
     }
 
     refused = run_command("{crossing_files} --pin 0,300 --table")

@@ -15,7 +15,7 @@ pub data TooManyRows { count: Int }
 
 pub TooManyRows is Shown {
   fn text(self) -> LogLine {
-    "the table would have {@count} rows, and the limit is {max_rows}: lengthen the window"
+    "a table can't have {@count} rows, only {max_rows}: lengthen the window"
   }
 }
 

@@ -7,14 +7,14 @@ import ./span { Span }
 
 // From left to right, with the two lines of each one's heading. `grid` has the spacing, the
 // orientation and the gridness, so that the reason for having none can be written across all three.
-table Column | above: Str             | below: Str {
-  time       | ""                     | "Time"
-  visited    | "Share"                | "visited"
-  mapped     | "Mapped"               | "spikes"
-  rate       | "Mean"                 | "Hz"
-  grid       | "Spacing Orien- Grid-" | "     cm tation  ness"
-  likeness   | "Map"                  | "match"
-  verdict    | ""                     | "Result"
+table Column | above: Str            | below: Str {
+  time       | ""                    | "Time"
+  visited    | "Share"               | "visited"
+  mapped     | "Mapped"              | "spikes"
+  rate       | "Mean"                | "Hz"
+  grid       | "Spacing Orien- Grid" | "     cm tation ness"
+  likeness   | "Map"                 | "match"
+  verdict    | ""                    | "Result"
 }
 
 const most_needed_first: List<Column> = [
@@ -40,7 +40,7 @@ pub fn Layout.of(rows: [Row], session: Span) -> Layout {
   Layout { session, widths }
 }
 
-// `room` is the screen's width.
+// `room` is how many characters a line may have.
 pub fn Layout.headings(self, room: Int) -> List<Text> {
   [@joined(room, column => column.above), @joined(room, column => column.below)]
 }
@@ -87,7 +87,7 @@ fn grid_cell(estimate: Estimate) -> Text {
     :no_grid => "no grid found"
     :grid(found) => {
       orientation = captions.orientation(found.orientation).pad_start(5)
-      "{captions.spacing(found.spacing)} {orientation}° {captions.gridness(found.gridness).pad_start(5)}"
+      "{captions.spacing(found.spacing)} {orientation}° {captions.gridness(found.gridness)}"
     }
   }
 }

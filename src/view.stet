@@ -6,6 +6,8 @@ import ./app { App, Move }
 import ./captions
 import ./comparison { Verdict }
 import ./maps
+import ./session_table { SessionTable }
+import ./table_layout { Layout }
 import ./timeline
 
 // `title` says where the recording came from.
@@ -19,7 +21,14 @@ pub data Viewer {
   is_flipped: Bool = false,
   is_playing: Bool = false,
   shows_help: Bool = false,
+  // While it's open, no key moves the window or the pin, so its rows can't go out of date.
+  open_table: OpenTable? = none,
+  // It takes the place of the bottom line until the next key.
+  notice: Text? = none,
 }
+
+// The state is copied for each key, so the rows are shared.
+pub data OpenTable { whole: Frozen<SessionTable>, layout: Layout, selected: Size }
 
 const window_style = Style { color: :cyan }
 const pinned_style = Style { color: :magenta }
@@ -52,18 +61,34 @@ const move_keys: List<(Key, Move)> = [
 
 // This runs again after every key or timer, so the state may only change inside a handler.
 pub fn show(edit viewer: Viewer) {
+  ui.intercept_keys(_ => {
+    viewer.notice = none
+    false
+  })
+
+  if viewer.open_table is none { maps_screen(edit viewer) } else { table_screen(edit viewer) }
+  if ui.is_pressed(:char('?')) { (viewer.shows_help, viewer.is_playing) = (true, false) }
+  if ui.is_pressed(:char('q')) { ui.quit() }
+  if viewer.shows_help { help_dialog(edit viewer) }
+}
+
+fn bottom_line(viewer: Viewer, keys: Str) {
+  notice = viewer.notice else return ui.label(keys, style: muted)
+  ui.text(notice, style: Style { bold: true })
+}
+
+fn maps_screen(edit viewer: Viewer) {
   title_line(viewer)
   ui.canvas((edit frame) => draw_maps(edit frame, viewer))
   summary("Window", window_style, viewer.app.current, viewer.app)
   comparison_lines(viewer.app)
   session_lines(viewer.app)
-  ui.label(
-    "←→ slide  ↑↓ length  space play  p pin  u unpin  f flip  r raw  ? help  q quit",
-    style: muted,
+  bottom_line(
+    viewer,
+    "←→ slide  ↑↓ length  space play  p/u pin  f flip  r raw  t table  ? help  q quit",
   )
   handle_keys(edit viewer)
   if viewer.is_playing and ui.every("play", play_interval) { viewer.play_step() }
-  if viewer.shows_help { help_dialog(edit viewer) }
 }
 
 fn handle_keys(edit viewer: Viewer) {
@@ -83,8 +108,7 @@ fn handle_keys(edit viewer: Viewer) {
 
   if ui.is_pressed(:char('r')) { viewer.shows_raw_rates = not viewer.shows_raw_rates }
   if ui.is_pressed(:char(' ')) { viewer.toggle_playing() }
-  if ui.is_pressed(:char('?')) { (viewer.shows_help, viewer.is_playing) = (true, false) }
-  if ui.is_pressed(:char('q')) { ui.quit() }
+  if ui.is_pressed(:char('t')) { viewer.show_table() }
 }
 
 // A move brings the current window's maps back, or it would seem to have done nothing.
@@ -103,6 +127,42 @@ fn Viewer.toggle_playing(edit self) {
 fn Viewer.play_step(edit self) {
   @move(:step_forward)
   if @is_at_end() { @is_playing = false }
+}
+
+fn Viewer.show_table(edit self) {
+  @is_playing = false
+  whole = SessionTable.of(@app) catch e {
+    @notice = "Refused: {e}"
+    return
+  }
+
+  selected = whole.rows.find_where(row => row.window == @app.current.window)
+    else panic("one row is the current window")
+  layout = Layout.of(whole.rows, @app.recorded.session)
+  @open_table = OpenTable { whole: Frozen.of(whole), layout, selected }
+}
+
+fn table_screen(edit viewer: Viewer) {
+  edit open = viewer.open_table else panic("the table is open")
+  ui.label(viewer.title, style: Style { bold: true })
+  ui.text(
+    captions.table_summary(open.whole.rows.size, open.whole.pinned, viewer.app.recorded.session)
+  )
+  ui.with_size((columns, _) => {
+    room = columns - 1  // A list keeps its last column for the scroll bar.
+    for heading in open.layout.headings(room) { ui.label(heading, style: muted) }
+    open.selected = ui.list("rows", open.whole.rows.size, open.selected, at => {
+      ui.label(open.layout.line(room, open.whole.rows[at]))
+    })
+  })
+
+  start = open.whole.rows[open.selected].window.start
+  bottom_line(viewer, "↑↓ PgUp PgDn Home End select  Enter go there  Esc close  ? help  q quit")
+  if ui.is_pressed(:char('t')) or ui.is_pressed(:escape) { viewer.open_table = none }
+  if ui.is_pressed(:enter) {
+    viewer.app.slide_to(start)
+    (viewer.open_table, viewer.is_flipped) = (none, false)
+  }
 }
 
 fn title_line(viewer: Viewer) {
@@ -231,6 +291,8 @@ const help = """
   p  u            pin this window, or unpin
   f               flip between this window's maps and the pinned ones
   r               show raw or smoothed rates
+  t               open the whole session's table, or close it (or Esc)
+                  ↑ ↓ PgUp PgDn Home End select a row; Enter goes there
 
   Path             red dots are the mapped spikes
   Rate             spikes over time spent moving; blank if unvisited

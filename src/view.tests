@@ -5,6 +5,7 @@ import ./fixtures { recording_of }
 import ./generator { Cell, Plan }
 import ./recording { Recording }
 import ./span
+import ./tracking { Sample }
 
 fn viewer_of(cell: Cell) -> Viewer {
   recorded = recording_of(Plan { cell, length: 20 * span.minute, seed: 1 })
@@ -229,7 +230,7 @@ test "any keys can be pressed on a screen of any size" (
   rows: Rows,
 ) {
   set_time_limit(120s)
-  keys = "hlHLgG+--pufr ?"
+  keys = "hlHLgG+--pufr ?t\r"
   recorded = recording_of(Plan { cell: :turning, length: 7 * span.minute, seed: 1 })
   var viewer = Viewer {
     app: App.new(recorded, Method {}),
@@ -241,7 +242,13 @@ test "any keys can be pressed on a screen of any size" (
   for choice in choices {
     session.send_keys("{Char(keys[choice % keys.size])}")
     screen = played(edit session, edit viewer, 1)
-    if columns >= 80 and rows >= 24 and not viewer.shows_help {
+    if columns < 80 or rows < 24 or viewer.shows_help { continue }
+    if viewer.open_table is some(open) {
+      expect open.whole.value == SessionTable.of(viewer.app)
+      expect screen.contains(
+        captions.period(viewer.app.current.window, viewer.app.recorded.session)
+      )
+    } else {
       expect screen.contains(captions.spikes(viewer.app.current))
       expect screen.contains(captions.pattern(viewer.app.current, Method {}))
     }
@@ -281,4 +288,119 @@ fn correlogram_colors(screen: Frame) -> List<tui.Color> {
 test "the autocorrelogram's central peak is drawn at the top of the scale" {
   var viewer = viewer_of(:turning), session = ui.Session.new(each((80, 24), (120, 40), (128, 40)))
   expect correlogram_colors(render(edit session, edit viewer)).has(:rgb(225, 45, 35))
+}
+
+fn selection_after(keys: Str, size: (Int, Int) = (80, 24)) -> Text {
+  var viewer = viewer_of(:steady), session = ui.Session.new(size)
+  session.send_keys(keys)
+  ui.highlighted_text(render(edit session, edit viewer)).words().first() else ""
+}
+
+test "the default hour's table opens at the window, and Enter goes to the selected row" {
+  recorded = recording_of(Plan { cell: :turning, length: span.hour, seed: 1 })
+  var viewer = Viewer { app: App.new(recorded, Method {}), title: "A test" }
+  var session = ui.Session.new((80, 24))
+  session.send_keys("plt")
+  opened = render(edit session, edit viewer)
+  rows =
+    opened.text().lines()[4..].filter(line => line.contains("%")).map(line => line.words().list())
+  expect rows.size == 13 and rows[0][0] == "0:00–0:30" and rows[12][0] == "55:30–1:00:00"
+  expect ui.highlighted_text(opened).trim().starts_with("0:30–5:30")
+  expect rows.map(row => row.has("overlapping")) == [true, true] + List.filled(11, false)
+  expect opened.text().contains("13 rows · compared with the pinned window, 0:00–5:00")
+
+  session.send_keys("\x1b[F\r")
+  screen = render(edit session, edit viewer).text()
+  expect screen.contains("Window 55:00–1:00:00") and screen.contains("Pinned 0:00–5:00")
+}
+
+test "a row shows the numbers that the viewer gives for its window" {
+  row = screen_after("pt", :turning).lines()[7].words().list()
+  [time, visited, mapped, _, spacing, orientation, gridness, likeness, "changed"] =
+    row else panic("it's {row}")
+  there = screen_after("pG", :turning)
+  expect there.contains("Window {time} ") and there.contains(": {mapped} mapped")
+  expect there.contains(
+    "{visited} visited · spacing {spacing} cm · orientation {orientation} · gridness {gridness}"
+  )
+  expect there.contains("The grid has changed") and there.contains("map match {likeness}")
+}
+
+// These make the window 10 s long, so that the table has 120 rows.
+const shortest = "---------"
+
+test "each key moves the selection" {
+  expect selection_after("Lt\x1b[A") == "0:00–5:00" and selection_after("Lt\x1b[B") == "10:00–15:00"
+  expect selection_after("Lt\x1b[H") == "0:00–5:00" and selection_after("Lt\x1b[F") == "15:00–20:00"
+  expect selection_after("{shortest}t\x1b[6~") == "3:00–3:10"
+  expect selection_after("{shortest}Gt\x1b[5~") == "16:50–17:00"
+}
+
+test "the table opens with the window's row in view, whatever was selected before" {
+  expect selection_after("{shortest}Gt") == "19:50–20:00"
+  expect selection_after("{shortest}Gt\x1b[Htt") == "19:50–20:00"
+}
+
+test "Enter keeps the window's length and the pin, and brings the window's maps back" {
+  expect screen_after("pft\x1b[B\r") == screen_after("pL")
+  expect screen_after("lLt\x1b[H\r") == screen_after("")
+}
+
+test "t or Esc closes the table and changes nothing, whatever was pressed in it" {
+  expect screen_after("pLft\x1b[BlG+pufr \x1b[D{each("t", "\x1b")}") == screen_after("pLf")
+}
+
+test "t pauses play" {
+  var viewer = viewer_of(:steady), session = ui.Session.new((80, 24))
+  session.send_keys(" t")
+  _ = played(edit session, edit viewer, 3)
+  session.send_keys("t")
+  expect played(edit session, edit viewer, 3).contains("Window 0:00–5:00")
+}
+
+test "the help opens over the table, and closes without it" {
+  expect help.lines().all(line => screen_after("t?").contains(line))
+  expect screen_after(each("t?\x1b[B\rt?", "t?\x1b")) == screen_after("t")
+}
+
+fn without_scroll_bar(screen: Str) -> Text { screen.replace("┃", "").replace("│", "") }
+
+test "no row of the table is cut short on a narrow screen, whether or not it scrolls" {
+  keys = each("pt", "{shortest}pt")
+  wide = without_scroll_bar(screen_after(keys)).words().list()
+  var viewer = viewer_of(:steady), session = ui.Session.new((80, 24))
+  session.send_keys(keys)
+  _ = render(edit session, edit viewer)
+  for columns in 12..82 {
+    for rows in [9, 10, 24] {
+      var narrow = ui.Session.new((columns, rows))
+      lines = without_scroll_bar(render(edit narrow, edit viewer).text()).lines()
+      shown =
+        lines.filter(line => line.trim().starts_with("0:00–") or line.trim().starts_with("0:20–"))
+      expect shown.all(line => line.words().all(word => wide.has(word)))
+      expect rows < 24 or not shown.is_empty()
+    }
+  }
+}
+
+// Its ten-second window would have 10,001 rows.
+fn viewer_of_long_session() -> Viewer {
+  samples = [0, 100_001].map(seconds => Sample { time: seconds * span.second, point: none })
+  recorded = Recording.new(fixtures.meter_box(20), samples, [], 2.5)
+  Viewer {
+    app: App.new(recorded, Method {}, span.Span { start: 0, end: 10 * span.second }),
+    title: "A test",
+  }
+}
+
+test "a table of too many rows is refused, and the viewer goes on" {
+  var viewer = viewer_of_long_session(), session = ui.Session.new((80, 24))
+  session.send_keys("t")
+  refused = render(edit session, edit viewer).text()
+  expect refused.contains("10001 rows") and refused.contains("lengthen the window")
+  session.send_keys("+")
+  longer = render(edit session, edit viewer).text()
+  expect longer.contains("Window 0:00–0:20") and not longer.contains("lengthen the window")
+  session.send_keys("t")
+  expect render(edit session, edit viewer).text().contains("5,001 rows")
 }
