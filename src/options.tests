@@ -210,3 +210,36 @@ test "--table prints no rows if it's refused" with scenarios {
     expect refused.exit_code == 2 and refused.stdout == ""
   })
 }
+
+// Types the keys, and waits for the screen to show the text.
+fn press(process: HostProcess, keys: Str, text: Str) {
+  process.type_text(keys)
+  expect becomes_true(1s, () => screen(process).contains(text))
+}
+
+test "s saves just what --table prints, even while raw rates are shown" with scenarios {
+  with_files(() => {
+    scenarios.write_file("table-1.csv", "first")
+    scenarios.write_file("table-3.csv", "third")
+    viewer = start_command("", has_terminal: true)
+    press(viewer, "prs", "table-2.csv")
+    press(viewer, "s", "table-4.csv")
+    viewer.type_text("q")
+    expect viewer.wait_for_exit(1s) == 0
+
+    printed = run_command("--table --pin 0,300").stdout
+    saved = [1, 2, 3, 4].map(number => scenarios.read_file("table-{number}.csv") else "")
+    expect saved == ["first", printed, "third", printed]
+  })
+}
+
+test "if the folder can't be written to, s says why and the viewer goes on" with scenarios {
+  with_files(() => {
+    scenarios.main_host().edit_disk((edit disk) => { disk.denied = ["table-1.csv"] })
+    viewer = start_command("--minutes 10", has_terminal: true)
+    press(viewer, "s", `Couldn't save "./table-1.csv": access is denied`)
+    press(viewer, "l", "Window 0:30–5:30")
+    viewer.type_text("q")
+    expect viewer.wait_for_exit(1s) == 0
+  })
+}

@@ -6,7 +6,9 @@ import ./app { App, Move }
 import ./captions
 import ./comparison { Verdict }
 import ./maps
+import ./saving
 import ./session_table { SessionTable }
+import ./table_csv
 import ./table_layout { Layout }
 import ./timeline
 
@@ -67,6 +69,7 @@ pub fn show(edit viewer: Viewer) {
   })
 
   if viewer.open_table is none { maps_screen(edit viewer) } else { table_screen(edit viewer) }
+  if ui.is_pressed(:char('s')) { viewer.notice = save_table(viewer.app) }
   if ui.is_pressed(:char('?')) { (viewer.shows_help, viewer.is_playing) = (true, false) }
   if ui.is_pressed(:char('q')) { ui.quit() }
   if viewer.shows_help { help_dialog(edit viewer) }
@@ -142,6 +145,13 @@ fn Viewer.show_table(edit self) {
   @open_table = OpenTable { whole: Frozen.of(whole), layout, selected }
 }
 
+// Returns what to tell the user.
+fn save_table(app: App) -> Text {
+  whole = SessionTable.of(app) catch e { return "Refused: {e}" }
+  name = saving.save_table(table_csv.text(whole)) catch e { return "Couldn't save {e}" }
+  "Saved {whole.rows.size.with_noun("row", "rows")} as {name}"
+}
+
 fn table_screen(edit viewer: Viewer) {
   edit open = viewer.open_table else panic("the table is open")
   ui.label(viewer.title, style: Style { bold: true })
@@ -157,7 +167,10 @@ fn table_screen(edit viewer: Viewer) {
   })
 
   start = open.whole.rows[open.selected].window.start
-  bottom_line(viewer, "↑↓ PgUp PgDn Home End select  Enter go there  Esc close  ? help  q quit")
+  bottom_line(
+    viewer,
+    "↑↓ PgUp PgDn Home End select  Enter go there  s save  Esc close  ? help  q quit",
+  )
   if ui.is_pressed(:char('t')) or ui.is_pressed(:escape) { viewer.open_table = none }
   if ui.is_pressed(:enter) {
     viewer.app.slide_to(start)
@@ -293,6 +306,7 @@ const help = """
   r               show raw or smoothed rates
   t               open the whole session's table, or close it (or Esc)
                   ↑ ↓ PgUp PgDn Home End select a row; Enter goes there
+  s               save that table here as table-1.csv, or the next free
 
   Path             red dots are the mapped spikes
   Rate             spikes over time spent moving; blank if unvisited

@@ -1,4 +1,5 @@
 // A Session runs the view with no terminal.
+import system { FakeDisk }
 import ./analysis { Method }
 import ./arena
 import ./fixtures { recording_of }
@@ -6,6 +7,8 @@ import ./generator { Cell, Plan }
 import ./recording { Recording }
 import ./span
 import ./tracking { Sample }
+
+with Fs, Disk, FileInfo, FileControl = FakeDisk.new()
 
 fn viewer_of(cell: Cell) -> Viewer {
   recorded = recording_of(Plan { cell, length: 20 * span.minute, seed: 1 })
@@ -230,7 +233,7 @@ test "any keys can be pressed on a screen of any size" (
   rows: Rows,
 ) {
   set_time_limit(120s)
-  keys = "hlHLgG+--pufr ?t\r"
+  keys = "hlHLgG+--pufr ?ts\r"
   recorded = recording_of(Plan { cell: :turning, length: 7 * span.minute, seed: 1 })
   var viewer = Viewer {
     app: App.new(recorded, Method {}),
@@ -393,14 +396,30 @@ fn viewer_of_long_session() -> Viewer {
   }
 }
 
-test "a table of too many rows is refused, and the viewer goes on" {
+test "a table of too many rows is refused, shown or saved, and the viewer goes on" {
   var viewer = viewer_of_long_session(), session = ui.Session.new((80, 24))
-  session.send_keys("t")
+  session.send_keys(each("t", "s"))
   refused = render(edit session, edit viewer).text()
   expect refused.contains("10001 rows") and refused.contains("lengthen the window")
+  expect Fs.files.is_empty()
   session.send_keys("+")
   longer = render(edit session, edit viewer).text()
   expect longer.contains("Window 0:00–0:20") and not longer.contains("lengthen the window")
   session.send_keys("t")
   expect render(edit session, edit viewer).text().contains("5,001 rows")
+}
+
+test "s saves every row, with the table open or not, and names the file until the next key" {
+  expect screen_after("{shortest}ps").contains("Saved 120 rows as table-1.csv")
+  expect screen_after("{shortest}pt\x1b[Fs").contains("Saved 120 rows as table-2.csv")
+  expect Fs.files["table-1.csv"] == Fs.files["table-2.csv"]
+  expect screen_after("sl") == screen_after("l")
+}
+
+test "the file's name stays on the screen while the window plays on" {
+  var viewer = viewer_of(:steady), session = ui.Session.new((80, 24))
+  session.send_keys(" s")
+  screen = played(edit session, edit viewer, 2)
+  expect screen.contains("Window 1:00–6:00") and screen.contains("table-1.csv")
+  expect Fs.files.size == 1
 }
