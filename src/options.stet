@@ -9,6 +9,9 @@ import ./tracking
 
 // Shows where a nerve cell fired, in a window that slides along a recording. With no files, it
 // generates a recording. Lengths are in centimeters, and times in the files are in seconds.
+// In the viewer, t opens a table of the whole session, with rows as long as the window, and s saves
+// it in the current folder as table-1.csv, or under the lowest free number. ? lists the other keys.
+// --window and --pin have to lie inside the session, and last at least 10 s or the whole session.
 pub data Options {
   positions: cli.File?,  // a table with the columns time, x and y
   spikes: cli.File?,  // a firing time on each line
@@ -23,7 +26,7 @@ pub data Options {
   seed: Int?,  // which recording to generate (default: 1)
   window: Period?,  // the first window, in seconds on the recording's own clock
   pin: Period?,  // a window to pin, on the same clock
-  prints_table: Bool,  // print the whole session's table as CSV, and exit
+  prints_table: Bool,  // print the table that s would save (at most 10,000 rows), and exit
 }
   where (positions is none) == (spikes is none), "expected both POSITIONS and SPIKES, or neither",
     // The positions can't say how large the box is, since the animal may have kept to part of it.

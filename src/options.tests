@@ -243,3 +243,12 @@ test "if the folder can't be written to, s says why and the viewer goes on" with
     expect viewer.wait_for_exit(1s) == 0
   })
 }
+
+test "--help covers the table" with scenarios {
+  with_files(() => {
+    help = run_command("--help").stdout
+    expect ["--window FROM,TO", "--pin FROM,TO", "--table", "t opens", "table-1.csv"].all(
+      words => help.contains(words)
+    )
+  })
+}

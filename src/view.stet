@@ -307,6 +307,7 @@ const help = """
   t               open the whole session's table, or close it (or Esc)
                   ↑ ↓ PgUp PgDn Home End select a row; Enter goes there
   s               save that table here as table-1.csv, or the next free
+  --table         print it instead, with --window and --pin FROM,TO
 
   Path             red dots are the mapped spikes
   Rate             spikes over time spent moving; blank if unvisited
