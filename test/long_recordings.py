@@ -1,18 +1,19 @@
 #!/usr/bin/env python3
 """Runs the built program, PROGRAM, on a terminal of its own: on a long recording in files, and on
 the largest one that it can generate."""
-import fcntl, math, os, pty, random, re, select, struct, subprocess, termios, time
+import csv, fcntl, math, os, pty, random, re, resource, select, struct, subprocess, termios, time
 
 ESCAPES = re.compile(r"\x1b\[[0-9;?<>= ]*[A-Za-z]")
 
 
-def visit(arguments, steps):
-    """Each step is some keys, and text that has to be drawn. Returns all that was drawn."""
+def visit(arguments, steps, prepare=None):
+    """Each step is some keys, and text that has to be drawn. `prepare` runs in the new process.
+    Returns all that was drawn."""
     ours, theirs = pty.openpty()
     fcntl.ioctl(theirs, termios.TIOCSWINSZ, struct.pack("HHHH", 40, 120, 0, 0))
     child = subprocess.Popen(
         [os.environ["PROGRAM"], *arguments.split()], stdin=theirs, stdout=theirs, stderr=theirs,
-        env={**os.environ, "TERM": "xterm-256color"}, start_new_session=True)
+        env={**os.environ, "TERM": "xterm-256color"}, start_new_session=True, preexec_fn=prepare)
     output = b""
 
     def drawn():
@@ -37,6 +38,11 @@ def visit(arguments, steps):
         return drawn()
     finally:
         child.kill()
+
+
+def printed_table(arguments):
+    command = [os.environ["PROGRAM"], "--table", *arguments.split()]
+    return subprocess.run(command, stdin=subprocess.DEVNULL, capture_output=True, check=True).stdout
 
 
 def bounce(distance):
@@ -83,6 +89,37 @@ estimates = re.findall(r"spacing ([\d.]+) cm · orientation ([\d.]+)°", screen)
 assert len(estimates) >= 2, screen
 for spacing, orientation in estimates:
     assert abs(float(spacing) - 45) < 1 and abs(float(orientation) - 20) < 1, estimates
+
+# The table's spikes are counted again from the file, in Unix time.
+table = printed_table("positions.csv spikes.txt --box 120 --corner -60,-60"
+                      " --window 1800000100.01,1800000700.01 --pin 1800003000,1800003900")
+rows = list(csv.DictReader(table.decode().splitlines()))
+spike_times = [float(line) for line in open("spikes.txt")]
+assert len(rows) == 19 and sum(int(row["spikes"]) for row in rows) == len(spike_times)
+for row in rows:
+    start, end = float(row["start_s"]), float(row["end_s"])
+    assert int(row["spikes"]) == sum(start <= spike < end for spike in spike_times), row
+    assert abs(float(row["mean_hz"]) - int(row["mapped"]) / float(row["moving_s"])) < 0.0051, row
+assert [row["result"] for row in rows[1:]] == ["holds"] * 4 + ["overlapping"] * 3 + ["holds"] * 11
+
+# A day of ten-second rows, saved beside names that a real disk has to refuse.
+os.mkdir("table-1.csv")
+os.symlink("../gone.csv", "table-2.csv")
+day = "--minutes 1440 --window 0,10 --pin 0,300"
+visit(day, [
+    ("", "Window 0:00–0:10"),
+    ("t", "8,640 rows"),
+    ("\x1b[F", "23:59:50–24:00:00"),
+    ("s", "table-3.csv"),
+])
+table = printed_table(day)
+assert len(table.splitlines()) == 1 + 8640 and table == open("table-3.csv", "rb").read()
+
+# A save that fails partway leaves nothing behind.
+names = sorted(os.listdir())
+visit("", [("", "Window 0:00–5:00"), ("s", "too large"), ("l", "Window 0:30–5:30")],
+      prepare=lambda: resource.setrlimit(resource.RLIMIT_FSIZE, (300, 300)))
+assert sorted(os.listdir()) == names
 
 visit("--minutes 1440 --box 640", [
     ("", "128 × 128 places"),
