@@ -19,6 +19,9 @@ import ./table_csv
 import ./tracking
 import ./view { Viewer }
 
+// Nothing in the program can change a file that's already there.
+claim never uses files except [io.read_text, io.save_new]
+
 type BadFile { message: LogLine }
 type BadWindow { message: LogLine }
 

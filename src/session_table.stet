@@ -5,7 +5,7 @@ import ./app { App }
 import ./comparison { Change, Comparison }
 import ./lattice { Lattice }
 import ./rates
-import ./recording { Recording }
+import ./recording { Recording, Spike }
 import ./span { Span }
 import ./tally { Tally }
 
@@ -53,12 +53,75 @@ pub fn Row.change(self) -> Change? {
 }
 
 pub fn SessionTable.of(app: App) -> SessionTable {
+  // Every moment of the session is in exactly one row, and so is every spike.
+  claim if succeeds {
+    every time in app.recorded.session.start..app.recorded.session.end {
+      result.rows.count(row => row.window.start <= time < row.window.end) == 1
+    }
+  }
+
+  claim if succeeds {
+    result.rows.sum(row => row.mapped + row.still + row.lost) == app.recorded.spikes.size
+  }
+
+  // The rows are the current window's, and each has that window's numbers with the app's pin.
+  claim if succeeds {
+    result.rows.map(row => row.window) == windows(app.recorded.session, app.current.window)
+      and result.pinned == app.pinned?.analysis.window
+  }
+
+  claim if succeeds {
+    every row in result.rows {
+      identical(row, Row.of(app.recorded.value, row.window, app.method, app.pinned?.analysis))
+    }
+  }
+
   pinned = app.pinned?.analysis
   rows = parallel.map(
     windows(app.recorded.session, app.current.window),
     window => Row.of(app.recorded.value, window, app.method, pinned),
   )
+
+  prove every time in app.recorded.session.start..app.recorded.session.end {
+    rows.count(row => row.window.start <= time < row.window.end) == 1
+  } by {
+    moment_is_in_one_row(rows, time)
+  }
+
+  proof spikes_add_up(rows, app.recorded.spikes)
   SessionTable { rows, pinned: pinned?.window }
+}
+
+spec fn are_back_to_back(rows: [Row]) -> Bool {
+  rows.size > 0 and every i in 1..rows.size { rows[i - 1].window.end == rows[i].window.start }
+}
+
+proof fn moment_is_in_one_row(rows: [Row], time: Int) {
+  require are_back_to_back(rows)
+
+  spec start = rows[0].window.start
+  spec end = rows[rows.size - 1].window.end
+  claim start < end
+  claim rows.count(row => row.window.start <= time < row.window.end)
+    == if start <= time < end { 1 } else { 0 }
+
+  if rows.size > 1 { moment_is_in_one_row(rows[..rows.size - 1], time) }
+}
+
+proof fn spikes_add_up(rows: [Row], spikes: [Spike]) {
+  require are_back_to_back(rows)
+  require every row in rows {
+    row.mapped + row.still + row.lost
+      == spikes.count(spike => row.window.start <= spike.time < row.window.end)
+  }
+
+  spec start = rows[0].window.start
+  spec end = rows[rows.size - 1].window.end
+  claim start < end
+  claim rows.sum(row => row.mapped + row.still + row.lost)
+    == spikes.count(spike => start <= spike.time < end)
+
+  if rows.size > 1 { spikes_add_up(rows[..rows.size - 1], spikes) }
 }
 
 // It says of the window just what the viewer's analysis and comparison do.
@@ -80,6 +143,10 @@ spec fn agrees(row: Row, shown: Analysis, pinned: Analysis?) -> Bool {
 
 fn Row.of(recorded: Recording, window: Span, method: Method, pinned: Analysis?) -> Row {
   claim if Analysis.of(recorded, window, method) returns shown { agrees(result, shown, pinned) }
+  claim result.window == window
+  claim result.mapped + result.still + result.lost
+    == recorded.spikes.count(spike => window.start <= spike.time < window.end)
+  claim (result.peak_rate is none) == (result.moving_time == 0)
   claim (result.mean_rate is none) == (result.moving_time == 0)
   claim if result.mean_rate is some(rate) {
     identical(rate, F64(result.mapped) / (F64(result.moving_time) / 1e6))
@@ -140,8 +207,11 @@ fn windows(session: Span, current: Span) -> List<Span> {
   count = before + (session.end - current.start).ceil_div(length)
   if count > max_rows { fail TooManyRows { count } }
 
-  List.filled_by(count, at => {
+  cut = List.filled_by(count, at => {
     start = current.start + (at - before) * length
     Span { start: max(start, session.start), end: min(start + length, session.end) }
   })
+
+  prove cut[before] == current
+  cut
 }
