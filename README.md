@@ -1,6 +1,6 @@
 # Firing Map Time Window
 
-A terminal viewer that shows whether a grid cell's firing pattern holds over a long recording. Slide a window along the session, and it redraws the animal's path, the firing rate at each place and that map's autocorrelogram. It estimates the grid's spacing and orientation, and compares the window with one that you've pinned.
+A terminal viewer that shows whether a grid cell's firing pattern holds over a long recording. Slide a window along the session, and it redraws the animal's path, the firing rate at each place and that map's autocorrelogram. It estimates the grid's spacing and orientation, and compares the window with one that you've pinned. It also gives the whole session as a table, to browse and save.
 
 ## Running it
 Build it with `stet build`, which writes tmp/main. It needs a terminal of about 80 by 24 or more, and from 34 rows it shows the pinned maps too. A map that has too little room for all its values says "reduced", as the autocorrelogram does below 128 by 32 with the default options.
@@ -8,6 +8,7 @@ Build it with `stet build`, which writes tmp/main. It needs a terminal of about 
     tmp/main                                     # a generated hour, whose grid turns halfway through
     tmp/main --cell stretching --minutes 90
     tmp/main positions.csv spikes.txt --box 100x100 --corner -50,-50
+    tmp/main --table --pin 0,300 > cell.csv      # the session's table, with no terminal
 
 To see what it's for, run the first, press `p`, and then space. `--help` lists the other options and generated cells.
 
@@ -21,7 +22,48 @@ To see what it's for, run the first, press `p`, and then space. `--help` lists t
 | p, u | Pin the window, or unpin |
 | f | Flip between the window's maps and the pinned ones |
 | r | Show raw or smoothed rates |
+| t | Pause, and open the session's table |
+| s | Save that table, whether or not it's open |
 | ?, q | Explain the screen, or quit |
+
+`--window FROM,TO` sets the first window, and `--pin FROM,TO` pins one, in seconds on the recording's own clock. They may differ in length. Each has to lie inside the session, and last at least ten seconds or the whole session. Otherwise the program exits with 2, and gives the session's start and end.
+
+## The session's table
+One row is the current window, and the others are as long, back to back before and after it. What's left at either end is one shorter row. Each is compared with the pinned window, if there is one. A table of over 10,000 rows is refused, so lengthen the window.
+
+`t` opens it at the current window's row. ↑, ↓, PgUp, PgDn, Home and End move the selection, Enter slides the window to that row, and `t` or Esc closes the table and changes nothing. A screen under 80 columns wide drops whole columns. With the default options, a day of ten-second rows opens in about a quarter of a second on four cores. With 128 by 128 places, it takes about 17 s.
+
+`s` saves every row in the current folder as table-1.csv, or under the lowest number that's free, and the screen gives the name or says why it couldn't. `--table` prints just what `s` would save, and exits. It needs no terminal and writes no file. If the table is refused, it prints no rows and exits with 2.
+
+Saved times are on the recording's own clock, though the screen counts from the session's start. Seconds have six decimals and rates two, and other numbers are rounded as on the screen. What a row doesn't have is empty.
+
+| Columns | What they hold |
+|-|-|
+| `start_s`, `end_s` | The row's window, which includes its start and not its end |
+| `spikes`, `mapped`, `still`, `lost` | All its spikes, and what became of them |
+| `moving_s`, `visited_percent` | The time spent moving, and the share of places visited |
+| `mean_hz`, `peak_hz` | Mapped spikes divided by time spent moving, and the smoothed map's highest rate. A row with no time spent moving has neither |
+| `spacing_cm`, `orientation_deg`, `gridness` | The grid, if one was found |
+| `no_spacing` | Otherwise `too_little_visited`, `too_few_spikes` or `no_grid` |
+| `pin_start_s`, `pin_end_s` | The pinned window |
+| `match`, `stretch_percent`, `turn_deg` | The map match, and the change from the pinned grid to the row's |
+| `result` | One of the words below |
+
+The result is about the pattern alone. A cell whose rate has fallen to 40% can still be told `holds`, so look at the rates too.
+
+| `result` | In the table on the screen | On the Result line |
+|-|-|-|
+| `holds` | holds | The pattern holds |
+| `changed` | changed | The grid has changed |
+| `out_of_line` | out of line | Same shape, out of line |
+| `too_noisy` | too noisy | Too noisy to tell |
+| `only_pinned_has_grid` | only pinned | Only the pinned window has a grid |
+| `only_row_has_grid` | only here | This window has a grid, but the pinned one has none |
+| `found_in_one` | can't tell | Can't tell: a grid was found in only one window |
+| `neither_has_grid` | none found | No grid was found in either window |
+| `too_few_spikes` | few spikes | Can't tell: there are too few spikes to find a grid |
+| `too_little_visited` | few places | Can't compare: too little of the box was visited |
+| `overlapping` | overlapping | Slide clear of the pinned window to compare with it |
 
 ## Your own recordings
 Use seconds on one clock, and centimeters with y upward. positions.csv has a header that names `time`, `x` and `y`, and may have other columns. A coordinate that's blank, `NaN` or `NA` means that tracking was lost.
@@ -51,6 +93,10 @@ These hold for what the program works out. Drawing it and printing it are only t
 - A grid is only said to have come or gone if it was found in just that window, and never while the maps correlate by 0.5 or more. Below that, choosing between it and "Can't tell" is only tested.
 - The Match row belongs to the pin that it's shown with. Each of its values is the map match that a window of the pin's length would show at that time, and is blank if the two overlap or either visited too little.
 - The window stays inside the session, and sliding keeps its length. Its maps and numbers are never left over from another window, and moving it doesn't change the pinned one.
+- Every moment of the session is in exactly one row of the table. Each row counts just the spikes in its time, and they add up to the session's. One row is the current window, and the rest are as long, apart from a shorter one at either end. The table is refused exactly when that takes over 10,000 rows.
+- A row's counts, time spent moving, share visited, peak rate, grid and comparison are the ones that the viewer works out for that window with that pin. Its mean rate is its mapped spikes divided by its time spent moving, and it lacks the two rates exactly when that time is 0. Picking a map's highest rate is only tested.
+- A window is accepted from the command line exactly when it lies inside the session and lasts ten seconds or the whole session. Reading its two numbers is only tested.
+- The program only writes files by the library call that makes a whole new one, and refuses a name that's taken. That call looks and then renames on a disk with neither hard links nor a rename that refuses a taken name, such as some shared folders. There it could replace a file that another program made in that same instant.
 
 ## What's only tested
 The figures are for generated cells, five-minute windows, a 1 m box and the default options. The tests try a sample of such cells, and the figures also take in a larger sweep that was run once. No real animal's recording has been tried, and there's no shuffle test of significance.
@@ -68,7 +114,8 @@ The figures are for generated cells, five-minute windows, a 1 m box and the defa
 - **That bursts aren't taken for a change.** A steady cell that fires in bursts of three to five, and peaks at 2 to 16 Hz, is said to have changed or to be out of line in about one comparison in five hundred, or fewer. It's said to have gained or lost its grid in up to one in fifty. Counting the bursts is only tested, as is that listing every spike four times leaves the result alone, where both windows already have 100 mapped spikes.
 - **That a real change is reported,** on cells that turn, shift, stretch and fade. A 45 cm grid at 3 Hz has to change by about 17% or 10° to be told from chance. A cell that bursts needs larger changes or longer windows, and with under 100 bursts in a window, even a shift or the loss of its grid is often "Too noisy to tell" or "Can't tell".
 - The correlations, against the textbook formula, and still and lost time, against a plain version of the rules and with a tracker that keeps failing.
-- Reading the files and the options, the keys and the screen. The two maps are read back cell by cell.
+- Choosing a saved table's name, and that a failed save leaves no partial table, with a disk that's full or fails at each step, and with several saves at once.
+- Reading the files and the options, the table's layout and CSV, the keys and the screen. The two maps are read back cell by cell.
 
 Indexes and sums that aren't proved to be in range are checked as the program runs.
 
@@ -80,5 +127,6 @@ Indexes and sums that aren't proved to be in range are checked as the program ru
 | tally, field, rates, correlation, lattice, analysis | Work out one window's counts, bursts, maps and grid |
 | comparison, survey | Compare with the pinned window |
 | app | Holds the window and the pin |
-| view, captions, maps, heat_map, path_plot, timeline | Draw the screen, and take the keys |
+| session_table, table_csv, saving | Work out the session's table, write it as CSV, and save it |
+| view, captions, maps, heat_map, path_plot, timeline, table_layout | Draw the screen, and take the keys |
 | options, main | Read the command line, and start |
