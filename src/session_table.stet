@@ -64,6 +64,9 @@ pub fn SessionTable.of(app: App) -> SessionTable {
     result.rows.sum(row => row.mapped + row.still + row.lost) == app.recorded.spikes.size
   }
 
+  // It's only refused for having too many rows.
+  claim if windows(app.recorded.session, app.current.window) returns _ { succeeds }
+
   // The rows are the current window's, and each has that window's numbers with the app's pin.
   claim if succeeds {
     result.rows.map(row => row.window) == windows(app.recorded.session, app.current.window)
