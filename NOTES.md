@@ -1,7 +1,7 @@
 # Notes
 
 ## Open questions
-None.
+- With `--round`, what should become of an animal that moves through a place that isn't the arena's? That can happen inside the circle, within 3 cm of the wall with the default places. The place has to be blank, and rule 1 leaves only lost tracking and stillness, so that time and its spikes count as lost tracking, as they do outside the box. Giving them to the nearest place would break rules 2, 3 and 14, and a heading of their own would change the table's columns.
 
 ## Rules that must always hold
 1. Every spike in my window is counted once: on the map, as lost tracking or as stillness.
@@ -17,16 +17,19 @@ None.
 11. Every spike and every moment of the session is in exactly one row of the table.
 12. A row says just what the viewer would say of that window with that pin, whether it's shown, saved or printed.
 13. Saving never changes a file that's already there, and a save that fails leaves no partial table.
+14. With `--round`, I'm told 100% visited exactly when the animal visited every place of the arena.
+15. Without `--round`, every place of the box is the arena's.
 
 ## Other rules
-- A spacing needs 70% of the places to be visited, unless `--min-coverage` says otherwise, and 100 mapped spikes.
+- A spacing needs 70% of the arena's places to be visited, unless `--min-coverage` says otherwise, and 100 mapped spikes.
 - Files are plain text, in seconds and centimeters.
 - "A pinned earlier one" means pinned earlier, so the window may slide to either side of it.
 - Three fields in an even triangle may count as a grid.
 - A coarse `--place-size` and a wide `--smoothing` are taken as given, with no warning but README.md's advice.
 - Between two samples, the animal is taken to be halfway between them.
 - Tracking is lost between two samples if either has no position or is outside the box, if they're more than 0.5 s apart, or if they're further apart than 10 cm plus 2 m/s allows.
-- The screen warns if more than 5% of the positions are outside the box.
+- With `--round`, a place is the arena's if its middle is inside the circle. Moving in any other place is lost tracking, and resting there is still stillness. It's the place that decides, so a position just beyond the circle is mapped if its place is the arena's.
+- The screen warns if more than 5% of the positions are outside the box. With `--round`, that's still the square.
 - The animal is still below `--min-speed`, measured from 0.25 s before to 0.25 s after. That reaches past lost tracking, to positions within 10 cm of the last tracked one. A glimpse that's shorter than 0.25 s is taken to have lasted that long, so it's still unless the animal is fast.
 - A place where the animal was only ever still is unvisited. The path shows it there, but not those spikes.
 - The session runs from the first sample or spike to the last, and the screen counts time from its start. Spikes before the first sample, or from the last one on, are lost tracking.
