@@ -25,8 +25,15 @@ pub fn Spot.cell(self, columns: Int, rows: Int) -> (Int, Int) {
 }
 
 // `corner` is the bottom left one. The places are equal rectangles, which are numbered row by row
-// from that corner.
-pub data Arena { corner: Point, width: F64, height: F64, columns: Side, rows: Side }
+// from that corner. If `is_round`, the animal's floor is the circle that just fits in the box.
+pub data Arena {
+  corner: Point,
+  width: F64,
+  height: F64,
+  columns: Side,
+  rows: Side,
+  is_round: Bool = false,
+} where not is_round or columns == rows
 
 // Divides the box into places that are as near to `place_size` across as fits it exactly. Returns
 // none if a side would have no places, or too many.
@@ -38,6 +45,25 @@ pub fn Arena.divided(corner: Point, width: F64, height: F64, place_size: F64) ->
 }
 
 pub fn Arena.place_count(self) -> Size { @columns * @rows }
+
+// Returns whether the place belongs to the arena. In a round one, its middle is inside the circle.
+pub fn Arena.is_floor(self, place: Size) -> Bool {
+  if not @is_round { return true }
+
+  // These are in half places from the circle's center, so nothing is rounded.
+  (right, up) = (2 * (place % @columns) + 1 - @columns, 2 * (place / @columns) + 1 - @rows)
+  right * right + up * up < @columns * @columns
+}
+
+// How many of the places belong to the arena.
+pub fn Arena.floor_count(self) -> Int {
+  var count = 0
+  for place in 0..@place_count() {
+    if @is_floor(place) { count += 1 }
+  }
+
+  count
+}
 
 pub fn Arena.place_width(self) -> F64 { @width / F64(@columns) }
 

@@ -1,3 +1,5 @@
+import ./fixtures { meter_box, meter_circle }
+
 fn centered_box() -> Arena {
   Arena.divided(Point { x: -50.0, y: -25.0 }, 100.0, 50.0, 5.0) else panic("it divides evenly")
 }
@@ -48,5 +50,22 @@ test "every box that's given in millimeters has its walls, and nothing a millime
     expect box.spot(Point { x: high, y: low }) == Spot { x: 65_535, y: 0 }
     expect box.spot(Point { x: high + 0.1, y: low }) is none
     expect box.spot(Point { x: low, y: low - 0.1 }) is none
+  }
+}
+
+test "a round arena has fewer places than its box, unless they're very large" {
+  expect [1, 2, 3, 4, 20, 25].map(side => meter_circle(side).floor_count())
+    == [1, 4, 9, 12, 316, 489]
+  expect meter_box(20).floor_count() == 400 and centered_box().floor_count() == 200
+}
+
+test "a place is a round arena's just if its middle is inside the circle" {
+  circle = Arena { ..meter_circle(each(1..=max_side)), corner: Point { x: -50.0, y: -50.0 } }
+  middles = List.filled_by(circle.columns, at => (F64(at) + 0.5) * circle.place_width() - 50.0)
+  for y in middles {
+    for x in middles {
+      spot = circle.spot(Point { x, y }) else panic("it's in the box")
+      expect circle.is_floor(circle.place(spot)) == (x.hypot(y) < 50.0)
+    }
   }
 }

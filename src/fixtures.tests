@@ -12,6 +12,9 @@ pub fn meter_box(side: Int) -> Arena {
     else panic("the side is in range")
 }
 
+// The circle that just fits in that box.
+pub fn meter_circle(side: Int) -> Arena { Arena { ..meter_box(side), is_round: true } }
+
 // Allows for rounding alone.
 pub fn is_about(value: F64?, expected: F64) -> Bool {
   value is some(found) and (found - expected).abs() < 1e-9
