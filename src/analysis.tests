@@ -1,6 +1,6 @@
 import random
 import ./arena { Arena, Point }
-import ./fixtures { Firing, bump, bumps, meter_box, recording_of, recording_with }
+import ./fixtures { Firing, bump, bumps, meter_box, meter_circle, recording_of, recording_with }
 import ./generator { Plan }
 import ./span { minute }
 import ./tracking { Sample }
@@ -184,4 +184,27 @@ test "three stray spikes aren't given a spacing" {
   recorded = recording_with(5 * minute, 25, (_, _) => 0.015)
   found = Analysis.of(recorded, minutes(0, 5), Method {})
   expect found.counted.spikes.mapped() == 3 and found.estimate == :too_few_spikes
+}
+
+test "a round arena's places keep their raw rates, and the rest are blank with their spikes lost" {
+  // This rat also goes into the box's corners.
+  made = generator.generate(Plan { cell: :steady, length: 5 * minute, seed: 1 }, meter_box(20))
+  circle = meter_circle(each(4, 20, 25))
+  [square, round] = [meter_box(circle.columns), circle].map(box => {
+    Analysis.of(Recording.new(box, made.samples, made.spike_times, 2.5), minutes(0, 5), Method {})
+  }) else panic("there are two")
+
+  var left_out = 0
+  for place, rate in round.raw_rates.values {
+    if circle.is_floor(place) {
+      expect rate == square.raw_rates.values[place]
+    } else {
+      expect rate is none and round.smoothed_rates.values[place] is none
+      left_out += square.counted.spikes.by_place[place]
+    }
+  }
+
+  (before, after) = (square.counted.spikes, round.counted.spikes)
+  expect left_out > 0 and after.mapped() == before.mapped() - left_out
+  expect after.lost == before.lost + left_out and after.still == before.still
 }

@@ -34,9 +34,13 @@ pub fn activities(samples: [Sample], box: Arena, min_speed: F64) -> List<Activit
   require samples.size > 0
   claim result.size == samples.size - 1
 
-  // Tracking is lost just where two samples don't say where the animal was. Otherwise it's there.
+  // Tracking is lost where two samples don't say where the animal was. Otherwise it's there, unless
+  // that place isn't the arena's, where it may be lost too.
   claim every at, activity in result {
     spot_of(activity) == spot_between(samples[at], samples[at + 1], box)
+      or (activity is :lost
+        and spot_between(samples[at], samples[at + 1], box) is some(spot)
+        and not box.is_floor(box.place(spot)))
   }
 
   spots = List.filled_by(samples.size - 1, at => spot_between(samples[at], samples[at + 1], box))
@@ -60,7 +64,13 @@ pub fn activities(samples: [Sample], box: Arena, min_speed: F64) -> List<Activit
 
     first = past_lost_tracking(samples, before, -1, samples[at].time)
     last = past_lost_tracking(samples, after, 1, samples[at + 1].time)
-    found.push(if speed(first, last) < min_speed { :still(spot) } else { :moving(spot) })
+    if speed(first, last) < min_speed {
+      found.push(:still(spot))
+    } else if box.is_floor(box.place(spot)) {
+      found.push(:moving(spot))
+    } else {
+      found.push(:lost)  // The maps have no place for it, just as they have none outside the box.
+    }
   }
 
   found

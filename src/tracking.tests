@@ -1,5 +1,5 @@
 import random { Rng }
-import ./fixtures { meter_box }
+import ./fixtures { meter_box, meter_circle }
 
 // Samples along the middle of the box, with this many milliseconds between them.
 fn along(xs: [F64?], interval: Int) -> List<Sample> {
@@ -10,8 +10,8 @@ fn along(xs: [F64?], interval: Int) -> List<Sample> {
 }
 
 // Has a letter for each activity: l for lost, s for still and m for moving.
-fn letters(samples: [Sample]) -> Text {
-  activities(samples, meter_box(20), usual_min_speed)
+fn letters(samples: [Sample], box: Arena = meter_box(20)) -> Text {
+  activities(samples, box, usual_min_speed)
     .map(activity => match activity {
       :lost => "l"
       :still(_) => "s"
@@ -32,6 +32,25 @@ test "it's placed halfway between two samples" {
 test "tracking is lost on both sides of a missing position, or one outside the box" {
   expect letters(along([90.0, 92.0, none, 96.0, 98.0], 100)) == "mllm"
   expect letters(along([97.0, 99.0, 101.0, 99.0, 97.0], 100)) == "mllm"
+}
+
+// Samples that are half a second apart.
+fn through(points: [(F64, F64)]) -> List<Sample> {
+  List.filled_by(points.size, at => Sample {
+    time: at * 500_000,
+    point: Point { x: points[at].0, y: points[at].1 },
+  })
+}
+
+// The circle leaves out the four corner places, which are 25 cm wide.
+test "moving in a place that isn't the arena's is lost tracking, and resting there isn't" {
+  samples = through([(40.0, 20.0), (24.0, 20.0), (20.0, 20.0), (20.0, 20.0), (20.0, 40.0)])
+  expect letters(samples, meter_circle(4)) == "mlsm" and letters(samples, meter_box(4)) == "mmsm"
+}
+
+test "the place that's halfway decides whether a step is in a round arena, and the circle doesn't" {
+  expect letters(through([(26.0, 20.0), (20.0, 26.0)]), meter_circle(4)) == "l"
+  expect letters(through([(26.0, 1.0), (28.0, 1.0)]), meter_circle(4)) == "m"
 }
 
 test "tracking is lost across a gap of more than half a second" {
