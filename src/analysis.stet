@@ -1,4 +1,5 @@
 // Everything that's worked out for one window.
+import ./arena { Arena }
 import ./correlation
 import ./field { Field }
 import ./lattice { Lattice }
@@ -25,6 +26,7 @@ pub type Estimate = too_little_visited | too_few_spikes | no_grid | grid(Lattice
 pub type Analysis {
   pub readonly window: Span,
   pub readonly counted: Tally,
+  pub readonly percent_visited: Int,
   pub readonly raw_rates: Field,
   pub readonly smoothed_rates: Field,
   pub readonly correlogram: Field,
@@ -62,10 +64,12 @@ pub fn Analysis.of(recorded: Recording, window: Span, method: Method) -> Analysi
   claim if result.estimate is :grid(found) { identical(in_maps, some(found)) }
   claim if result.estimate is :no_grid { in_maps is none }
 
-  // There's no spacing when too little of the box was visited, and that's the reason just then.
+  claim result.percent_visited == coverage(result.counted, recorded.box)
+
+  // There's no spacing when too little of the arena was visited, and that's the reason just then.
   claim (result.estimate is :too_little_visited)
     == (100 * result.counted.time.by_place.count(time => time > 0)
-      < method.min_coverage * recorded.box.columns * recorded.box.rows)
+      < method.min_coverage * recorded.box.floor_count())
 
   // Nor is there one from under 100 spikes, and otherwise a grid is looked for.
   claim if result.estimate is not :too_little_visited {
@@ -76,7 +80,7 @@ pub fn Analysis.of(recorded: Recording, window: Span, method: Method) -> Analysi
   smoothed_rates = rates.smoothed(counted, recorded.box, method.smoothing)
   correlogram = correlation.autocorrelogram(smoothed_rates)
   burst_count = tally.count_bursts(recorded, window)
-  estimate: Estimate = if method.refusal(counted) is some(reason) {
+  estimate: Estimate = if method.refusal(counted, recorded.box) is some(reason) {
     reason
   } else if lattice.find(smoothed_rates, correlogram, burst_count, recorded.box) is some(found) {
     :grid(found)
@@ -85,26 +89,26 @@ pub fn Analysis.of(recorded: Recording, window: Span, method: Method) -> Analysi
   }
 
   raw_rates = rates.raw(counted, recorded.box)
-  Analysis { window, counted, raw_rates, smoothed_rates, correlogram, estimate }
+  percent_visited = coverage(counted, recorded.box)
+  Analysis { window, counted, percent_visited, raw_rates, smoothed_rates, correlogram, estimate }
 }
 
 // Returns why no grid is looked for in a window with these counts, or none if one is.
-pub fn Method.refusal(self, counted: Tally) -> Estimate? {
-  if not @accepts(counted) { return :too_little_visited }
+pub fn Method.refusal(self, counted: Tally, box: Arena) -> Estimate? {
+  if not @accepts(counted, box) { return :too_little_visited }
   if counted.spikes.mapped() < min_spikes { :too_few_spikes } else { none }
 }
 
-// Returns whether enough of the box was visited to say anything about a pattern.
-pub fn Method.accepts(self, counted: Tally) -> Bool {
+// Returns whether enough of the arena was visited to say anything about a pattern.
+pub fn Method.accepts(self, counted: Tally, box: Arena) -> Bool {
   claim result
-    == (100 * counted.time.by_place.count(time => time > 0)
-      >= @min_coverage * counted.time.by_place.size)
+    == (100 * counted.time.by_place.count(time => time > 0) >= @min_coverage * box.floor_count())
 
-  coverage(counted) >= @min_coverage
+  coverage(counted, box) >= @min_coverage
 }
 
-// The percentage of places that were visited. It's rounded down, so that a window that's refused
-// never seems to have enough.
-pub fn coverage(counted: Tally) -> Int {
-  100 * counted.time.by_place.count(time => time > 0) / counted.time.by_place.size
+// The percentage of the arena's places that were visited. It's rounded down, so that a window
+// that's refused never seems to have enough.
+pub fn coverage(counted: Tally, box: Arena) -> Int {
+  100 * counted.time.by_place.count(time => time > 0) / box.floor_count()
 }

@@ -150,7 +150,7 @@ test "a grid whose fields are four times as strong at one wall as at the other i
 
 test "a window has no spacing one percent short of the coverage that's asked for" {
   recorded = recording_of(Plan { cell: :steady, length: 3 * minute, seed: 1 })
-  visited = coverage(Tally.of(recorded, minutes(0, 3)))
+  visited = coverage(Tally.of(recorded, minutes(0, 3)), recorded.box)
   expect Analysis.of(recorded, minutes(0, 3), Method { min_coverage: visited }).estimate is :grid(_)
   expect Analysis.of(recorded, minutes(0, 3), Method { min_coverage: visited + 1 }).estimate
     == :too_little_visited
@@ -207,4 +207,29 @@ test "a round arena's places keep their raw rates, and the rest are blank with t
   (before, after) = (square.counted.spikes, round.counted.spikes)
   expect left_out > 0 and after.mapped() == before.mapped() - left_out
   expect after.lost == before.lost + left_out and after.still == before.still
+}
+
+// The rat is glimpsed for half a second as it runs in each of these places.
+fn percent_after_visiting(box: Arena, places: [Int]) -> Int {
+  var samples = List<Sample>()
+  for at, place in places {
+    x = (F64(place % box.columns) + 0.5) * box.place_width()
+    y = (F64(place / box.columns) + 0.5) * box.place_height()
+    samples.push(Sample { time: 2 * at * span.second, point: Point { x: x - 1.0, y } })
+    samples.push(Sample { time: 2 * at * span.second + 500_000, point: Point { x: x + 1.0, y } })
+  }
+
+  recorded = Recording.new(box, samples, [], tracking.usual_min_speed)
+  Analysis.of(recorded, recorded.session, Method {}).percent_visited
+}
+
+test "a round arena is 100% visited just if all its places are, and no other place makes up for one" {
+  circle = meter_circle(each(4, 20))
+  all = List.filled_by(circle.place_count(), place => place)
+  floor = all.filter(place => circle.is_floor(place))
+  expect percent_after_visiting(circle, floor) == 100 and percent_after_visiting(circle, all) == 100
+  for missed in floor {
+    expect percent_after_visiting(circle, all.filter(place => place != missed))
+      == if circle.columns == 4 { 91 } else { 99 }
+  }
 }

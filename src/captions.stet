@@ -31,7 +31,7 @@ pub fn pattern(shown: Analysis, method: Method) -> Text {
         + "gridness {gridness(found.gridness)}"
   }
 
-  "{analysis.coverage(shown.counted)}% visited · {finding}"
+  "{shown.percent_visited}% visited · {finding}"
 }
 
 // The viewer and the table both round their numbers by these, so that they agree.

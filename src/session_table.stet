@@ -134,7 +134,7 @@ spec fn agrees(row: Row, shown: Analysis, pinned: Analysis?) -> Bool {
     and row.still == shown.counted.spikes.still
     and row.lost == shown.counted.spikes.lost
     and row.moving_time == shown.counted.time.by_place.sum()
-    and row.percent_visited == analysis.coverage(shown.counted)
+    and row.percent_visited == shown.percent_visited
     and identical(row.peak_rate, shown.smoothed_rates.peak())
     and identical(row.estimate, shown.estimate)
     and if pinned is some(pin) {
@@ -160,14 +160,15 @@ fn Row.of(recorded: Recording, window: Span, method: Method, pinned: Analysis?) 
   smoothed_rates = rates.smoothed(counted, recorded.box, method.smoothing)
 
   // The autocorrelogram is most of an analysis's work, and a short row seldom has any use for it.
-  estimate = method.refusal(counted) else Analysis.of(recorded, window, method).estimate
+  estimate =
+    method.refusal(counted, recorded.box) else Analysis.of(recorded, window, method).estimate
   Row {
     window,
     mapped,
     still: counted.spikes.still,
     lost: counted.spikes.lost,
     moving_time,
-    percent_visited: analysis.coverage(counted),
+    percent_visited: analysis.coverage(counted, recorded.box),
     mean_rate: if moving_time == 0 { none } else { F64(mapped) / span.seconds(moving_time) },
     peak_rate: smoothed_rates.peak(),
     estimate,

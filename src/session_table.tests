@@ -58,7 +58,7 @@ test "each row has what the viewer would say of its window, with or without a sp
     Tally { spikes, time } = shown.counted
     expect (row.mapped, row.still, row.lost) == (spikes.mapped(), spikes.still, spikes.lost)
     expect row.moving_time == time.mapped()
-    expect row.percent_visited == analysis.coverage(shown.counted)
+    expect row.percent_visited == shown.percent_visited
     expect row.peak_rate == shown.smoothed_rates.peak() and row.estimate == shown.estimate
     expect row.compared == app.pinned.map(pin => comparison.compare(pin.analysis, shown))
   }

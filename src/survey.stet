@@ -1,5 +1,6 @@
 // How well the pinned window's map is matched all along the session.
 import ./analysis { Analysis, Method }
+import ./arena { Arena }
 import ./comparison
 import ./correlation
 import ./rates
@@ -9,9 +10,8 @@ import ./tally { Tally }
 
 const part_count = 120
 
-spec fn is_too_little(counted: Tally, method: Method) -> Bool {
-  100 * counted.time.by_place.count(time => time > 0)
-    < method.min_coverage * counted.time.by_place.size
+spec fn is_too_little(counted: Tally, box: Arena, method: Method) -> Bool {
+  100 * counted.time.by_place.count(time => time > 0) < method.min_coverage * box.floor_count()
 }
 
 // Cuts the session into equal parts. For each, returns the correlation of the pinned map with that
@@ -40,8 +40,8 @@ pub fn likenesses(recorded: Recording, pinned: Analysis, method: Method) -> List
 fn likeness_in(recorded: Recording, window: Span, pinned: Analysis, method: Method) -> F64? {
   // It's blank where the windows overlap, or either has visited too little.
   claim if not comparison.are_apart(pinned.window, window)
-      or is_too_little(pinned.counted, method)
-      or is_too_little(Tally.of(recorded, window), method) {
+      or is_too_little(pinned.counted, recorded.box, method)
+      or is_too_little(Tally.of(recorded, window), recorded.box, method) {
     result is none
   }
 
@@ -52,10 +52,12 @@ fn likeness_in(recorded: Recording, window: Span, pinned: Analysis, method: Meth
     }
   }
 
-  if window.overlap(pinned.window) > 0 or not method.accepts(pinned.counted) { return none }
+  if window.overlap(pinned.window) > 0 or not method.accepts(pinned.counted, recorded.box) {
+    return none
+  }
 
   counted = Tally.of(recorded, window)
-  if not method.accepts(counted) { return none }
+  if not method.accepts(counted, recorded.box) { return none }
   correlation.between(
     pinned.smoothed_rates,
     rates.smoothed(counted, recorded.box, method.smoothing),
