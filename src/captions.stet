@@ -1,7 +1,16 @@
 // The words and numbers that describe a window.
 import ./analysis { Analysis, Method }
+import ./arena { Arena }
 import ./comparison { Change, Comparison }
 import ./span { Span }
+
+pub fn arena_size(box: Arena) -> Text {
+  if box.is_round {
+    return "{box.width} cm round, {box.floor_count().with_noun("place")}"
+  }
+
+  "{box.width} × {box.height} cm, {box.columns} × {box.rows} places"
+}
 
 // Times are counted from the start of the session.
 pub fn period(window: Span, session: Span) -> Text {

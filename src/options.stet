@@ -17,10 +17,11 @@ pub data Options {
   spikes: cli.File?,  // a firing time on each line
   box: BoxSize?,  // the box's size, as 100 or 150x100, which files need
   corner: Corner?,  // the box's bottom left corner, if it isn't 0,0
+  is_round: Bool,  // the arena is the circle that just fits in a square --box (needs files)
   place_size: Positive = 5.0,  // how wide a place on the map is
   smoothing: NotNegative = rates.usual_smoothing,  // the standard deviation of the map's blur
   min_speed: NotNegative = tracking.usual_min_speed,  // below this many cm/s, the animal is still
-  min_coverage: Percent = analysis.usual_min_coverage,  // how much of the box a spacing needs
+  min_coverage: Percent = analysis.usual_min_coverage,  // how much of the arena a spacing needs
   cell: Cell?,  // what the generated cell does (default: turning)
   minutes: Minutes?,  // how long the generated recording is (default: 60)
   seed: Int?,  // which recording to generate (default: 1)
@@ -32,13 +33,18 @@ pub data Options {
     // The positions can't say how large the box is, since the animal may have kept to part of it.
     positions is none or box is not none, "files need --box, to tell how much of it was visited",
     positions is none or (cell is none and minutes is none and seed is none),
-    "--cell, --minutes and --seed are for a generated recording"
+    "--cell, --minutes and --seed are for a generated recording",
+    not is_round or positions is not none,
+    "--round needs files, since a generated animal explores the whole box",
+    not is_round or (box is some(size) and size.width == size.height),
+    "--round needs a --box whose sides are equal"
 
 pub Options is cli.Cli {
   positions as "POSITIONS",
   spikes as "SPIKES",
   box as "--box WxH",
   corner as "--corner X,Y",
+  is_round as "--round",
   place_size as "--place-size CM",
   smoothing as "--smoothing CM",
   min_speed as "--min-speed SPEED",
@@ -107,7 +113,8 @@ pub fn Period.window_in(self, session: Span) -> Span? {
 // Returns none if the box would have no places, or too many.
 pub fn Options.divided_box(self) -> Arena? {
   size = @box else BoxSize { width: 100.0, height: 100.0 }
-  Arena.divided(@corner?.point else Point { x: 0.0, y: 0.0 }, size.width, size.height, @place_size)
+  corner = @corner?.point else Point { x: 0.0, y: 0.0 }
+  Arena { ..try Arena.divided(corner, size.width, size.height, @place_size), is_round: @is_round }
 }
 
 pub fn Options.method(self) -> Method {

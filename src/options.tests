@@ -252,3 +252,96 @@ test "--help covers the table" with scenarios {
     )
   })
 }
+
+fn expect_row(arguments: Str, row: Str) {
+  expect run_command("{arguments} --table")
+    == CommandResult { exit_code: 0, stdout: "{header}\n{row}\n" }
+}
+
+test "--round gives the share of the circle's places, in the table" with scenarios {
+  (option, percent) = each(("--round", 6), ("", 4))
+  with_files(
+    () => expect_row(
+      "{crossing_files} {option}".trim(),
+      "999.000000,1026.000001,5,3,0,2,25.000000,{percent},0.12,0.58,,,,too_little_visited,,,,,,",
+    )
+  )
+}
+
+test "the viewer says that the arena is round, and gives its places and their share"
+    with scenarios {
+  with_files(() => {
+    expect_to_show("{crossing_files} --round", "100 cm round, 316 places")
+    expect_to_show("{crossing_files} --round", " 6% visited")
+    expect_to_show("{crossing_files}x100 --place-size 4 --round", "100 cm round, 489 places")
+  })
+}
+
+// The rat takes a second from each of a 20 cm circle's twelve places to the next. `shift` is added
+// to every coordinate.
+fn write_tour(seconds: Int, shift: F64 = 0.0) {
+  xs = [7.5, 12.5, 12.5, 17.5, 17.5, 12.5, 12.5, 7.5, 7.5, 2.5, 2.5, 7.5]
+  ys = [2.5, 2.5, 7.5, 7.5, 12.5, 12.5, 17.5, 17.5, 12.5, 12.5, 7.5, 7.5]
+  lines = List.filled_by(10 * seconds + 1, at => {
+    (from, to, share) = (at / 10, at.ceil_div(10), F64(at % 10) / 10.0)
+    x = shift + xs[from] + (xs[to] - xs[from]) * share
+    y = shift + ys[from] + (ys[to] - ys[from]) * share
+    "{at / 10}.{at % 10},{x},{y}\n"
+  })
+
+  scenarios.write_file("tour.csv", "time,x,y\n{lines.join("")}")
+  scenarios.write_file("two.txt", "2\n5\n")
+}
+
+const tour_files = "tour.csv two.txt --box 20"
+
+test "a tour of a round arena meets --min-coverage 100, wherever the corner is" with scenarios {
+  (shift, corner) = each((0.0, ""), (-10.0, " --corner -10,-10"))
+  with_files(() => {
+    write_tour(11, shift)
+    expect_row(
+      "{tour_files} --round --min-coverage 100{corner}",
+      "0.000000,11.000000,2,2,0,0,11.000000,100,0.18,0.45,,,,too_few_spikes,,,,,,",
+    )
+  })
+}
+
+// Returns each row's cells.
+fn printed_rows(arguments: Str) -> List<List<Text>> {
+  printed = run_command("{arguments} --table")
+  expect printed.exit_code == 0
+  printed.stdout.lines()[1..].map(line => line.split(',').map(cell => "{cell}"))
+}
+
+test "--min-coverage is held against the share of the arena's places" with scenarios {
+  (seconds, option, percent, reason) = each(
+    (8, " --round", "75", "too_few_spikes"),
+    (8, "", "56", "too_little_visited"),
+    (7, " --round", "66", "too_little_visited"),
+  )
+
+  with_files(() => {
+    write_tour(seconds)
+    expect printed_rows("{tour_files}{option}").map(row => (row[7], row[13])) == [(percent, reason)]
+  })
+}
+
+test "--round needs files and a box whose sides are equal" with scenarios {
+  with_files(() => {
+    expect_refusal("--round", "--round needs files")
+    expect_refusal("--round --box 100 --table", "--round needs files")
+    expect_refusal("crossing.csv five.txt --round", "files need --box")
+
+    // The second has as many rows as columns.
+    expect_refusal("{crossing_files}x80 --round", "sides are equal")
+    expect_refusal("{crossing_files}x101 --round", "sides are equal")
+  })
+}
+
+test "--help covers --round" with scenarios {
+  with_files(() => {
+    expect run_command("--help").stdout
+      .lines()
+      .any(line => { line.contains("--round") and line.contains("circle") })
+  })
+}

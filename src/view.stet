@@ -179,14 +179,13 @@ fn table_screen(edit viewer: Viewer) {
 }
 
 fn title_line(viewer: Viewer) {
-  box = viewer.app.recorded.box
   ui.row(gap: 2, () => {
     ui.label(viewer.title, style: Style { bold: true }, width: :fill)
     if viewer.percent_outside > usual_percent_outside {
       warning = "{viewer.percent_outside}% of positions are outside --box and --corner"
       ui.label(warning, style: Style { color: :red, bold: true })
     } else {
-      ui.label("{box.width} × {box.height} cm, {box.columns} × {box.rows} places", style: muted)
+      ui.label(captions.arena_size(viewer.app.recorded.box), style: muted)
     }
   })
 }
