@@ -1,10 +1,11 @@
 // Values that several modules' tests start from.
+import math { tau }
 import random
 import ./arena { Arena, Point }
 import ./generator { Plan }
 import ./recording { Recording }
 import ./span { Time }
-import ./tracking
+import ./tracking { Sample }
 
 // A box of one square meter, with so many places along each side.
 pub fn meter_box(side: Int) -> Arena {
@@ -41,7 +42,30 @@ pub fn recording_with(
   firing: Firing = :singly,
 ) -> Recording {
   samples = generator.generate(Plan { cell: :patternless, length, seed }, meter_box(20)).samples
+  spike_times = spikes_along(samples, seed, rate, firing)
+  Recording.new(meter_box(20), samples, spike_times, tracking.usual_min_speed)
+}
 
+// A rat that runs at 20 cm/s within `radius` of that box's middle, and turns anywhere at the wall.
+pub fn round_walk(length: Time, seed: Int, radius: F64) -> List<Sample> {
+  middle = Point { x: 50.0, y: 50.0 }
+  var rng = random.new(seed), point = middle, heading = 0.0, samples = List<Sample>()
+  for time in 0..=length by span.second / 50 {
+    samples.push(Sample { time, point })
+    heading += 0.1 * rng.normal()
+    next = Point { x: point.x + 0.4 * heading.cos(), y: point.y + 0.4 * heading.sin() }
+    if next.distance(middle) <= radius { point = next } else { heading = tau * rng.float() }
+  }
+
+  samples
+}
+
+pub fn spikes_along(
+  samples: [Sample],
+  seed: Int,
+  rate: fn(Point, Time) -> F64,
+  firing: Firing = :singly,
+) -> List<Time> {
   // The walk has used `seed` itself.
   var rng = random.new(-1 - seed), spike_times = List<Time>()
   mean_burst_size = if firing is :in_bursts { 4.0 } else { 1.0 }
@@ -61,7 +85,7 @@ pub fn recording_with(
     }
   }
 
-  Recording.new(meter_box(20), samples, spike_times, tracking.usual_min_speed)
+  spike_times
 }
 
 // A round field that's 1 at its center. `width` is its standard deviation.

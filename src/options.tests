@@ -326,6 +326,35 @@ test "--min-coverage is held against the share of the arena's places" with scena
   })
 }
 
+test "a grid that was refused for the box's corners is found and compared with --round"
+    with scenarios {
+  samples = fixtures.round_walk(10 * span.minute, 1, 43.5)
+  spike_times = fixtures.spikes_along(samples, 1, (point, _) => {
+    0.1 + 12.0 * fixtures.bumps(point, 45.0, 10.0)
+  })
+
+  lines = samples.filter_map(sample => {
+    sample.point.map(point => "{span.exact_seconds(sample.time)},{point.x},{point.y}")
+  })
+
+  with_files(() => {
+    scenarios.write_file("disk.csv", "time,x,y\n{lines.join("\n")}")
+    scenarios.write_file("grid.txt", spike_times.map(time => span.exact_seconds(time)).join("\n"))
+    files = "disk.csv grid.txt --box 100 --pin 0,300"
+    square = printed_rows(files)
+    expect square.size == 2 and square[1][19] == "too_little_visited"
+
+    // That's from 232 to 267 of the 400 places.
+    expect square.all(row => row[7].to_int() is some(58..=66))
+
+    // From the spacing on, the rows are the same.
+    round = printed_rows("{files} --round")
+    expect round.map(row => row[10..].join(","))
+      == printed_rows("{files} --min-coverage 55").map(row => row[10..].join(","))
+    expect round[1][19] == "holds"
+  })
+}
+
 test "--round needs files and a box whose sides are equal" with scenarios {
   with_files(() => {
     expect_refusal("--round", "--round needs files")

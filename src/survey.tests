@@ -37,3 +37,15 @@ test "the match is blank where the cell has fallen silent" {
   found = likenesses(recorded, pinned, Method {})
   expect not found[30..50].has(none) and found[70..].all(likeness => likeness is none)
 }
+
+test "a round arena has a match where too little of its box was visited" {
+  samples = fixtures.round_walk(20 * minute, 1, 45.0)
+  spike_times =
+    fixtures.spikes_along(samples, 1, (point, _) => 10.0 * fixtures.bumps(point, 45.0, 10.0))
+  is_round = each(false, true)
+  box = if is_round { fixtures.meter_circle(20) } else { fixtures.meter_box(20) }
+  recorded = Recording.new(box, samples, spike_times, 2.5)
+  pinned = Analysis.of(recorded, Span { start: 0, end: 5 * minute }, Method {})
+  found = likenesses(recorded, pinned, Method {})
+  expect found[45..].all(likeness => (likeness is not none) == is_round)
+}
