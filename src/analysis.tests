@@ -233,3 +233,16 @@ test "a round arena is 100% visited just if all its places are, and no other pla
       == if circle.columns == 4 { 91 } else { 99 }
   }
 }
+
+test "in a round arena, a cell that fires at random gets a spacing in at most one window in fifty" {
+  set_time_limit(120s)
+  var grids = 0
+  for seed in 0..300 {
+    recorded = fixtures.round_recording_with(5 * minute, seed, (_, _) => 2.5)
+    estimate = Analysis.of(recorded, minutes(0, 5), Method {}).estimate
+    expect estimate is :no_grid | :grid(_)
+    if estimate is :grid(_) { grids += 1 }
+  }
+
+  expect grids <= 6
+}

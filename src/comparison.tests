@@ -114,6 +114,24 @@ test "a steady grid that bursts is said to have changed or shifted at most once 
   expect 100 * verdicts.count(verdict => verdict is :reshaped(_) | :displaced(_)) <= verdicts.size
 }
 
+test "in a round arena, a weak grid that's steady mostly holds, and is seldom said to have changed" {
+  set_time_limit(120s)
+  spacing = each(30.0, 45.0, 60.0)
+  var verdicts = List<Verdict>()
+  for seed in 0..20 {
+    windows = five_minute_windows(fixtures.round_recording_with(30 * minute, seed, (point, _) => {
+      0.1 + 3.0 * bumps(point, spacing, 3.0 * F64(seed))
+    }))
+
+    for at, current in windows {
+      for pinned in windows[..at] { verdicts.push(compare(pinned, current).verdict) }
+    }
+  }
+
+  expect 100 * verdicts.count(verdict => verdict is :reshaped(_) | :displaced(_)) <= verdicts.size
+  expect 2 * verdicts.count(verdict => verdict is :holds(_)) > verdicts.size
+}
+
 // Analyzes the first five minutes and the next five, between which the grid turns by `turn`.
 fn windows_around_turn(
   seed: Int,

@@ -46,6 +46,13 @@ pub fn recording_with(
   Recording.new(meter_box(20), samples, spike_times, tracking.usual_min_speed)
 }
 
+// The same, for a rat that goes right up to the wall of that box's circle.
+pub fn round_recording_with(length: Time, seed: Int, rate: fn(Point, Time) -> F64) -> Recording {
+  samples = round_walk(length, seed, 50.0)
+  spike_times = spikes_along(samples, seed, rate)
+  Recording.new(meter_circle(20), samples, spike_times, tracking.usual_min_speed)
+}
+
 // A rat that runs at 20 cm/s within `radius` of that box's middle, and turns anywhere at the wall.
 pub fn round_walk(length: Time, seed: Int, radius: F64) -> List<Sample> {
   middle = Point { x: 50.0, y: 50.0 }

@@ -102,6 +102,16 @@ for row in rows:
     assert abs(float(row["mean_hz"]) - int(row["mapped"]) / float(row["moving_s"])) < 0.0051, row
 assert [row["result"] for row in rows[1:]] == ["holds"] * 4 + ["overlapping"] * 3 + ["holds"] * 11
 
+# In a round arena with the most places, the corners' spikes go from mapped to lost.
+finest = "positions.csv spikes.txt --box 120 --corner -60,-60 --place-size 0.9375 --window 1800000000,1800003600"
+visit(finest + " --round", [("", "120 cm round, 12,892 places"), ("pG", "Window 2:00:00–3:00:00")])
+in_box, in_circle = (list(csv.DictReader(printed_table(finest + option).decode().splitlines()))
+                     for option in ("", " --round"))
+assert len(in_box) == len(in_circle) == 3
+for before, after in zip(in_box, in_circle):
+    assert (before["spikes"], before["still"]) == (after["spikes"], after["still"]), after
+    assert int(before["mapped"]) - int(after["mapped"]) == int(after["lost"]) - int(before["lost"]) > 0, after
+
 # A day of ten-second rows, saved beside names that a real disk has to refuse.
 os.mkdir("table-1.csv")
 os.symlink("../gone.csv", "table-2.csv")
