@@ -64,7 +64,20 @@ pub fn Analysis.of(recorded: Recording, window: Span, method: Method) -> Analysi
   claim if result.estimate is :grid(found) { identical(in_maps, some(found)) }
   claim if result.estimate is :no_grid { in_maps is none }
 
+  // A place that isn't the arena's is blank, and no spike that's called mapped is hidden there.
+  claim every place, count in result.counted.spikes.by_place {
+    if not recorded.box.is_floor(place) {
+      count == 0
+        and result.raw_rates.values[place] is none
+        and result.smoothed_rates.values[place] is none
+    }
+  }
+
+  // The share visited is that of the arena's places, and it's 100% just when none was missed.
   claim result.percent_visited == coverage(result.counted, recorded.box)
+  claim (result.percent_visited == 100) == every place, time in result.counted.time.by_place {
+    if recorded.box.is_floor(place) { time > 0 }
+  }
 
   // There's no spacing when too little of the arena was visited, and that's the reason just then.
   claim (result.estimate is :too_little_visited)
@@ -89,8 +102,23 @@ pub fn Analysis.of(recorded: Recording, window: Span, method: Method) -> Analysi
   }
 
   raw_rates = rates.raw(counted, recorded.box)
+  proof visited_places_are_on_floor(counted.time.by_place, recorded.box)
   percent_visited = coverage(counted, recorded.box)
   Analysis { window, counted, percent_visited, raw_rates, smoothed_rates, correlogram, estimate }
+}
+
+proof fn visited_places_are_on_floor(times: [Size], box: Arena) {
+  require times.size <= box.place_count()
+  require every place, time in times { box.is_floor(place) or time == 0 }
+
+  spec visited = times.count(time => time > 0)
+  spec floor = range_list(0, times.size).count(place => box.is_floor(place))
+  claim visited <= floor
+  claim (visited == floor) == every place, time in times {
+    if box.is_floor(place) { time > 0 }
+  }
+
+  if times.size > 0 { visited_places_are_on_floor(times[..times.size - 1], box) }
 }
 
 // Returns why no grid is looked for in a window with these counts, or none if one is.
@@ -110,5 +138,8 @@ pub fn Method.accepts(self, counted: Tally, box: Arena) -> Bool {
 // The percentage of the arena's places that were visited. It's rounded down, so that a window
 // that's refused never seems to have enough.
 pub fn coverage(counted: Tally, box: Arena) -> Int {
+  spec visited = counted.time.by_place.count(time => time > 0)
+  claim result * box.floor_count() <= 100 * visited < (result + 1) * box.floor_count()
+
   100 * counted.time.by_place.count(time => time > 0) / box.floor_count()
 }

@@ -47,7 +47,9 @@ pub fn Arena.divided(corner: Point, width: F64, height: F64, place_size: F64) ->
 pub fn Arena.place_count(self) -> Size { @columns * @rows }
 
 // Returns whether the place belongs to the arena. In a round one, its middle is inside the circle.
-pub fn Arena.is_floor(self, place: Size) -> Bool {
+pub fn Arena.is_floor(self, place: Int) -> Bool {
+  claim if not @is_round { result }
+
   if not @is_round { return true }
 
   // These are in half places from the circle's center, so nothing is rounded.
@@ -57,8 +59,14 @@ pub fn Arena.is_floor(self, place: Size) -> Bool {
 
 // How many of the places belong to the arena.
 pub fn Arena.floor_count(self) -> Int {
+  claim result == range_list(0, @place_count()).count(place => @is_floor(place))
+  claim if not @is_round { result == @columns * @rows }
+
   var count = 0
   for place in 0..@place_count() {
+    invariant count == range_list(0, place).count(done => @is_floor(done))
+    invariant if not @is_round { count == place }
+
     if @is_floor(place) { count += 1 }
   }
 

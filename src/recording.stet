@@ -14,6 +14,9 @@ pub type Recording {
 }
   claim fills(@steps, @session)
   claim in_order(@spikes)
+  // Nothing is mapped in a place that isn't the arena's.
+  claim every step in @steps { tracking.only_moves_on_floor(step.activity, @box) }
+  claim every spike in @spikes { tracking.only_moves_on_floor(spike.activity, @box) }
   // Every spike can be reached by a window.
   claim every spike in @spikes { @session.has(spike.time) }
   // A spike is excluded exactly when its moment is, and is otherwise put in the same place.

@@ -11,7 +11,14 @@ pub fn Counts.mapped(self) -> Int { @by_place.sum() }
 
 pub data Tally { spikes: Counts, time: Counts } where spikes.by_place.size == time.by_place.size
 
+pub spec fn is_all_on_floor(counts: Counts, box: Arena) -> Bool {
+  counts.by_place.size == box.place_count()
+    and every place, count in counts.by_place { box.is_floor(place) or count == 0 }
+}
+
 pub fn Tally.of(recorded: Recording, window: Span) -> Tally {
+  claim is_all_on_floor(result.spikes, recorded.box) and is_all_on_floor(result.time, recorded.box)
+
   Tally { spikes: count_spikes(recorded, window), time: count_time(recorded, window) }
 }
 

@@ -29,6 +29,10 @@ spec fn spot_of(activity: Activity) -> Spot? {
   }
 }
 
+pub spec fn only_moves_on_floor(activity: Activity, box: Arena) -> Bool {
+  if activity is :moving(spot) { box.is_floor(box.place(spot)) } else { true }
+}
+
 // Returns the activity between each sample and the next. The samples are in order of time.
 pub fn activities(samples: [Sample], box: Arena, min_speed: F64) -> List<Activity> {
   require samples.size > 0
@@ -42,6 +46,8 @@ pub fn activities(samples: [Sample], box: Arena, min_speed: F64) -> List<Activit
         and spot_between(samples[at], samples[at + 1], box) is some(spot)
         and not box.is_floor(box.place(spot)))
   }
+
+  claim every activity in result { only_moves_on_floor(activity, box) }
 
   spots = List.filled_by(samples.size - 1, at => spot_between(samples[at], samples[at + 1], box))
 
