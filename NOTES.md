@@ -28,7 +28,7 @@
 - A coarse `--place-size` and a wide `--smoothing` are taken as given, with no warning but README.md's advice.
 - Between two samples, the animal is taken to be halfway between them.
 - Tracking is lost between two samples if either has no position or is outside the box, if they're more than 0.5 s apart, or if they're further apart than 10 cm plus 2 m/s allows.
-- With `--round`, a place is the arena's if its middle is inside the circle. Moving in any other place is lost tracking, and resting there is still stillness. It's the place that decides, so a position just beyond the circle is mapped if its place is the arena's.
+- With `--round`, a place is the arena's if its middle is inside the circle. Moving in any other place is lost tracking, and resting there is stillness. It's the place that decides, so a position just beyond the circle is mapped if its place is the arena's.
 - The screen warns if more than 5% of the positions are outside the box. With `--round`, that's still the square.
 - The animal is still below `--min-speed`, measured from 0.25 s before to 0.25 s after. That reaches past lost tracking, to positions within 10 cm of the last tracked one. A glimpse that's shorter than 0.25 s is taken to have lasted that long, so it's still unless the animal is fast.
 - A place where the animal was only ever still is unvisited. The path shows it there, but not those spikes.

@@ -8,6 +8,7 @@ Build it with `stet build`, which writes tmp/main. It needs a terminal of about 
     tmp/main                                     # a generated hour, whose grid turns halfway through
     tmp/main --cell stretching --minutes 90
     tmp/main positions.csv spikes.txt --box 100x100 --corner -50,-50
+    tmp/main positions.csv spikes.txt --box 100 --round    # a cylinder, 100 cm across
     tmp/main --table --pin 0,300 > cell.csv      # the session's table, with no terminal
 
 To see what it's for, run the first, press `p`, and then space. `--help` lists the other options and generated cells.
@@ -41,7 +42,7 @@ Saved times are on the recording's own clock, though the screen counts from the 
 |-|-|
 | `start_s`, `end_s` | The row's window, which includes its start and not its end |
 | `spikes`, `mapped`, `still`, `lost` | All its spikes, and what became of them |
-| `moving_s`, `visited_percent` | The time spent moving, and the share of places visited |
+| `moving_s`, `visited_percent` | The time spent moving, and the share of the arena's places visited |
 | `mean_hz`, `peak_hz` | Mapped spikes divided by time spent moving, and the smoothed map's highest rate. A row with no time spent moving has neither |
 | `spacing_cm`, `orientation_deg`, `gridness` | The grid, if one was found |
 | `no_spacing` | Otherwise `too_little_visited`, `too_few_spikes` or `no_grid` |
@@ -82,13 +83,21 @@ spikes.txt has one firing time on each line, in any order, and may begin with th
 
 When the program judges whether a difference could be chance, a burst counts as one. A window's mapped spike belongs to the same burst as the mapped spike before it, if it comes less than 10 ms later, and a lone spike is a burst of one. The counts on the screen, the rates, the maps and the limit of 100 mapped spikes count every spike.
 
+## A round arena
+`--round` says that the arena is the circle that just fits in `--box`. It needs files, and a box whose sides are equal, or the program exits with 2. `--corner` is still the square's bottom left corner, and the square is divided into places as usual.
+
+A place belongs to the arena if its middle is inside the circle, and the title line says how many do, as in "100 cm round, 316 places". The share visited is the share of those, in the viewer, in the table and for `--min-coverage`. The other places are blank on the rate maps.
+
+Time spent moving in one of those other places counts as lost tracking, and so do its spikes. Some of them reach inside the circle. In a 100 cm cylinder with the default places, that's 2% of the floor, all within 3 cm of the wall. An animal that hugs the wall loses more, and a smaller `--place-size` loses less. The warning about positions outside the box goes by the square, so `--round` on a square box's recording only shows as a lot of lost tracking.
+
 ## What's proved
 These hold for what the program works out. Drawing it and printing it are only tested.
 - Every spike in a window is counted once: in its place, as still or as lost tracking. So is every moment, each under its own heading, and a spike is treated just as its moment is. Tracking is lost next to a missing position, and across a gap of over half a second. The other reasons for lost tracking, telling moving from still, and finding a position's place are only tested.
 - A place's raw rate is its spikes divided by the time spent moving there. Its smoothed rate is the window's blurred spikes divided by its blurred time, with the same bell curve for both.
 - A place's rate, raw or smoothed, is blank exactly when no time was spent moving there.
+- The share visited is the share of the arena's places in which time was spent moving, rounded down. It's 100% exactly when that's all of them. Any other place is blank and has no mapped spikes, and a box that isn't round has no such places. Telling which places have their middle inside the circle is only tested, for every number of places that's allowed.
 - A window's autocorrelogram is made from its smoothed rates, with each shift's correlation in its place, and its grid is the one that was found in those two maps. Pairing up the places at a shift, the correlation's formula, and finding and measuring the grid, are only tested.
-- There's no spacing when fewer places were visited than `--min-coverage` asks for, or fewer than 100 spikes were mapped.
+- There's no spacing when fewer of the arena's places were visited than `--min-coverage` asks for, or fewer than 100 spikes were mapped.
 - A change in spacing and orientation is given exactly when both windows have a grid and don't overlap, and it's the change from the pinned grid to the current one. "The pattern holds" exactly when that's within 8% and 5°, and the two smoothed maps correlate by at least 0.5. "The grid has changed" is only said outside the 8% or the 5°, and "Same shape, out of line" only inside both. Choosing between those and "Too noisy to tell" is only tested.
 - A grid is only said to have come or gone if it was found in just that window, and never while the maps correlate by 0.5 or more. Below that, choosing between it and "Can't tell" is only tested.
 - The Match row belongs to the pin that it's shown with. Each of its values is the map match that a window of the pin's length would show at that time, and is blank if the two overlap or either visited too little.
@@ -99,7 +108,7 @@ These hold for what the program works out. Drawing it and printing it are only t
 - The program only writes files by the library call that makes a whole new one, and refuses a name that's taken. That call looks and then renames on a disk with neither hard links nor a rename that refuses a taken name, such as some shared folders. There it could replace a file that another program made in that same instant.
 
 ## What's only tested
-The figures are for generated cells, five-minute windows, a 1 m box and the default options. The tests try a sample of such cells, and the figures also take in a larger sweep that was run once. No real animal's recording has been tried, and there's no shuffle test of significance.
+The figures are for generated cells, five-minute windows, a 1 m square box and the default options. The tests try a sample of such cells, and the figures also take in a larger sweep that was run once. No real animal's recording has been tried, and there's no shuffle test of significance.
 - **The spacing and the orientation.** For a cell that peaks at 16 Hz, with a spacing of 30 to 60 cm, they're within 8% and 3°. At 3 Hz, the spacing is within about 8% in 19 windows of 20. With uneven fields or more stray spikes, it can be a quarter off. A grid that's under 20 cm is often not found, and so is any grid in a box that's barely wider than its spacing. Bursts hide a weak grid too: a 45 cm one that peaks at 3 Hz in bursts is found in three windows of five. There are also tests on ideal maps, and on files from a separate generator.
 - **That a wide grid is found.** Some are missed, most of all when one field is near the middle and the walls cut off the rest. These are the shares of windows that get a spacing, for a steady grid that peaks at 12 Hz, with fields whose standard deviation is a sixth of the spacing. They're lower with narrower fields or with bursts, and from 75 cm they can be under a tenth if a field is in the very middle.
 
@@ -113,6 +122,7 @@ The figures are for generated cells, five-minute windows, a 1 m box and the defa
 - **That a steady grid isn't said to have changed.** At 3 Hz or less, that or "out of line" is said in up to one comparison in a hundred. Such a cell is often "Too noisy to tell", and its Match row may be yellow. Its grid may also be missed in one of the two windows, as may a wide one, and the result is then "Can't tell". Below 3 Hz, up to one comparison in fifty says that only one window has a grid. Longer windows help with all of these. A grid of 70 cm or more is said to have changed in up to one comparison in two hundred, but in two in a hundred if it fires at 1 Hz between its fields, and in four in a hundred if its fields are a third wider than in the table.
 - **That bursts aren't taken for a change.** A steady cell that fires in bursts of three to five, and peaks at 2 to 16 Hz, is said to have changed or to be out of line in about one comparison in five hundred, or fewer. It's said to have gained or lost its grid in up to one in fifty. Counting the bursts is only tested, as is that listing every spike four times leaves the result alone, where both windows already have 100 mapped spikes.
 - **That a real change is reported,** on cells that turn, shift, stretch and fade. A 45 cm grid at 3 Hz has to change by about 17% or 10° to be told from chance. A cell that bursts needs larger changes or longer windows, and with under 100 bursts in a window, even a shift or the loss of its grid is often "Too noisy to tell" or "Can't tell".
+- **A round arena.** In a 1 m cylinder, a cell with no grid gets a spacing, and a steady grid is said to have changed, about as seldom as above. But a wide grid is missed more often, since less of it fits. With fields anywhere, 86% of windows get a spacing at 70 cm, 36% at 75 cm and 6% at 80 cm.
 - The correlations, against the textbook formula, and still and lost time, against a plain version of the rules and with a tracker that keeps failing.
 - Choosing a saved table's name, and that a failed save leaves no partial table, with a disk that's full or fails at each step, and with several saves at once.
 - Reading the files and the options, the table's layout and CSV, the keys and the screen. The two maps are read back cell by cell.
