@@ -91,21 +91,21 @@ A place belongs to the arena if its middle is inside the circle, and the title l
 Time spent moving in one of those other places counts as lost tracking, and so do its spikes. Some of them reach inside the circle. In a 100 cm cylinder with the default places, that's 2% of the floor, all within 3 cm of the wall. An animal that hugs the wall loses more, and a smaller `--place-size` loses less. The warning about positions outside the box goes by the square, so `--round` on a square box's recording only shows as a lot of lost tracking.
 
 ## What's proved
-These hold for what the program works out. Drawing it and printing it are only tested.
+These hold for what the program works out. Reading the files and the options, acting on the keys, and drawing or printing the answers are only tested. So is whether a spacing or a result is true of the cell.
 - Every spike in a window is counted once: in its place, as still or as lost tracking. So is every moment, each under its own heading, and a spike is treated just as its moment is. Tracking is lost next to a missing position, and across a gap of over half a second. The other reasons for lost tracking, telling moving from still, and finding a position's place are only tested.
 - A place's raw rate is its spikes divided by the time spent moving there. Its smoothed rate is the window's blurred spikes divided by its blurred time, with the same bell curve for both.
-- A place's rate, raw or smoothed, is blank exactly when no time was spent moving there.
-- The share visited is the share of the arena's places in which time was spent moving, rounded down. It's 100% exactly when that's all of them. Any other place is blank and has no mapped spikes, and a box that isn't round has no such places. Telling which places have their middle inside the circle is only tested, for every number of places that's allowed.
-- A window's autocorrelogram is made from its smoothed rates, with each shift's correlation in its place, and its grid is the one that was found in those two maps. Pairing up the places at a shift, the correlation's formula, and finding and measuring the grid, are only tested.
+- A place's rate, raw or smoothed, is blank exactly when no time was spent moving there. With `--round`, time in a place that isn't the arena's never counts as moving, so that place is always blank and has no mapped spikes.
+- The share visited is the share of the arena's places in which time was spent moving, rounded down. It's 100% exactly when that's all of them. Without `--round`, every place is the arena's. With it, telling which places have their middle inside the circle is only tested, for every number of places that's allowed.
+- A window's autocorrelogram is made from its own smoothed rates, and its grid is looked for in those two maps. Pairing up the places at a shift, the correlation's formula, and finding and measuring the grid, are only tested.
 - There's no spacing when fewer of the arena's places were visited than `--min-coverage` asks for, or fewer than 100 spikes were mapped.
 - A change in spacing and orientation is given exactly when both windows have a grid and don't overlap, and it's the change from the pinned grid to the current one. "The pattern holds" exactly when that's within 8% and 5°, and the two smoothed maps correlate by at least 0.5. "The grid has changed" is only said outside the 8% or the 5°, and "Same shape, out of line" only inside both. Choosing between those and "Too noisy to tell" is only tested.
-- A grid is only said to have come or gone if it was found in just that window, and never while the maps correlate by 0.5 or more. Below that, choosing between it and "Can't tell" is only tested.
-- The Match row belongs to the pin that it's shown with. Each of its values is the map match that a window of the pin's length would show at that time, and is blank if the two overlap or either visited too little.
+- A grid is only said to have come or gone if it was found in just that window, and never while the maps correlate by 0.5 or more. When they match less well, choosing between that result and "Can't tell" is only tested, and the other window may just have had too few spikes to look for a grid.
+- The Match row belongs to the pin that it's shown with. Each of its values is the map match that a window of the pin's length would show at that time, and is blank if the two overlap or either visited too little. It tries only 120 windows, so it can miss a brief change in a long session.
 - The window stays inside the session, and sliding keeps its length. Its maps and numbers are never left over from another window, and moving it doesn't change the pinned one.
 - Every moment of the session is in exactly one row of the table. Each row counts just the spikes in its time, and they add up to the session's. One row is the current window, and the rest are as long, apart from a shorter one at either end. The table is refused exactly when that takes over 10,000 rows.
 - A row's counts, time spent moving, share visited, peak rate, grid and comparison are the ones that the viewer works out for that window with that pin. Its mean rate is its mapped spikes divided by its time spent moving, and it lacks the two rates exactly when that time is 0. Picking a map's highest rate is only tested.
-- A window is accepted from the command line exactly when it lies inside the session and lasts ten seconds or the whole session. Reading its two numbers is only tested.
-- The program only writes files by the library call that makes a whole new one, and refuses a name that's taken. That call looks and then renames on a disk with neither hard links nor a rename that refuses a taken name, such as some shared folders. There it could replace a file that another program made in that same instant.
+- A window is accepted from the command line exactly when it lies inside the session and lasts ten seconds or the whole session.
+- The program only ever saves a whole new file, under a name that's free. On a few kinds of disk, such as some shared folders, it could still replace a file that another program made under that name in the same instant.
 
 ## What's only tested
 The figures are for generated cells, five-minute windows, a 1 m square box and the default options. The tests try a sample of such cells, and the figures also take in a larger sweep that was run once. No real animal's recording has been tried, and there's no shuffle test of significance.
