@@ -1,9 +1,10 @@
+import random
 import ./analysis { Method }
 import ./arena { Point }
-import ./fixtures { Firing, bumps, recording_of, recording_with }
+import ./fixtures { Firing, Waves, bumps, meter_box, recording_in, recording_of, recording_with }
 import ./generator { Cell, Plan }
 import ./recording { Recording }
-import ./span { minute, second }
+import ./span { Time, hour, minute, second }
 
 const early = Span { start: 0, end: 5 * minute }
 const next = Span { start: 5 * minute, end: 10 * minute }
@@ -307,4 +308,50 @@ test "a poor match is only beyond chance if it's beyond it for each grid" {
   (before, after) = each((sure, unsure), (unsure, sure))
   expect judge(before, after, 0.31) is :unclear(_) and judge(before, after, 0.29) is :displaced(_)
   expect could_be_missed(unsure, 0.31) and not could_be_missed(unsure, 0.29)
+}
+
+// Pins the session's first `pin` minutes, and compares the rest with it in rows of `row` minutes.
+fn verdicts_on_rows(recorded: Recording, pin: Int, row: Int) -> List<Verdict> {
+  pinned = Analysis.of(recorded, Span { start: 0, end: pin * minute }, Method {})
+  List.filled_by((recorded.session.length() / minute - pin) / row, at => {
+    window = recorded.session.window_at((pin + at * row) * minute, row * minute)
+    compare(pinned, Analysis.of(recorded, window, Method {})).verdict
+  })
+}
+
+// The same, for an hour of each of ten cells. Each fires at 0.1 Hz more than `rate`.
+fn verdicts_on_hours(pin: Int, row: Int, rate: fn(Waves, Point, Time) -> F64) -> List<Verdict> {
+  var verdicts = List<Verdict>(), rng = random.new(0)
+  for seed in 1..=10 {
+    waves = Waves.drawn(edit rng)
+    recorded =
+      recording_in(meter_box(20), hour, seed, (point, time) => 0.1 + rate(waves, point, time))
+    verdicts.append(verdicts_on_rows(recorded, pin, row))
+  }
+
+  verdicts
+}
+
+fn count_come_or_gone(verdicts: [Verdict]) -> Int {
+  verdicts.count(verdict => verdict is :only_pinned_has_grid | :only_current_has_grid)
+}
+
+test "a weak grid that's steady hasn't come or gone because one window is ten times as long" {
+  set_time_limit(120s)
+  (between, peak) = each((1.0, 2.0), (0.0, 1.0))
+  (pin, row) = each((30, 3), (3, 30))
+  verdicts =
+    verdicts_on_hours(pin, row, (waves, point, _) => between + peak * waves.grid(point, 45.0))
+  expect 20 * count_come_or_gone(verdicts) <= verdicts.size
+  expect 2 * verdicts.count(verdict => verdict is :found_in_one) > verdicts.size
+}
+
+test "a strong grid that turns random or falls silent after a long pin is said to have gone" {
+  set_time_limit(120s)
+  later = each(2.0, -0.1)
+  verdicts = verdicts_on_hours(30, 3, (waves, point, time) => {
+    if time < 30 * minute { 12.0 * waves.grid(point, 45.0) } else { later }
+  })
+
+  expect 10 * verdicts.count(verdict => verdict is :only_pinned_has_grid) >= 9 * verdicts.size
 }

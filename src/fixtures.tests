@@ -53,15 +53,33 @@ pub fn round_recording_with(length: Time, seed: Int, rate: fn(Point, Time) -> F6
   Recording.new(meter_circle(20), samples, spike_times, tracking.usual_min_speed)
 }
 
-// A rat that runs at 20 cm/s within `radius` of that box's middle, and turns anywhere at the wall.
+// The same, for a rat that never rests and is never lost, in a box of any size.
+pub fn recording_in(
+  box: Arena,
+  length: Time,
+  seed: Int,
+  rate: fn(Point, Time) -> F64,
+  firing: Firing = :singly,
+) -> Recording {
+  middle = Point { x: box.corner.x + box.width / 2.0, y: box.corner.y + box.height / 2.0 }
+  samples = walk(length, seed, middle, point => box.spot(point) is not none)
+  Recording.new(box, samples, spikes_along(samples, seed, rate, firing), tracking.usual_min_speed)
+}
+
+// A rat that keeps within `radius` of that box's middle.
 pub fn round_walk(length: Time, seed: Int, radius: F64) -> List<Sample> {
   middle = Point { x: 50.0, y: 50.0 }
-  var rng = random.new(seed), point = middle, heading = 0.0, samples = List<Sample>()
+  walk(length, seed, middle, point => point.distance(middle) <= radius)
+}
+
+// A rat that runs at 20 cm/s, and turns anywhere at the wall.
+fn walk(length: Time, seed: Int, start: Point, is_inside: fn(Point) -> Bool) -> List<Sample> {
+  var rng = random.new(seed), point = start, heading = 0.0, samples = List<Sample>()
   for time in 0..=length by span.second / 50 {
     samples.push(Sample { time, point })
     heading += 0.1 * rng.normal()
     next = Point { x: point.x + 0.4 * heading.cos(), y: point.y + 0.4 * heading.sin() }
-    if next.distance(middle) <= radius { point = next } else { heading = tau * rng.float() }
+    if is_inside(next) { point = next } else { heading = tau * rng.float() }
   }
 
   samples
@@ -112,4 +130,22 @@ pub fn bumps(point: Point, spacing: F64, orientation: F64, between: F64 = 60.0) 
   [(i, j), (i + 1.0, j), (i, j + 1.0), (i + 1.0, j + 1.0)].sum(((m, n)) => {
     bump(Point { x, y }, Point { x: m * a.x + n * b.x, y: m * a.y + n * b.y }, spacing / 6.0)
   })
+}
+
+// Three waves whose common crests make a grid. One crest is at `origin`, and `tilt` is in radians.
+pub data Waves { origin: Point, tilt: F64 }
+
+pub fn Waves.drawn(edit rng: random.Rng) -> Waves {
+  origin = Point { x: 100.0 * rng.float(), y: 100.0 * rng.float() }
+  Waves { origin, tilt: tau * rng.float() }
+}
+
+// It's 1 in the middle of a field, and 0 between fields. `wide` and `tall` stretch the grid.
+pub fn Waves.grid(self, point: Point, spacing: F64, wide: F64 = 1.0, tall: F64 = 1.0) -> F64 {
+  (x, y) = ((point.x - @origin.x) / wide, (point.y - @origin.y) / tall)
+  height = [@tilt, @tilt + tau / 6.0, @tilt + tau / 3.0].sum(angle => {
+    (2.0 * tau / (3.0.sqrt() * spacing) * (x * angle.cos() + y * angle.sin())).cos()
+  })
+
+  ((height + 1.5) / 4.5).powi(3)
 }
