@@ -4,6 +4,7 @@ import ./correlation
 import ./field { Field }
 import ./lattice { Lattice }
 import ./span { Span }
+import ./tally { Tally }
 
 // `stretch` is the percentage by which the spacing grew, and `turn` is in degrees counterclockwise.
 pub data Change { stretch: F64, turn: F64 }
@@ -61,6 +62,11 @@ spec fn is_fair(verdict: Verdict, before: Lattice, after: Lattice, likeness: F64
     and (if verdict is :reshaped(_) { not is_same_shape(change) })
 }
 
+// Says that at the first window's mean rate, the second would have had 100 mapped spikes.
+spec fn has_time_for_spikes(first: Tally, second: Tally) -> Bool {
+  first.spikes.by_place.sum() * second.time.by_place.sum() >= 100 * first.time.by_place.sum()
+}
+
 pub fn compare(pinned: Analysis, current: Analysis) -> Comparison {
   // A change in spacing is only given if both windows have a spacing, and they share no time.
   claim (result.verdict is :holds(_) | :displaced(_) | :reshaped(_) | :unclear(_))
@@ -104,6 +110,15 @@ pub fn compare(pinned: Analysis, current: Analysis) -> Comparison {
   // Nobody is told that a grid has come or gone while the two maps match.
   claim if result.likeness is some(r) and r >= 0.5 {
     result.verdict is not :only_pinned_has_grid | :only_current_has_grid
+  }
+
+  // Nor because a window was too short to have the spikes that a grid needs.
+  claim if result.verdict is :only_pinned_has_grid and current.estimate is :too_few_spikes {
+    has_time_for_spikes(pinned.counted, current.counted)
+  }
+
+  claim if result.verdict is :only_current_has_grid and pinned.estimate is :too_few_spikes {
+    has_time_for_spikes(current.counted, pinned.counted)
   }
 
   claim if result.verdict is :found_in_one {

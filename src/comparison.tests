@@ -355,3 +355,29 @@ test "a strong grid that turns random or falls silent after a long pin is said t
 
   expect 10 * verdicts.count(verdict => verdict is :only_pinned_has_grid) >= 9 * verdicts.size
 }
+
+// Draws 100 grids that never change, from faint to strong, with a pin and four rows of any two
+// lengths. Each fires between its fields at up to `max_between` times their height.
+fn verdicts_on_drawn_grids(max_between: F64) -> List<Verdict> {
+  var verdicts = List<Verdict>(), rng = random.new(0)
+  for seed in 1..=100 {
+    (waves, spacing) = (Waves.drawn(edit rng), 30.0 + 40.0 * rng.float())
+    (peak, between) = (16.0.pow(rng.float()), max_between * rng.float())
+    firing: Firing = if rng.chance(0.25) { :in_bursts } else { :singly }
+    (pin, row) = ([3, 5, 15, 40][rng.below(4)], [3, 5, 12][rng.below(3)])
+    recorded = recording_in(meter_box(20), (pin + 4 * row) * minute, seed, (point, _) => {
+      0.1 + peak * (between + waves.grid(point, spacing))
+    }, firing)
+
+    verdicts.append(verdicts_on_rows(recorded, pin, row))
+  }
+
+  verdicts
+}
+
+test "whatever the windows' lengths, a steady grid has come or gone at most once in 100 times" {
+  set_time_limit(120s)
+  verdicts = verdicts_on_drawn_grids(each(0.0, 1.0))
+  expect 100 * count_come_or_gone(verdicts) <= verdicts.size
+  expect 10 * verdicts.count(verdict => verdict is :found_in_one) >= verdicts.size
+}
