@@ -59,6 +59,7 @@ pub fn Analysis.of(recorded: Recording, window: Span, method: Method) -> Analysi
     result.smoothed_rates,
     result.correlogram,
     tally.count_bursts(recorded, window),
+    rates.patch_count(result.counted, recorded.box, method.smoothing),
     recorded.box,
   )
   claim if result.estimate is :grid(found) { identical(in_maps, some(found)) }
@@ -93,9 +94,11 @@ pub fn Analysis.of(recorded: Recording, window: Span, method: Method) -> Analysi
   smoothed_rates = rates.smoothed(counted, recorded.box, method.smoothing)
   correlogram = correlation.autocorrelogram(smoothed_rates)
   burst_count = tally.count_bursts(recorded, window)
+  patch_count = rates.patch_count(counted, recorded.box, method.smoothing)
   estimate: Estimate = if method.refusal(counted, recorded.box) is some(reason) {
     reason
-  } else if lattice.find(smoothed_rates, correlogram, burst_count, recorded.box) is some(found) {
+  } else if lattice.find(smoothed_rates, correlogram, burst_count, patch_count, recorded.box)
+      is some(found) {
     :grid(found)
   } else {
     :no_grid

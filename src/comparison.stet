@@ -23,8 +23,8 @@ pub type Verdict =
   | unclear(Change)
   | only_pinned_has_grid
   | only_current_has_grid
-  // Only one window's grid was found, but the maps are so alike that the other's may have been
-  // missed.
+  // Only one window's grid was found, but the other is so short, or the maps are so alike, that its
+  // grid may have been missed.
   | found_in_one
   | neither_has_grid
 
@@ -35,6 +35,9 @@ pub data Comparison { verdict: Verdict, likeness: F64? = none }
 const max_stretch = 8.0
 const max_turn = 5.0
 pub const min_likeness = 0.5
+
+// A grid that gives less of a map's variance than this is missed more often than not.
+const min_clarity = 0.35
 
 pub spec fn are_apart(a: Span, b: Span) -> Bool { a.end <= b.start or b.end <= a.start }
 
@@ -129,13 +132,14 @@ pub fn compare(pinned: Analysis, current: Analysis) -> Comparison {
     pinned.estimate is :no_grid and current.estimate is :no_grid
   }
 
-  compare_parts(pinned, current.window, current.smoothed_rates, current.estimate)
+  compare_parts(pinned, current.window, current.counted, current.smoothed_rates, current.estimate)
 }
 
 // Takes just the parts of the other window's analysis that a comparison needs.
 pub fn compare_parts(
   pinned: Analysis,
   window: Span,
+  counted: Tally,
   smoothed_rates: Field,
   estimate: Estimate,
 ) -> Comparison {
@@ -145,10 +149,13 @@ pub fn compare_parts(
   }
 
   likeness = correlation.between(pinned.smoothed_rates, smoothed_rates)
+  time_ratio = F64(counted.time.mapped()) / F64(pinned.counted.time.mapped())
   verdict: Verdict = match (pinned.estimate, estimate) {
     (:grid(before), :grid(after)) => judge(before, after, likeness)
-    (:grid(found), _) if could_be_missed(found, likeness) => :found_in_one
-    (_, :grid(found)) if could_be_missed(found, likeness) => :found_in_one
+    (:grid(_), :too_few_spikes) if is_too_short_for_spikes(counted, pinned.counted) => :found_in_one
+    (:too_few_spikes, :grid(_)) if is_too_short_for_spikes(pinned.counted, counted) => :found_in_one
+    (:grid(found), _) if could_be_missed(found, time_ratio, likeness) => :found_in_one
+    (_, :grid(found)) if could_be_missed(found, 1.0 / time_ratio, likeness) => :found_in_one
     (:grid(_), _) => :only_pinned_has_grid
     (_, :grid(_)) => :only_current_has_grid
     (:no_grid, :no_grid) => :neither_has_grid
@@ -183,10 +190,19 @@ fn is_beyond_chance(before: Lattice, after: Lattice, change: Change, likeness: F
     or (likeness is some(r) and is_too_unlike(r, before) and is_too_unlike(r, after))
 }
 
-// Returns whether the other map is as like this grid's as a second map of it could be. A cell that
-// has fallen silent has no likeness.
-fn could_be_missed(found: Lattice, likeness: F64?) -> Bool {
-  likeness is some(r) and not is_too_unlike(r, found)
+// Returns whether a window would have too few spikes even at the other's mean rate.
+fn is_too_short_for_spikes(counted: Tally, other: Tally) -> Bool {
+  i128(other.spikes.mapped()) * counted.time.mapped()
+    < i128(analysis.min_spikes) * other.time.mapped()
+}
+
+// The other window has `time_ratio` times as much time spent moving as this grid's. Returns whether
+// that's too short to be likely to show the grid, or the maps are as alike as two of it could be. A
+// cell that has fallen silent has no likeness.
+fn could_be_missed(found: Lattice, time_ratio: F64, likeness: F64?) -> Bool {
+  clarity = found.clarity(time_ratio)
+  if clarity < min_clarity { return true }
+  likeness is some(r) and (r >= clarity - found.likeness_margin or not is_too_unlike(r, found))
 }
 
 // Returns whether two maps miss the limit, and match worse than two of this grid would.

@@ -263,7 +263,16 @@ test "a grid that falls silent is said to have gone" {
 }
 
 fn grid_of(spacing: F64, orientation: F64, margin: F64 = 3.0, height: F64 = 0.9) -> Lattice {
-  Lattice { spacing, orientation, gridness: 1.0, height, margin, likeness_margin: 0.25, peaks: [] }
+  Lattice {
+    spacing,
+    orientation,
+    gridness: 1.0,
+    height,
+    signal_to_noise: 9.0,
+    margin,
+    likeness_margin: 0.25,
+    peaks: [],
+  }
 }
 
 test "clear grids hold within 8%, 5° and a match of 0.5, in either direction" {
@@ -297,17 +306,25 @@ test "a difference that's within the two grids' margins is unclear" {
 }
 
 test "a grid could have been missed down to a match of 0.5, or 0.25 below its peaks' height" {
-  expect could_be_missed(grid_of(50.0, 20.0), 0.5)
-    and not could_be_missed(grid_of(50.0, 20.0), 0.49)
+  expect could_be_missed(grid_of(50.0, 20.0), 1.0, 0.5)
+    and not could_be_missed(grid_of(50.0, 20.0), 1.0, 0.49)
   weak = grid_of(50.0, 20.0, height: 0.6)
-  expect could_be_missed(weak, 0.36) and not could_be_missed(weak, 0.34)
+  expect could_be_missed(weak, 1.0, 0.36) and not could_be_missed(weak, 1.0, 0.34)
+}
+
+test "a shorter window may match less well, and one that's too short to show the grid says nothing" {
+  // In a ninth of the time, it would give half of the map's variance, and in 6% of it, 35%.
+  found = grid_of(50.0, 20.0)
+  expect could_be_missed(found, 1.0 / 9.0, 0.26) and not could_be_missed(found, 1.0 / 9.0, 0.24)
+  likeness: F64? = each(none, some(-0.5))
+  expect could_be_missed(found, 0.059, likeness) and not could_be_missed(found, 0.061, likeness)
 }
 
 test "a poor match is only beyond chance if it's beyond it for each grid" {
   (sure, unsure) = (grid_of(50.0, 20.0), Lattice { ..grid_of(50.0, 20.0), likeness_margin: 0.6 })
   (before, after) = each((sure, unsure), (unsure, sure))
   expect judge(before, after, 0.31) is :unclear(_) and judge(before, after, 0.29) is :displaced(_)
-  expect could_be_missed(unsure, 0.31) and not could_be_missed(unsure, 0.29)
+  expect could_be_missed(unsure, 1.0, 0.31) and not could_be_missed(unsure, 1.0, 0.29)
 }
 
 // Pins the session's first `pin` minutes, and compares the rest with it in rows of `row` minutes.

@@ -18,6 +18,8 @@ pub data Lattice {
   gridness: F64,
   // The peaks' mean height, which is about how well the map would match another of the same grid.
   height: F64,
+  // How much the cell makes the map vary, as a multiple of how much noise does.
+  signal_to_noise: F64,
   // How far off chance may have put the spacing, as a percentage of it.
   margin: F64,
   // How far below `height` chance may put the map's match with another of the same grid.
@@ -41,8 +43,15 @@ const min_repeated_share = 0.15
 const min_plain_height = 0.7
 const min_field_share = 0.3
 
-// `map` was made from `burst_count` bursts, and `correlogram` is its autocorrelogram.
-pub fn find(map: Field, correlogram: Field, burst_count: Int, box: Arena) -> Lattice? {
+// `map` was made from `burst_count` bursts, and has `patch_count` patches with noise of their own.
+// `correlogram` is its autocorrelogram.
+pub fn find(
+  map: Field,
+  correlogram: Field,
+  burst_count: Int,
+  patch_count: F64,
+  box: Arena,
+) -> Lattice? {
   // A grid has passed these tests of its strength, which a NaN doesn't.
   claim if result is some(found) {
     found.peaks.size == 3
@@ -67,6 +76,8 @@ pub fn find(map: Field, correlogram: Field, burst_count: Int, box: Arena) -> Lat
 
   gridness = try shifts.gridness(spacing)
   if not (gridness >= min_gridness) { return none }
+
+  signal_to_noise = max(map.contrast() * F64(burst_count) / patch_count - 1.0, 0.0)
   margin = chance_error(spacing, height, burst_count, box)
   likeness_margin = chance_mismatch(burst_count)
   Lattice {
@@ -74,6 +85,7 @@ pub fn find(map: Field, correlogram: Field, burst_count: Int, box: Arena) -> Lat
     orientation: orientation(peaks),
     gridness,
     height,
+    signal_to_noise,
     margin,
     likeness_margin,
     peaks,
@@ -111,6 +123,13 @@ fn chance_error(spacing: F64, height: F64, burst_count: Int, box: Arena) -> F64 
 // chance has raised its peaks, so their height promises a better match than a second map would
 // give.
 fn chance_mismatch(burst_count: Int) -> F64 { max(0.25, 25.0 / F64(burst_count)) }
+
+// The share of a map's variance that would be this grid's, and not noise, in a window with
+// `time_ratio` times as much time spent moving as the one that it was found in.
+pub fn Lattice.clarity(self, time_ratio: F64) -> F64 {
+  signal_to_noise = time_ratio * @signal_to_noise
+  signal_to_noise / (1.0 + signal_to_noise)
+}
 
 // Returns the smallest turn from one orientation to another, from -30° up to 30°.
 pub fn turn(from: F64, to: F64) -> F64 { (to - from + 30.0).floor_mod(60.0) - 30.0 }

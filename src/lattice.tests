@@ -13,7 +13,7 @@ fn map_of(box: Arena, rate: fn(Point) -> F64) -> Field {
 
 fn find_in(box: Arena, rate: fn(Point) -> F64) -> Lattice? {
   map = map_of(box, rate)
-  find(map, correlation.autocorrelogram(map), 1000, box)
+  find(map, correlation.autocorrelogram(map), 1000, 50.0, box)
 }
 
 test "a clean grid is measured to a centimeter and a degree" {

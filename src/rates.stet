@@ -77,6 +77,22 @@ pub fn smoothed(counted: Tally, box: Arena, width: F64) -> Field {
   divided(counted, box, spikes, time)
 }
 
+// About how many patches of the smoothed map have noise of their own. A cell that fires n bursts at
+// random gives that map a contrast of this, divided by n.
+pub fn patch_count(counted: Tally, box: Arena, width: F64) -> F64 {
+  times = counted.time.by_place
+  weighted = blurred(times, box, width)
+
+  // The square of a bell curve is a narrower one.
+  square_weighted = blurred(times, box, width / 2.0.sqrt())
+  var noise = 0.0
+  for place, time in times {
+    if time > 0 { noise += square_weighted[place] / weighted[place].powi(2) }
+  }
+
+  noise * F64(times.sum()) / F64(times.count(time => time > 0))
+}
+
 fn as_floats(counts: [Size]) -> List<F64> { counts.map(count => F64(count)) }
 
 fn divided(counted: Tally, box: Arena, spikes: [F64], time: [F64]) -> Field {

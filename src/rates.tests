@@ -64,3 +64,15 @@ test "the peak is the highest rate that isn't blank" {
   expect raw(tally_of([0, 10, 4, 0], [0, 5, 1, 0]), meter_box(2)).peak() == 4.0
   expect raw(tally_of([0], [0]), meter_box(1)).peak() is none
 }
+
+test "the patch count gives the contrast of a cell that fires at random, however it's smoothed" {
+  width = each(0.0, 4.0, 6.0)
+  ratios = List.filled_by(30, seed => {
+    recorded = fixtures.recording_in(fixtures.meter_box(20), 5 * span.minute, seed, (_, _) => 1.0)
+    counted = Tally.of(recorded, recorded.session)
+    expected = patch_count(counted, recorded.box, width) / F64(counted.spikes.mapped())
+    smoothed(counted, recorded.box, width).contrast() / expected
+  })
+
+  expect 0.85 < ratios.sum() / 30.0 < 1.15
+}

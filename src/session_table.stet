@@ -172,7 +172,9 @@ fn Row.of(recorded: Recording, window: Span, method: Method, pinned: Analysis?) 
     mean_rate: if moving_time == 0 { none } else { F64(mapped) / span.seconds(moving_time) },
     peak_rate: smoothed_rates.peak(),
     estimate,
-    compared: pinned.map(pin => comparison.compare_parts(pin, window, smoothed_rates, estimate)),
+    compared: pinned.map(
+      pin => comparison.compare_parts(pin, window, counted, smoothed_rates, estimate)
+    ),
   }
 }
 

@@ -26,6 +26,7 @@ test "each number is in its own column, rounded as on the screen and with nothin
     orientation: 59.97,
     gridness: 1.234,
     height: 0.8,
+    signal_to_noise: 9.0,
     margin: 3.0,
     likeness_margin: 0.25,
     peaks: [],

@@ -11,6 +11,7 @@ fn widest_row() -> Row {
     orientation: 59.9,
     gridness: 1.234,
     height: 0.8,
+    signal_to_noise: 9.0,
     margin: 3.0,
     likeness_margin: 0.25,
     peaks: [],
