@@ -398,3 +398,24 @@ test "whatever the windows' lengths, a steady grid has come or gone at most once
   expect 100 * count_come_or_gone(verdicts) <= verdicts.size
   expect 10 * verdicts.count(verdict => verdict is :found_in_one) >= verdicts.size
 }
+
+fn count_changed(verdicts: [Verdict]) -> Int {
+  verdicts.count(verdict => verdict is :reshaped(_) | :displaced(_))
+}
+
+test "a steady grid that also fires between its fields is seldom said to have changed" {
+  set_time_limit(120s)
+  (between, max_in_440) = each((5.0, 9), (2.0, 5))
+  verdicts = verdicts_on_hours(5, 5, (waves, point, _) => between + 5.0 * waves.grid(point, 45.0))
+  expect 440 * count_changed(verdicts) <= max_in_440 * verdicts.size
+}
+
+test "a grid that widens is said to have changed, even if it fires between its fields" {
+  set_time_limit(120s)
+  (between, peak, later, min_in_440) = each((0.0, 12.0, 52.0, 420), (2.0, 5.0, 56.0, 350))
+  verdicts = verdicts_on_hours(5, 5, (waves, point, time) => {
+    between + peak * waves.grid(point, if time < early.end { 45.0 } else { later })
+  })
+
+  expect 440 * verdicts.count(verdict => verdict is :reshaped(_)) >= min_in_440 * verdicts.size
+}
