@@ -419,3 +419,11 @@ test "a grid that widens is said to have changed, even if it fires between its f
 
   expect 440 * verdicts.count(verdict => verdict is :reshaped(_)) >= min_in_440 * verdicts.size
 }
+
+test "however much it fires between fields, a steady grid has changed at most once in 100 times" {
+  set_time_limit(120s)
+  verdicts = verdicts_on_drawn_grids(each(0.3, 1.0, 3.0))
+  expect 100 * count_changed(verdicts) <= verdicts.size
+  expect 100 * count_come_or_gone(verdicts) <= verdicts.size
+  expect 20 * verdicts.count(verdict => verdict is :holds(_)) >= verdicts.size
+}
