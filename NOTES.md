@@ -11,7 +11,7 @@
 5. A spacing and an orientation that I'm given are the cell's, and a cell with one or two fields, or with none, gets no spacing, apart from rare chance.
 6. The window stays inside the session, and the maps and numbers on the screen are that window's.
 7. The pinned window stays as I pinned it, wherever I slide.
-8. I'm only told that the pattern holds if the two grids and maps agree. A steady cell isn't said to have changed, or to have gained or lost its grid, apart from rare chance, whatever the two windows' lengths and whether or not it bursts.
+8. I'm only told that the pattern holds if the two grids and maps agree. A steady cell isn't said to have changed, or to have gained or lost its grid, apart from rare chance, whatever the two windows' lengths, however much it fires between its fields, and whether or not it bursts.
 9. The Match row is the pinned window's, and is blank wherever the two windows can't be compared.
 10. Where both windows already have 100 mapped spikes, listing every spike four times doesn't change the result.
 11. Every spike and every moment of the session is in exactly one row of the table.
@@ -42,6 +42,7 @@
 - A grid needs its six nearest peaks to be 45° to 75° apart, the furthest to be within 1.4 times the nearest, their mean height to be at least 0.3 and the gridness to be at least 0.3. At each of them, at least 15% of the whole map's variance has to repeat, so that stray spikes around one or two fields don't pass. That's waived if the mean height is at least 0.7 and the rate map has three fields, as a wide grid's does. Going down from the highest rate to 30% of it, a place is a new field if it's over half a spacing from those so far. Spacing is their mean distance.
 - The pattern holds if the spacing is within 8%, the orientation is within 5° and the maps correlate by at least 0.5. Windows that overlap aren't compared.
 - If it doesn't hold, the result is "Too noisy to tell", unless one of the three misses its limit and differs by more than chance would give. For a spacing, chance gives 230% divided by the square root of the number of bursts, the peaks' mean height and the number of spacings across the box. The two windows' margins add as squares, and each 1% allows a turn of 0.57°. For the maps' match, it gives 0.25 below a grid's mean height, or 25 divided by its bursts if that's more, and the match has to be lower than that for both grids.
+- Those margins count a burst for less in a flat map. A smoothed map's contrast is its variance divided by the square of its mean, and if that's under 0.5, the number of bursts is cut in proportion.
 - If a grid is found in only one window, the result is "Can't tell" if the other is too short to be likely to show it, even if the cell is silent there. That's when the grid would give under 35% of that window's map's variance, or when that window has under 100 mapped spikes and would have had under 100 at the grid's mean rate too. Length is time spent moving, and the grid's variance is what its own map has beyond that of random bursts.
 - If the other window is long enough, it's still "Can't tell" unless the maps have no match at all, as when the cell is silent, or their match misses its limit and is lower than chance gives. Here that's measured down from the grid's mean height, or from that share of the variance if it's less.
 - The Match row uses windows as long as the pinned one, whatever the current length. It tries 120 of them, evenly spread, and each column shows the nearest. So in a very long session, a brief change can fall between two columns. It's blank where either window has no mapped spikes.

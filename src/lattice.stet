@@ -43,6 +43,9 @@ const min_repeated_share = 0.15
 const min_plain_height = 0.7
 const min_field_share = 0.3
 
+// A grid that's nearly silent between its fields gives its map about this much contrast, or more.
+const sharp_contrast = 0.5
+
 // `map` was made from `burst_count` bursts, and has `patch_count` patches with noise of their own.
 // `correlogram` is its autocorrelogram.
 pub fn find(
@@ -77,9 +80,11 @@ pub fn find(
   gridness = try shifts.gridness(spacing)
   if not (gridness >= min_gridness) { return none }
 
-  signal_to_noise = max(map.contrast() * F64(burst_count) / patch_count - 1.0, 0.0)
-  margin = chance_error(spacing, height, burst_count, box)
-  likeness_margin = chance_mismatch(burst_count)
+  contrast = map.contrast()
+  signal_to_noise = max(contrast * F64(burst_count) / patch_count - 1.0, 0.0)
+  bursts = effective_bursts(burst_count, contrast)
+  margin = chance_error(spacing, height, bursts, box)
+  likeness_margin = chance_mismatch(bursts)
   Lattice {
     spacing,
     orientation: orientation(peaks),
@@ -112,17 +117,23 @@ fn count_fields(map: Field, spacing: F64, box: Arena) -> Int {
   fields.size
 }
 
+// Bursts between the fields add noise, and don't say where the fields are. They flatten the map, so
+// in a map with less contrast than a sharp grid's, each burst counts for that much less.
+fn effective_bursts(burst_count: Int, contrast: F64) -> F64 {
+  F64(burst_count) * min(contrast / sharp_contrast, 1.0)
+}
+
 // A spacing is less sure with fewer bursts, lower peaks, or fewer repeats in the box. The factor
 // was fitted to generated cells, so that the result is about three standard deviations.
-fn chance_error(spacing: F64, height: F64, burst_count: Int, box: Arena) -> F64 {
+fn chance_error(spacing: F64, height: F64, bursts: F64, box: Arena) -> F64 {
   repeats = (box.width * box.height).sqrt() / spacing
-  230.0 / (F64(burst_count).sqrt() * height * repeats)
+  230.0 / (bursts.sqrt() * height * repeats)
 }
 
 // This was fitted to generated cells too. With under 100 bursts, a grid is mostly found where
 // chance has raised its peaks, so their height promises a better match than a second map would
 // give.
-fn chance_mismatch(burst_count: Int) -> F64 { max(0.25, 25.0 / F64(burst_count)) }
+fn chance_mismatch(bursts: F64) -> F64 { max(0.25, 25.0 / bursts) }
 
 // The share of a map's variance that would be this grid's, and not noise, in a window with
 // `time_ratio` times as much time spent moving as the one that it was found in.

@@ -82,7 +82,11 @@ test "peaks make a hexagon if they're 45° to 75° apart, and within 1.4 times a
 }
 
 test "the margin for a match is 0.25, and wider with under 100 bursts" {
-  expect chance_mismatch(each(100, 5000)) == 0.25 and chance_mismatch(50) == 0.5
+  expect chance_mismatch(each(100.0, 5000.0)) == 0.25 and chance_mismatch(50.0) == 0.5
+}
+
+test "a burst counts for less in a flat map, and never for more than one" {
+  expect effective_bursts(800, 0.125) == 200.0 and effective_bursts(800, each(0.5, 3.0)) == 800.0
 }
 
 test "a box of one place has no grid" { expect find_in(meter_box(1), _ => 1.0) is none }
