@@ -427,3 +427,22 @@ test "however much it fires between fields, a steady grid has changed at most on
   expect 100 * count_come_or_gone(verdicts) <= verdicts.size
   expect 20 * verdicts.count(verdict => verdict is :holds(_)) >= verdicts.size
 }
+
+test "a grid that's pulled out of shape seldom holds" {
+  set_time_limit(120s)
+  (wide, tall, max_in_440) = each((1.15, 1.0, 60), (1.12, 0.89, 140))
+  verdicts = verdicts_on_hours(5, 5, (waves, point, time) => {
+    12.0
+      * if time < early.end { waves.grid(point, 45.0) } else { waves.grid(point, 45.0, wide, tall) }
+  })
+
+  expect 440 * verdicts.count(verdict => verdict is :holds(_)) <= max_in_440 * verdicts.size
+}
+
+test "a strong grid that's steady holds, whether or not it's even" {
+  set_time_limit(120s)
+  (spacing, wide, tall) = each((45.0, 1.0, 1.0), (60.0, 1.0, 1.0), (45.0, 1.12, 0.89))
+  verdicts =
+    verdicts_on_hours(5, 5, (waves, point, _) => 12.0 * waves.grid(point, spacing, wide, tall))
+  expect 440 * verdicts.count(verdict => verdict is :holds(_)) >= 425 * verdicts.size
+}
