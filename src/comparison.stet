@@ -49,6 +49,17 @@ spec fn is_change(change: Change, before: Lattice, after: Lattice) -> Bool {
     )
 }
 
+// The spacing along each axis is within 10% of that along the other grid's axis that's within 30°.
+spec fn keeps_axes(before: Lattice, after: Lattice) -> Bool {
+  every from in before.peaks {
+    every to in after.peaks {
+      if -30.0 <= (to.degrees() - from.degrees() + 90.0).floor_mod(180.0) - 90.0 <= 30.0 {
+        -10.0 <= 100.0 * (to.distance() / from.distance() - 1.0) <= 10.0
+      }
+    }
+  }
+}
+
 spec fn is_same_shape(change: Change) -> Bool {
   -8.0 <= change.stretch <= 8.0 and -5.0 <= change.turn <= 5.0
 }
@@ -80,6 +91,13 @@ pub fn compare(pinned: Analysis, current: Analysis) -> Comparison {
       and pinned.estimate is :grid(before)
       and current.estimate is :grid(after) {
     is_fair(result.verdict, before, after, result.likeness)
+  }
+
+  // Nobody is told that the pattern holds when the spacing along one axis has changed by over 10%.
+  claim if result.verdict is :holds(_) {
+    pinned.estimate is :grid(before)
+      and current.estimate is :grid(after)
+      and keeps_axes(before, after)
   }
 
   // The match is that of the two smoothed maps, if they can be compared at all.

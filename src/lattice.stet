@@ -145,9 +145,9 @@ pub fn Lattice.clarity(self, time_ratio: F64) -> F64 {
 // Returns the smallest turn from one orientation to another, from -30° up to 30°.
 pub fn turn(from: F64, to: F64) -> F64 { (to - from + 30.0).floor_mod(60.0) - 30.0 }
 
-fn Peak.distance(self) -> F64 { @offset.x.hypot(@offset.y) }
+pub fn Peak.distance(self) -> F64 { @offset.x.hypot(@offset.y) }
 
-fn Peak.degrees(self) -> F64 { @offset.y.atan2(@offset.x).to_degrees() }
+pub fn Peak.degrees(self) -> F64 { @offset.y.atan2(@offset.x).to_degrees() }
 
 fn Peak.repeats_fields_of(self, map: Field) -> Bool {
   correlation.repeated_share(map, @right, @up) >= min_repeated_share
