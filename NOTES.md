@@ -19,6 +19,7 @@
 13. Saving never changes a file that's already there, and a save that fails leaves no partial table.
 14. With `--round`, I'm told 100% visited exactly when the animal visited every place of the arena.
 15. Without `--round`, every place of the box is the arena's.
+16. I'm never told that the pattern holds when the spacing measured along one of the grid's axes has changed by more than 10%.
 
 ## Other rules
 - A spacing needs 70% of the arena's places to be visited, unless `--min-coverage` says otherwise, and 100 mapped spikes.
@@ -40,9 +41,10 @@
 - A line that can't be read, or a position whose time isn't later than the last, stops the program with exit code 1 and the line's number. A wrong option exits with 2.
 - The autocorrelogram, the estimates and the comparison use the smoothed rates, even while raw ones are shown. A correlation needs 20 pairs of visited places.
 - A grid needs its six nearest peaks to be 45° to 75° apart, the furthest to be within 1.4 times the nearest, their mean height to be at least 0.3 and the gridness to be at least 0.3. At each of them, at least 15% of the whole map's variance has to repeat, so that stray spikes around one or two fields don't pass. That's waived if the mean height is at least 0.7 and the rate map has three fields, as a wide grid's does. Going down from the highest rate to 30% of it, a place is a new field if it's over half a spacing from those so far. Spacing is their mean distance.
-- The pattern holds if the spacing is within 8%, the orientation is within 5° and the maps correlate by at least 0.5. Windows that overlap aren't compared.
-- If it doesn't hold, the result is "Too noisy to tell", unless one of the three misses its limit and differs by more than chance would give. For a spacing, chance gives 230% divided by the square root of the number of bursts, the peaks' mean height and the number of spacings across the box. The two windows' margins add as squares, and each 1% allows a turn of 0.57°. For the maps' match, it gives 0.25 below a grid's mean height, or 25 divided by its bursts if that's more, and the match has to be lower than that for both grids.
+- The pattern holds if the spacing is within 8%, the spacing along each axis is within 10% of that along the pinned grid's matching axis, the orientation is within 5° and the maps correlate by at least 0.5. Two axes match if they're within 30° of each other. Windows that overlap aren't compared.
+- If it doesn't hold, the result is "Too noisy to tell", unless one of those misses its limit and differs by more than chance would give. For a spacing, chance gives 230% divided by the square root of the number of bursts, the peaks' mean height and the number of spacings across the box. The two windows' margins add as squares, and each 1% allows a turn of 0.57°, or 1.73% along one axis. For the maps' match, it gives 0.25 below a grid's mean height, or 25 divided by its bursts if that's more, and the match has to be lower than that for both grids.
 - Those margins count a burst for less in a flat map. A smoothed map's contrast is its variance divided by the square of its mean, and if that's under 0.5, the number of bursts is cut in proportion.
+- Once any measure is beyond chance, the result is "Same shape, out of line" if the spacing, the axes and the orientation are all within their limits, and otherwise "The grid has changed".
 - If a grid is found in only one window, the result is "Can't tell" if the other is too short to be likely to show it, even if the cell is silent there. That's when the grid would give under 35% of that window's map's variance, or when that window has under 100 mapped spikes and would have had under 100 at the grid's mean rate too. Length is time spent moving, and the grid's variance is what its own map has beyond that of random bursts.
 - If the other window is long enough, it's still "Can't tell" unless the maps have no match at all, as when the cell is silent, or their match misses its limit and is lower than chance gives. Here that's measured down from the grid's mean height, or from that share of the variance if it's less.
 - The Match row uses windows as long as the pinned one, whatever the current length. It tries 120 of them, evenly spread, and each column shows the nearest. So in a very long session, a brief change can fall between two columns. It's blank where either window has no mapped spikes.

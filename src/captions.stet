@@ -77,7 +77,13 @@ pub fn verdict(compared: Comparison) -> Text {
 }
 
 fn difference(change: Change) -> Text {
-  "spacing {signed(change.stretch)}% · turn {signed(change.turn)}°"
+  (name, stretch) = if change.keeps_mean_spacing() and change.missed_axis is some(missed) {
+    ("one axis", missed)
+  } else {
+    ("spacing", change.stretch)
+  }
+
+  "{name} {signed(stretch)}% · turn {signed(change.turn)}°"
 }
 
 pub fn signed(number: F64) -> Text {

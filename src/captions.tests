@@ -26,6 +26,13 @@ test "a verdict's numbers each go with their own name" {
   expect verdict(compared) == "The grid has changed: spacing +12.3% · turn -6.8° · map match 0.26"
 }
 
+test "an axis that misses its limit takes the spacing's place, unless that misses too" {
+  (stretch, words) = each((-8.0, "one axis -12.3%"), (-8.1, "spacing -8.1%"))
+  change = Change { stretch, turn: 1.0, missed_axis: -12.34 }
+  expect verdict(Comparison { verdict: :unclear(change) })
+    == "Too noisy to tell: {words} · turn +1.0°"
+}
+
 test "five spikes in three bursts are five mapped spikes" {
   box = fixtures.meter_box(20)
   samples =

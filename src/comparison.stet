@@ -2,12 +2,15 @@
 import ./analysis { Analysis, Estimate }
 import ./correlation
 import ./field { Field }
-import ./lattice { Lattice }
+import ./lattice { Lattice, Peak }
 import ./span { Span }
 import ./tally { Tally }
 
 // `stretch` is the percentage by which the spacing grew, and `turn` is in degrees counterclockwise.
-pub data Change { stretch: F64, turn: F64 }
+// If the spacing along any axis misses its limit, `missed_axis` is the largest such stretch.
+pub data Change { stretch: F64, turn: F64, missed_axis: F64? = none }
+
+pub fn Change.keeps_mean_spacing(self) -> Bool { @stretch.abs() <= max_stretch }
 
 pub type Verdict =
   // Windows that share spikes would match whatever the cell did.
@@ -33,6 +36,7 @@ pub data Comparison { verdict: Verdict, likeness: F64? = none }
 
 // These are a little more than two windows of a few minutes differ by when a cell is steady.
 const max_stretch = 8.0
+const max_axis_stretch = 10.0
 const max_turn = 5.0
 pub const min_likeness = 0.5
 
@@ -47,6 +51,7 @@ spec fn is_change(change: Change, before: Lattice, after: Lattice) -> Bool {
       change.turn,
       (after.orientation - before.orientation + 30.0).floor_mod(60.0) - 30.0,
     )
+    and (change.missed_axis is none) == keeps_axes(before, after)
 }
 
 // The spacing along each axis is within 10% of that along the other grid's axis that's within 30°.
@@ -61,12 +66,12 @@ spec fn keeps_axes(before: Lattice, after: Lattice) -> Bool {
 }
 
 spec fn is_same_shape(change: Change) -> Bool {
-  -8.0 <= change.stretch <= 8.0 and -5.0 <= change.turn <= 5.0
+  -8.0 <= change.stretch <= 8.0 and -5.0 <= change.turn <= 5.0 and change.missed_axis is none
 }
 
 // The change that's given is the one between the two grids. The pattern holds just when that's
-// within 8% and 5°, and the maps correlate by 0.5. No other verdict says the opposite of its own
-// numbers.
+// within 8% and 5°, each axis is within 10%, and the maps correlate by 0.5. No other verdict says
+// the opposite of its own numbers.
 spec fn is_fair(verdict: Verdict, before: Lattice, after: Lattice, likeness: F64?) -> Bool {
   (:holds(change) | :displaced(change) | :reshaped(change) | :unclear(change)) =
     verdict else return false
@@ -187,23 +192,49 @@ fn judge(before: Lattice, after: Lattice, likeness: F64?) -> Verdict {
   claim is_fair(result, before, after, likeness)
 
   change = Change {
-    stretch: 100.0 * (after.spacing / before.spacing - 1.0),
+    stretch: percent_growth(before.spacing, after.spacing),
     turn: lattice.turn(before.orientation, after.orientation),
+    missed_axis: most_missed_axis(before, after),
   }
 
-  keeps_shape = change.stretch.abs() <= max_stretch and change.turn.abs() <= max_turn
+  keeps_shape =
+    change.keeps_mean_spacing() and change.missed_axis is none and change.turn.abs() <= max_turn
   if keeps_shape and likeness is some(r) and r >= min_likeness { return :holds(change) }
   if not is_beyond_chance(before, after, change, likeness) { return :unclear(change) }
   if keeps_shape { :displaced(change) } else { :reshaped(change) }
 }
 
-// Returns whether any of the three measures misses its limit, and differs more than by chance.
+fn percent_growth(from: F64, to: F64) -> F64 { 100.0 * (to / from - 1.0) }
+
+// Of the axes that miss their limit, returns the stretch of the one that changed most.
+fn most_missed_axis(before: Lattice, after: Lattice) -> F64? {
+  claim (result is none) == keeps_axes(before, after)
+
+  before.peaks
+    .flat_map(from => after.peaks.filter_map(to => missed_stretch(from, to)))
+    .max_by(stretch => stretch.abs())
+}
+
+// Returns the stretch from one peak to the other, if they're on matching axes and it misses the
+// limit. Peaks are listed by distance, and each stands for its opposite too, so they're matched by
+// direction on a half circle.
+fn missed_stretch(from: Peak, to: Peak) -> F64? {
+  angle = (to.degrees() - from.degrees() + 90.0).floor_mod(180.0) - 90.0
+  stretch = percent_growth(from.distance(), to.distance())
+  if angle.abs() <= 30.0 and not (stretch.abs() <= max_axis_stretch) { stretch } else { none }
+}
+
+// Returns whether any of the measures misses its limit, and differs more than by chance.
 fn is_beyond_chance(before: Lattice, after: Lattice, change: Change, likeness: F64?) -> Bool {
   stretch_margin = before.margin.hypot(after.margin)
 
   // Chance moves a peak sideways as far as it does outward, and 1% sideways is 0.01 radians.
   turn_margin = (stretch_margin / 100.0).to_degrees()
+
+  // The spacing is the mean of three axes, so chance moves one of them further.
+  axis_margin = 3.0.sqrt() * stretch_margin
   change.stretch.abs() > max(max_stretch, stretch_margin)
+    or (change.missed_axis is some(stretch) and stretch.abs() > axis_margin)
     or change.turn.abs() > max(max_turn, turn_margin)
     or (likeness is some(r) and is_too_unlike(r, before) and is_too_unlike(r, after))
 }

@@ -94,12 +94,23 @@ fn verdicts_on_steady_grids(
   verdicts
 }
 
+// Chance alone can put one of a weak grid's axes past its limit.
+fn holds_but_for_an_axis(verdict: Verdict) -> Bool {
+  verdict is :holds(_)
+    or (verdict is :unclear(change)
+      and change.missed_axis is not none
+      and change.stretch.abs() <= 8.0
+      and change.turn.abs() <= 5.0)
+}
+
 test "a weak grid that's steady is said to have changed or shifted at most twice in 450 times" {
   set_time_limit(120s)
-  (spacing, min_percent_holding) = each((30.0, 40), (45.0, 85), (60.0, 70))
+  (spacing, min_percent_holding, min_percent_near) =
+    each((30.0, 40, 40), (45.0, 75, 85), (60.0, 38, 70))
   verdicts = verdicts_on_steady_grids(spacing)
   expect verdicts.count(verdict => verdict is :reshaped(_) | :displaced(_)) <= 2
   expect 100 * verdicts.count(verdict => verdict is :holds(_)) >= min_percent_holding * 450
+  expect 100 * verdicts.count(verdict => holds_but_for_an_axis(verdict)) >= min_percent_near * 450
 }
 
 test "a wide grid that's steady is said to have changed or shifted at most once in 100 times" {
@@ -115,9 +126,9 @@ test "a steady grid that bursts is said to have changed or shifted at most once 
   expect 100 * verdicts.count(verdict => verdict is :reshaped(_) | :displaced(_)) <= verdicts.size
 }
 
-test "in a round arena, a weak grid that's steady mostly holds, and is seldom said to have changed" {
+test "in a round arena, a weak grid that's steady often holds, and is seldom said to have changed" {
   set_time_limit(120s)
-  spacing = each(30.0, 45.0, 60.0)
+  (spacing, min_percent_holding) = each((30.0, 50), (45.0, 50), (60.0, 45))
   var verdicts = List<Verdict>()
   for seed in 0..20 {
     windows = five_minute_windows(fixtures.round_recording_with(30 * minute, seed, (point, _) => {
@@ -130,7 +141,8 @@ test "in a round arena, a weak grid that's steady mostly holds, and is seldom sa
   }
 
   expect 100 * verdicts.count(verdict => verdict is :reshaped(_) | :displaced(_)) <= verdicts.size
-  expect 2 * verdicts.count(verdict => verdict is :holds(_)) > verdicts.size
+  expect 100 * verdicts.count(verdict => verdict is :holds(_)) > min_percent_holding * verdicts.size
+  expect 2 * verdicts.count(verdict => holds_but_for_an_axis(verdict)) > verdicts.size
 }
 
 // Analyzes the first five minutes and the next five, between which the grid turns by `turn`.
@@ -303,6 +315,48 @@ test "a difference that's within the two grids' margins is unclear" {
   expect judge(before, grid_of(50.0, 20.0), 0.34) is :displaced(_)
   expect judge(before, grid_of(57.4, 28.5, margin: 12.0), 0.34) is :reshaped(_)
   expect judge(before, before, none) is :unclear(_)
+}
+
+// A grid with these spacings along its axes, counterclockwise from the one at `degrees`. As in one
+// that was found, its peaks are in the upper half, nearest first.
+fn grid_with_axes(degrees: F64, spacings: [F64], margin: F64 = 3.0) -> Lattice {
+  peaks = List.filled_by(3, axis => {
+    angle = (degrees + 60.0 * F64(axis)).floor_mod(180.0).to_radians()
+    offset = Point { x: spacings[axis] * angle.cos(), y: spacings[axis] * angle.sin() }
+    Peak { offset, right: 0, up: 0, height: 0.9 }
+  })
+
+  even = grid_of(spacings.sum() / 3.0, degrees.floor_mod(60.0), margin)
+  Lattice { ..even, peaks: peaks.sorted_by(peak => peak.distance()) }
+}
+
+test "each axis is held to 10% of its own spacing, however the grid lies and turns" {
+  (axis, percent, turn) = (each(0..3), each(-10.1, -9.9, 9.9, 10.1), each(-4.9, 0.0, 4.9))
+  before = [48.0, 52.0, 50.0]
+  after = List.filled_by(3, at => before[at] * if at == axis { 1.0 + percent / 100.0 } else { 1.0 })
+  for degrees in 0..180 {
+    verdict =
+      judge(grid_with_axes(F64(degrees), before), grid_with_axes(F64(degrees) + turn, after), 1.0)
+    if percent.abs() < 10.0 {
+      expect verdict is :holds(_)
+    } else {
+      expect verdict is :reshaped(change) and fixtures.is_about(change.missed_axis, percent)
+    }
+  }
+}
+
+test "a grid whose axes trade spacings has changed, and the largest change is given" {
+  (first, other) =
+    (grid_with_axes(5.0, [40.0, 45.0, 50.0]), grid_with_axes(5.0, [45.0, 50.0, 40.0]))
+  expect judge(first, other, 1.0) is :reshaped(change)
+    and fixtures.is_about(change.missed_axis, -20.0)
+}
+
+test "an axis that misses its limit by no more than chance is unclear" {
+  // Together, the margins come to 10%, or 17.3% for one axis.
+  before = grid_with_axes(5.0, [50.0, 50.0, 50.0], margin: 6.0)
+  expect judge(before, grid_with_axes(5.0, [58.6, 50.0, 50.0], margin: 8.0), 1.0) is :unclear(_)
+  expect judge(before, grid_with_axes(5.0, [58.7, 50.0, 50.0], margin: 8.0), 1.0) is :reshaped(_)
 }
 
 test "a grid could have been missed down to a match of 0.5, or 0.25 below its peaks' height" {

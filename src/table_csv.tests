@@ -38,6 +38,11 @@ test "each number is in its own column, rounded as on the screen and with nothin
       + "41.3,0.0,1.23,,-20.000000,-0.000001,0.88,1.3,0.0,holds"
 }
 
+test "the stretch is the mean's, even where only an axis has changed" {
+  verdict = Verdict.reshaped(Change { stretch: 6.0, turn: 2.0, missed_axis: 14.0 })
+  expect line_of(row_with(:no_grid, Comparison { verdict })).ends_with(",6.0,2.0,changed")
+}
+
 test "a row with no spacing says why" {
   expect line_of(row_with(:too_little_visited, none)).contains("57,,,,too_little_visited,-20")
   expect line_of(row_with(:too_few_spikes, none)).contains("57,,,,too_few_spikes,-20")

@@ -100,7 +100,7 @@ test "the screen says whether the pattern holds" {
 }
 
 test "the screen says when a cell is too weak to tell" {
-  // The cell is steady, but with this seed its two maps match by only 0.41.
+  // The cell is steady, but with this seed its two maps match by only 0.41, and an axis misses.
   recorded = fixtures.recording_with(10 * span.minute, 7, (point, _) => {
     0.1 + 3.0 * fixtures.bumps(point, 30.0, 10.0)
   })
@@ -108,7 +108,31 @@ test "the screen says when a cell is too weak to tell" {
   var viewer = Viewer { app: App.new(recorded, Method {}), title: "A test" }
   var session = ui.Session.new((80, 24))
   session.send_keys("pG")
-  expect render(edit session, edit viewer).text().contains("Too noisy to tell: spacing ")
+  expect render(edit session, edit viewer).text().contains("Too noisy to tell: one axis -10.9%")
+}
+
+test "the Result line gives the axis that was pulled, and fits in 80 columns" {
+  // One of this grid's axes runs along x.
+  waves = fixtures.Waves { origin: arena.Point { x: 40.0, y: 55.0 }, tilt: 30.0.to_radians() }
+  (wide, words) = each((1.15, "one axis +1"), (0.86, "one axis -1"))
+  recorded = fixtures.recording_in(fixtures.meter_box(20), 10 * span.minute, 1, (point, time) => {
+    pull = if time < 5 * span.minute { 1.0 } else { wide }
+    30.0 * waves.grid(point, 45.0, pull, 1.0 / pull.sqrt())
+  })
+
+  var viewer = Viewer { app: App.new(recorded, Method {}), title: "A test" }
+  var session = ui.Session.new((80, 24))
+  session.send_keys("pG")
+  expect render(edit session, edit viewer).text().lines().any(line => {
+    line.starts_with("Result The grid has changed: {words}") and line.contains("map match 0.")
+  })
+
+  longest = comparison.Comparison {
+    verdict: :reshaped(comparison.Change { stretch: 0.0, turn: -29.9, missed_axis: -39.9 }),
+    likeness: -0.99,
+  }
+
+  expect "Result {captions.verdict(longest)}".char_count() <= 80
 }
 
 test "on a small screen, f flips to the pinned maps until the window moves" {
