@@ -453,3 +453,21 @@ test "in a 50 cm box, a cell that fires at random gets a spacing in at most one 
 
   expect grids.sum() <= 10
 }
+
+test "in a small box of any shape, a strong grid of 70% of the shorter side is mostly found" {
+  set_time_limit(120s)
+  shortest = each(40.0, 50.0, 60.0, 70.0, 80.0, 90.0)
+  var rng = random.new(0), found = 0
+  for seed in 0..30 {
+    shorter = shortest + 9.9 * rng.float()
+    longer = min(shorter * (1.0 + rng.float().powi(2)), 99.9)
+    (width, height) = if rng.chance(0.5) { (shorter, longer) } else { (longer, shorter) }
+    windows = default_windows(BoxSize { width, height }, 1, seed, (waves, point, _) => {
+      12.0 * waves.grid(point, 0.7 * shorter)
+    })
+
+    if has_spacing(windows[0], 0.7 * shorter) { found += 1 }
+  }
+
+  expect found >= 26
+}
