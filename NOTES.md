@@ -20,6 +20,7 @@
 14. With `--round`, I'm told 100% visited exactly when the animal visited every place of the arena.
 15. Without `--round`, every place of the box is the arena's.
 16. I'm never told that the pattern holds when the spacing measured along one of the grid's axes has changed by more than 10%.
+17. In a box with a side of 1 m or more, the default places are 5 cm wide, so the rule for small boxes changes no count, rate or grid there.
 
 ## Other rules
 - A spacing needs 70% of the arena's places to be visited, unless `--min-coverage` says otherwise, and 100 mapped spikes.

@@ -79,7 +79,7 @@ spikes.txt has one firing time on each line, in any order, and may begin with th
     0.013
     0.031
 
-`--box` is the size of the real box, and `--corner` is where its bottom left corner is. Keep `--place-size` under a third of the spacing that you expect, since a coarser map can't show the grid, and can show a wider one that isn't there.
+`--box` is the size of the real box, and `--corner` is where its bottom left corner is. Places are 5 cm wide by default. If both sides of the box are under 1 m, they're a twentieth of the shorter side, but at least 2.5 cm, and it takes longer to visit enough of them than it would 5 cm ones. A `--place-size` is taken as given. Keep it under a third of the spacing that you expect, since a coarser map can't show the grid, and can show a wider one that isn't there.
 
 When the program judges whether a difference could be chance, a burst counts as one. A window's mapped spike belongs to the same burst as the mapped spike before it, if it comes less than 10 ms later, and a lone spike is a burst of one. The counts on the screen, the rates, the maps and the limit of 100 mapped spikes count every spike.
 

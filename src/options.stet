@@ -12,13 +12,15 @@ import ./tracking
 // In the viewer, t opens a table of the whole session, with rows as long as the window, and s saves
 // it in the current folder as table-1.csv, or under the lowest free number. ? lists the other keys.
 // --window and --pin have to lie inside the session, and last at least 10 s or the whole session.
+// Places are 5 cm wide by default. If both sides of the box are under 1 m, they're a twentieth of
+// the shorter side, but at least 2.5 cm.
 pub data Options {
   positions: cli.File?,  // a table with the columns time, x and y
   spikes: cli.File?,  // a firing time on each line
   box: BoxSize?,  // the box's size, as 100 or 150x100, which files need
   corner: Corner?,  // the box's bottom left corner, if it isn't 0,0
   is_round: Bool,  // the arena is the circle that just fits in a square --box (needs files)
-  place_size: Positive = 5.0,  // how wide a place on the map is
+  place_size: Positive?,  // how wide a place on the map is (default: 5, or less in a small box)
   smoothing: NotNegative = rates.usual_smoothing,  // the standard deviation of the map's blur
   min_speed: NotNegative = tracking.usual_min_speed,  // below this many cm/s, the animal is still
   min_coverage: Percent = analysis.usual_min_coverage,  // how much of the arena a spacing needs
@@ -75,6 +77,14 @@ pub BoxSize is FromText {
   }
 }
 
+// With 5 cm places, a small box has too few pairs of them to correlate at the shifts around a
+// grid's peaks.
+fn BoxSize.usual_place_size(self) -> F64 {
+  claim if @width >= 100.0 or @height >= 100.0 { result == 5.0 }
+
+  if @width < 100.0 and @height < 100.0 { max(min(@width, @height) / 20.0, 2.5) } else { 5.0 }
+}
+
 pub data Corner { point: Point }
 
 pub Corner is Shown {
@@ -114,7 +124,8 @@ pub fn Period.window_in(self, session: Span) -> Span? {
 pub fn Options.divided_box(self) -> Arena? {
   size = @box else BoxSize { width: 100.0, height: 100.0 }
   corner = @corner?.point else Point { x: 0.0, y: 0.0 }
-  Arena { ..try Arena.divided(corner, size.width, size.height, @place_size), is_round: @is_round }
+  place_size = @place_size else size.usual_place_size()
+  Arena { ..try Arena.divided(corner, size.width, size.height, place_size), is_round: @is_round }
 }
 
 pub fn Options.method(self) -> Method {

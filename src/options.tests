@@ -295,7 +295,7 @@ fn write_tour(seconds: Int, shift: F64 = 0.0) {
   scenarios.write_file("two.txt", "2\n5\n")
 }
 
-const tour_files = "tour.csv two.txt --box 20"
+const tour_files = "tour.csv two.txt --box 20 --place-size 5"
 
 test "a tour of a round arena meets --min-coverage 100, wherever the corner is" with scenarios {
   (shift, corner) = each((0.0, ""), (-10.0, " --corner -10,-10"))
@@ -377,6 +377,28 @@ test "--help covers --round" with scenarios {
   })
 }
 
+test "places are only smaller if both sides are under 1 m, and no size is given" with scenarios {
+  (options, title) = each(
+    ("--box 50", "20 × 20 places"),
+    ("--box 90x60", "30 × 20 places"),
+    ("--box 20x99", "8 × 40 places"),
+    ("--box 76 --round", "316 places"),
+    ("--box 100x50", "20 × 10 places"),
+    ("--box 50x100", "10 × 20 places"),
+    ("--box 50 --place-size 5", "10 × 10 places"),
+    ("--box 50 --place-size 1", "50 × 50 places"),
+  )
+
+  with_files(() => expect_to_show("long.csv five.txt {options}", title))
+}
+
+test "--help gives the rule for the size of a place" with scenarios {
+  with_files(() => {
+    help = run_command("--help").stdout
+    expect ["under 1 m", "twentieth", "2.5 cm"].all(words => help.contains(words))
+  })
+}
+
 // Analyzes a cell's five-minute windows, with the default options for a box of this size. The cell
 // fires at 0.1 Hz more than `rate`.
 fn default_windows(
@@ -407,6 +429,7 @@ fn options_for(size: BoxSize) -> Options {
     box: size,
     corner: none,
     is_round: false,
+    place_size: none,
     cell: none,
     minutes: none,
     seed: none,
