@@ -213,6 +213,27 @@ test "--table prints no rows if it's refused" with scenarios {
   })
 }
 
+// The rat runs east at 10 cm/s, with 100 positions from this x.
+fn write_run(first_x: F64) {
+  lines = List.filled_by(100, at => "{at / 10}.{at % 10},{first_x + F64(at)},52\n")
+  scenarios.write_file("run.csv", "time,x,y\n{lines.join("")}")
+  scenarios.write_file("two.txt", "1\n9.85\n")
+}
+
+test "--table warns of 6% of positions outside the box, and not of 5%" with scenarios {
+  with_files(() => {
+    write_run(6.5)
+    expect run_command("run.csv two.txt --box 100 --table") == CommandResult {
+      exit_code: 0,
+      stdout: "{header}\n0.000000,9.900000,2,1,0,1,9.300000,4,0.11,1.00,,,,too_little_visited,,,,,,\n",
+      stderr: "firingmap: 6% of positions are outside --box and --corner\n",
+    }
+
+    write_run(5.5)
+    expect run_command("run.csv two.txt --box 100 --table").stderr == ""
+  })
+}
+
 // Types the keys, and waits for the screen to show the text.
 fn press(process: HostProcess, keys: Str, text: Str) {
   process.type_text(keys)
