@@ -234,6 +234,23 @@ test "--table warns of 6% of positions outside the box, and not of 5%" with scen
   })
 }
 
+test "whatever the box, --table gives the viewer's warning once, or neither warns" with scenarios {
+  box = each("100", "95.6", "94", "70", "100x50", "70 --round", "100 --round", "100 --corner 9,0")
+  arguments = "run.csv two.txt --box {box}{each("", " --pin 0,9.9")}"
+  with_files(() => {
+    write_run(0.5)
+    viewer = start_command(arguments, has_terminal: true)
+    expect becomes_true(1s, () => screen(viewer).contains("q quit"))
+    note = "{screen(viewer).lines()[0].trim_prefix("two.txt").trim()}"
+    viewer.type_text("q")
+    expect viewer.wait_for_exit(1s) == 0
+
+    printed = run_command("{arguments} --table")
+    expect printed.exit_code == 0 and printed.stdout.lines().size == 2
+    expect printed.stderr == if note.ends_with(" places") { "" } else { "firingmap: {note}\n" }
+  })
+}
+
 // Types the keys, and waits for the screen to show the text.
 fn press(process: HostProcess, keys: Str, text: Str) {
   process.type_text(keys)
