@@ -58,4 +58,4 @@
 - `t` pauses play even if the table is refused, and closing the table doesn't resume it. `s` doesn't pause it. What either has to say takes the place of the bottom line until the next key.
 - A name isn't free for a saved table if anything has it, even a folder or a broken link.
 - `--window` and `--pin` are rounded to microseconds, as the files' times are. `--pin` alone leaves the first window where it usually is.
-- `--table` doesn't warn of positions outside the box. Their spikes are in its `lost` column. If it can't write its output it exits with 1, or quietly with 141 if a pipe's reader has gone.
+- `--table` warns of positions outside the box before it makes the table, so it warns even if the table is then refused. If it can't write its output it exits with 1, or quietly with 141 if a pipe's reader has gone.

@@ -34,7 +34,7 @@ One row is the current window, and the others are as long, back to back before a
 
 `t` opens it at the current window's row. ↑, ↓, PgUp, PgDn, Home and End move the selection, Enter slides the window to that row, and `t` or Esc closes the table and changes nothing. A screen under 80 columns wide drops whole columns. With the default options, a day of ten-second rows opens in about a quarter of a second on four cores. With 128 by 128 places, it takes about 17 s.
 
-`s` saves every row in the current folder as table-1.csv, or under the lowest number that's free, and the screen gives the name or says why it couldn't. `--table` prints just what `s` would save, and exits. It needs no terminal and writes no file. If the table is refused, it prints no rows and exits with 2.
+`s` saves every row in the current folder as table-1.csv, or under the lowest number that's free, and the screen gives the name or says why it couldn't. `--table` prints just what `s` would save, and exits. It needs no terminal and writes no file. If the table is refused, it prints no rows and exits with 2. If over 5% of the positions are outside the box, it writes the viewer's warning once on standard error, and goes on.
 
 Saved times are on the recording's own clock, though the screen counts from the session's start. Seconds have six decimals and rates two, and other numbers are rounded as on the screen. What a row doesn't have is empty.
 

@@ -5,6 +5,7 @@ import cli
 import csv
 import io
 import screen_io { ScreenIo }
+import system
 import terminal
 import extra/term_ui as ui
 import ./app { App }
@@ -84,8 +85,12 @@ fn run_on_screen(edit viewer: Viewer) -> ui.Ending {
   ending
 }
 
-fn print_table(shown: App) -> u8 {
-  whole = SessionTable.of(shown) catch e { return io.report(2, "firingmap: {e}") }
+fn print_table(viewer: Viewer) -> u8 {
+  if viewer.box_warning() is some(warning) {
+    Log.line("firingmap: {system.unquoted_line(warning)}")
+  }
+
+  whole = SessionTable.of(viewer.app) catch e { return io.report(2, "firingmap: {e}") }
   io.write_stdout(table_csv.text(whole)) catch e {
     if e.reason is :closed { return 141 }  // as a shell reports `| head` ending a program
     return io.report(1, "firingmap: can't print the table: {e}")
@@ -109,7 +114,7 @@ fn main() -> u8 {
     }
   }
 
-  if chosen.prints_table { return print_table(viewer.app) }
+  if chosen.prints_table { return print_table(viewer) }
 
   viewer.has_color = terminal.palette(:output) is :ansi16 | :ansi256 | :true_color
   ending = run_on_screen(edit viewer) catch e {

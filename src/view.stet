@@ -178,11 +178,16 @@ fn table_screen(edit viewer: Viewer) {
   }
 }
 
+// Returns none unless the box seems to be wrong. `--table` gives this warning too.
+pub fn Viewer.box_warning(self) -> Text? {
+  if @percent_outside <= usual_percent_outside { return none }
+  "{@percent_outside}% of positions are outside --box and --corner"
+}
+
 fn title_line(viewer: Viewer) {
   ui.row(gap: 2, () => {
     ui.label(viewer.title, style: Style { bold: true }, width: :fill)
-    if viewer.percent_outside > usual_percent_outside {
-      warning = "{viewer.percent_outside}% of positions are outside --box and --corner"
+    if viewer.box_warning() is some(warning) {
       ui.label(warning, style: Style { color: :red, bold: true })
     } else {
       ui.label(captions.arena_size(viewer.app.recorded.box), style: muted)
