@@ -78,11 +78,12 @@ fn verdicts_on_steady_grids(
   spacing: F64,
   peak: F64 = 3.0,
   firing: Firing = :singly,
+  between: F64 = 0.1,
 ) -> List<Verdict> {
   var verdicts = List<Verdict>()
   for seed in 0..30 {
     recorded = recording_with(30 * minute, seed, (point, _) => {
-      0.1 + peak * bumps(point, spacing, 2.0 * F64(seed))
+      between + peak * bumps(point, spacing, 2.0 * F64(seed))
     }, firing)
 
     windows = five_minute_windows(recorded)
@@ -462,6 +463,13 @@ test "a steady grid that also fires between its fields is seldom said to have ch
   (between, max_in_440) = each((5.0, 9), (2.0, 5))
   verdicts = verdicts_on_hours(5, 5, (waves, point, _) => between + 5.0 * waves.grid(point, 45.0))
   expect 440 * count_changed(verdicts) <= max_in_440 * verdicts.size
+}
+
+test "a wide grid that fires a little between its fields has changed at most once in 100 times" {
+  set_time_limit(120s)
+  (spacing, peak, between) = each((70.0, 12.0, 3.0), (75.0, 12.0, 1.0), (80.0, 20.0, 2.0))
+  verdicts = verdicts_on_steady_grids(spacing, peak, between: between)
+  expect 100 * count_changed(verdicts) <= verdicts.size
 }
 
 test "a grid that widens is said to have changed, even if it fires between its fields" {
