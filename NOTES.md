@@ -44,7 +44,7 @@
 - A grid needs its six nearest peaks to be 45° to 75° apart, the furthest to be within 1.4 times the nearest, their mean height to be at least 0.3 and the gridness to be at least 0.3. At each of them, at least 15% of the whole map's variance has to repeat, so that stray spikes around one or two fields don't pass. That's waived if the mean height is at least 0.7 and the rate map has three fields, as a wide grid's does. Going down from the highest rate to 30% of it, a place is a new field if it's over half a spacing from those so far. Spacing is their mean distance.
 - The pattern holds if the spacing is within 8%, the spacing along each axis is within 10% of that along the pinned grid's matching axis, the orientation is within 5° and the maps correlate by at least 0.5. Two axes match if they're within 30° of each other. Windows that overlap aren't compared.
 - If it doesn't hold, the result is "Too noisy to tell", unless one of those misses its limit and differs by more than chance would give. For a spacing, chance gives 230% divided by the square root of the number of bursts, the peaks' mean height and the number of spacings across the box. The two windows' margins add as squares, and each 1% allows a turn of 0.57°, or 1.73% along one axis. For the maps' match, it gives 0.25 below a grid's mean height, or 25 divided by its bursts if that's more, and the match has to be lower than that for both grids.
-- Those margins count a burst for less in a flat map. A smoothed map's contrast is its variance divided by the square of its mean, and if that's under 0.5, the number of bursts is cut in proportion.
+- Those margins count a burst for less in a flat map. A smoothed map's contrast is its variance divided by the square of its mean, and a sharp grid's is taken to be twice the cube of its peaks' mean height, or 0.5 if that's more. Below that, the number of bursts is cut in proportion.
 - Once any measure is beyond chance, the result is "Same shape, out of line" if the spacing, the axes and the orientation are all within their limits, and otherwise "The grid has changed".
 - If a grid is found in only one window, the result is "Can't tell" if the other is too short to be likely to show it, even if the cell is silent there. That's when the grid would give under 35% of that window's map's variance, or when that window has under 100 mapped spikes and would have had under 100 at the grid's mean rate too. Length is time spent moving, and the grid's variance is what its own map has beyond that of random bursts.
 - If the other window is long enough, it's still "Can't tell" unless the maps have no match at all, as when the cell is silent, or their match misses its limit and is lower than chance gives. Here that's measured down from the grid's mean height, or from that share of the variance if it's less.

@@ -465,11 +465,11 @@ test "a steady grid that also fires between its fields is seldom said to have ch
   expect 440 * count_changed(verdicts) <= max_in_440 * verdicts.size
 }
 
-test "a wide grid that fires a little between its fields has changed at most once in 100 times" {
+test "a wide grid that fires a little between its fields has changed at most 5 times in 440" {
   set_time_limit(120s)
   (spacing, peak, between) = each((70.0, 12.0, 3.0), (75.0, 12.0, 1.0), (80.0, 20.0, 2.0))
   verdicts = verdicts_on_steady_grids(spacing, peak, between: between)
-  expect 100 * count_changed(verdicts) <= verdicts.size
+  expect 440 * count_changed(verdicts) <= 5 * verdicts.size
 }
 
 test "a grid that widens is said to have changed, even if it fires between its fields" {

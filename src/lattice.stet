@@ -43,9 +43,6 @@ const min_repeated_share = 0.15
 const min_plain_height = 0.7
 const min_field_share = 0.3
 
-// A grid that's nearly silent between its fields gives its map about this much contrast, or more.
-const sharp_contrast = 0.5
-
 // `map` was made from `burst_count` bursts, and has `patch_count` patches with noise of their own.
 // `correlogram` is its autocorrelogram.
 pub fn find(
@@ -82,7 +79,7 @@ pub fn find(
 
   contrast = map.contrast()
   signal_to_noise = max(contrast * F64(burst_count) / patch_count - 1.0, 0.0)
-  bursts = effective_bursts(burst_count, contrast)
+  bursts = effective_bursts(burst_count, contrast, height)
   margin = chance_error(spacing, height, bursts, box)
   likeness_margin = chance_mismatch(bursts)
   Lattice {
@@ -119,7 +116,10 @@ fn count_fields(map: Field, spacing: F64, box: Arena) -> Int {
 
 // Bursts between the fields add noise, and don't say where the fields are. They flatten the map, so
 // in a map with less contrast than a sharp grid's, each burst counts for that much less.
-fn effective_bursts(burst_count: Int, contrast: F64) -> F64 {
+fn effective_bursts(burst_count: Int, contrast: F64, height: F64) -> F64 {
+  // This was fitted to generated cells. The highest peaks are a wide grid's, whose fields the
+  // smoothing flattens least.
+  sharp_contrast = max(2.0 * height.powi(3), 0.5)
   F64(burst_count) * min(contrast / sharp_contrast, 1.0)
 }
 

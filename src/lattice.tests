@@ -86,7 +86,8 @@ test "the margin for a match is 0.25, and wider with under 100 bursts" {
 }
 
 test "a burst counts for less in a flat map, and never for more than one" {
-  expect effective_bursts(800, 0.125) == 200.0 and effective_bursts(800, each(0.5, 3.0)) == 800.0
+  expect effective_bursts(800, 0.125, 0.6) == 200.0 and effective_bursts(800, 0.5, 1.0) == 200.0
+  expect effective_bursts(800, each(0.5, 3.0), 0.6) == 800.0
 }
 
 test "a box of one place has no grid" { expect find_in(meter_box(1), _ => 1.0) is none }
