@@ -48,7 +48,9 @@ fn likeness_in(recorded: Recording, window: Span, pinned: Analysis, method: Meth
   // It's the match that sliding the window there would show.
   claim if Analysis.of(recorded, pinned.window, method) returns then {
     if Analysis.of(recorded, window, method) returns now {
-      if identical(pinned, then) { identical(result, comparison.compare(pinned, now).likeness) }
+      if comparison.compare(pinned, now) returns shown {
+        if identical(pinned, then) { identical(result, shown.likeness) }
+      }
     }
   }
 
