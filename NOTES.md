@@ -1,7 +1,7 @@
 # Notes
 
 ## Open questions
-- With `--round`, what should become of an animal that moves through a place that isn't the arena's? That can happen inside the circle, within 3 cm of the wall with the default places. The place has to be blank, and rule 1 leaves only lost tracking and stillness, so that time and its spikes count as lost tracking, as they do outside the box. Giving them to the nearest place would break rules 2, 3 and 14, and a heading of their own would change the table's columns.
+- What should a grid be told if it has plainly shifted, while one axis is past 10% by no more than chance would give? It gets "The grid has changed", as it does when the mean spacing is past 8% in that way. That's a quarter of the shifts of a 3 Hz grid. "Same shape, out of line" would be truer of the cell, but would stand beside a number that says otherwise.
 
 ## Rules that must always hold
 1. Every spike in my window is counted once: on the map, as lost tracking or as stillness.

@@ -47,8 +47,10 @@ Saved times are on the recording's own clock, though the screen counts from the 
 | `spacing_cm`, `orientation_deg`, `gridness` | The grid, if one was found |
 | `no_spacing` | Otherwise `too_little_visited`, `too_few_spikes` or `no_grid` |
 | `pin_start_s`, `pin_end_s` | The pinned window |
-| `match`, `stretch_percent`, `turn_deg` | The map match, and the change from the pinned grid to the row's |
+| `match`, `stretch_percent`, `turn_deg` | The map match, and the change in mean spacing and in orientation from the pinned grid to the row's |
 | `result` | One of the words below |
+
+The pattern holds if the mean spacing is within 8%, the spacing along each of the grid's three axes is within 10%, the orientation is within 5° and the maps match by 0.5. Where the mean is within its limit and an axis isn't, the Result line gives the axis that changed most in place of the spacing, as in "one axis +12.3%". A grid that's found in only one window gets "Can't tell" if the other is too short to be likely to show it.
 
 The result is about the pattern alone. A cell whose rate has fallen to 40% can still be told `holds`, so look at the rates too.
 
@@ -81,7 +83,7 @@ spikes.txt has one firing time on each line, in any order, and may begin with th
 
 `--box` is the size of the real box, and `--corner` is where its bottom left corner is. Places are 5 cm wide by default. If both sides of the box are under 1 m, they're a twentieth of the shorter side, but at least 2.5 cm, and it takes longer to visit enough of them than it would 5 cm ones. A `--place-size` is taken as given. Keep it under a third of the spacing that you expect, since a coarser map can't show the grid, and can show a wider one that isn't there.
 
-When the program judges whether a difference could be chance, a burst counts as one. A window's mapped spike belongs to the same burst as the mapped spike before it, if it comes less than 10 ms later, and a lone spike is a burst of one. The counts on the screen, the rates, the maps and the limit of 100 mapped spikes count every spike.
+When the program judges whether a difference could be chance, a burst counts as one, or as less if the cell fires between its fields too. A window's mapped spike belongs to the same burst as the mapped spike before it, if it comes less than 10 ms later, and a lone spike is a burst of one. The counts on the screen, the rates, the maps and the limit of 100 mapped spikes count every spike.
 
 ## A round arena
 `--round` says that the arena is the circle that just fits in `--box`. It needs files, and a box whose sides are equal, or the program exits with 2. `--corner` is still the square's bottom left corner, and the square is divided into places as usual.
@@ -98,8 +100,8 @@ These hold for what the program works out. Reading the files and the options, ac
 - The share visited is the share of the arena's places in which time was spent moving, rounded down. It's 100% exactly when that's all of them. Without `--round`, every place is the arena's. With it, telling which places have their middle inside the circle is only tested, for every number of places that's allowed.
 - A window's autocorrelogram is made from its own smoothed rates, and its grid is looked for in those two maps. Pairing up the places at a shift, the correlation's formula, and finding and measuring the grid, are only tested.
 - There's no spacing when fewer of the arena's places were visited than `--min-coverage` asks for, or fewer than 100 spikes were mapped.
-- A change in spacing and orientation is given exactly when both windows have a grid and don't overlap, and it's the change from the pinned grid to the current one. "The pattern holds" exactly when that's within 8% and 5°, and the two smoothed maps correlate by at least 0.5. "The grid has changed" is only said outside the 8% or the 5°, and "Same shape, out of line" only inside both. Choosing between those and "Too noisy to tell" is only tested.
-- A grid is only said to have come or gone if it was found in just that window, and never while the maps correlate by 0.5 or more. When they match less well, choosing between that result and "Can't tell" is only tested, and the other window may just have had too few spikes to look for a grid.
+- A change in spacing and orientation is given exactly when both windows have a grid and don't overlap, and it's the change from the pinned grid to the current one. "The pattern holds" exactly when that's within 8% and 5°, the spacing along each axis is within 10% of that along any pinned axis that's within 30° of it, and the two smoothed maps correlate by at least 0.5. "The grid has changed" is only said outside the 8%, the 5° or the 10%, and "Same shape, out of line" only inside all three. Choosing between those and "Too noisy to tell" is only tested. So are an axis's length and direction, that it has a pinned axis to match, and picking the one that changed most.
+- A grid is only said to have come or gone if it was found in just that window, and never while the maps correlate by 0.5 or more. If the other window has under 100 mapped spikes, it's only said if that window was long enough to have 100 at the first one's mean rate. Beyond that, choosing between that result and "Can't tell" is only tested.
 - The Match row belongs to the pin that it's shown with. Each of its values is the map match that a window of the pin's length would show at that time, and is blank if the two overlap or either visited too little. It tries only 120 windows, so it can miss a brief change in a long session.
 - The window stays inside the session, and sliding keeps its length. Its maps and numbers are never left over from another window, and moving it doesn't change the pinned one.
 - Every moment of the session is in exactly one row of the table. Each row counts just the spikes in its time, and they add up to the session's. One row is the current window, and the rest are as long, apart from a shorter one at either end. The table is refused exactly when that takes over 10,000 rows.
@@ -108,7 +110,7 @@ These hold for what the program works out. Reading the files and the options, ac
 - The program only ever saves a whole new file, under a name that's free. On a few kinds of disk, such as some shared folders, it could still replace a file that another program made under that name in the same instant.
 
 ## What's only tested
-The figures are for generated cells, five-minute windows, a 1 m square box and the default options. The tests try a sample of such cells, and the figures also take in a larger sweep that was run once. No real animal's recording has been tried, and there's no shuffle test of significance.
+The figures are for generated cells, five-minute windows, a 1 m square box and the default options, unless they say otherwise. The tests try a sample of such cells, and the figures also take in larger sweeps that were run by hand. No real animal's recording has been tried, and there's no shuffle test of significance.
 - **The spacing and the orientation.** For a cell that peaks at 16 Hz, with a spacing of 30 to 60 cm, they're within 8% and 3°. At 3 Hz, the spacing is within about 8% in 19 windows of 20. With uneven fields or more stray spikes, it can be a quarter off. A grid that's under 20 cm is often not found, and so is any grid in a box that's barely wider than its spacing. Bursts hide a weak grid too: a 45 cm one that peaks at 3 Hz in bursts is found in three windows of five. There are also tests on ideal maps, and on files from a separate generator.
 - **That a wide grid is found.** Some are missed, most of all when one field is near the middle and the walls cut off the rest. These are the shares of windows that get a spacing, for a steady grid that peaks at 12 Hz, with fields whose standard deviation is a sixth of the spacing. They're lower with narrower fields or with bursts, and from 75 cm they can be under a tenth if a field is in the very middle.
 
@@ -118,16 +120,27 @@ The figures are for generated cells, five-minute windows, a 1 m square box and t
   | 75 cm | 94% | 88% |
   | 80 cm | 75% | 48% |
 
-- **That a cell with no grid gets no spacing.** It sometimes does. A cell that fires at random gets one in up to one window in a hundred, and a cell with one or two round fields in up to one in two hundred. That rises to one in a hundred if it has two fields and bursts, and is weak or fires often outside them. With three or four fields it's about one in twenty, since three that happen to lie in an even triangle look like a grid. More smoothing makes it worse: with `--smoothing 8`, a cell that fires at random gets one in about one window in forty.
-- **That a steady grid isn't said to have changed.** At 3 Hz or less, that or "out of line" is said in up to one comparison in a hundred. Such a cell is often "Too noisy to tell", and its Match row may be yellow. Its grid may also be missed in one of the two windows, as may a wide one, and the result is then "Can't tell". Below 3 Hz, up to one comparison in fifty says that only one window has a grid. Longer windows help with all of these. A grid of 70 cm or more is said to have changed in up to one comparison in two hundred, but in two in a hundred if it fires at 1 Hz between its fields, and in four in a hundred if its fields are a third wider than in the table.
-- **That bursts aren't taken for a change.** A steady cell that fires in bursts of three to five, and peaks at 2 to 16 Hz, is said to have changed or to be out of line in about one comparison in five hundred, or fewer. It's said to have gained or lost its grid in up to one in fifty. Counting the bursts is only tested, as is that listing every spike four times leaves the result alone, where both windows already have 100 mapped spikes.
-- **That a real change is reported,** on cells that turn, shift, stretch and fade. A 45 cm grid at 3 Hz has to change by about 17% or 10° to be told from chance. A cell that bursts needs larger changes or longer windows, and with under 100 bursts in a window, even a shift or the loss of its grid is often "Too noisy to tell" or "Can't tell".
+- **That a grid is found in a small box.** A 12 Hz grid whose spacing is 70% of the side is missed in 1% to 5% of windows in a 50 cm box, and in up to a quarter in a 40 cm one. In a 30 cm box it's seldom found, and in a 50 cm cylinder it's missed over half the time.
+- **That a cell with no grid gets no spacing.** It sometimes does. A cell that fires at random gets one in up to one window in a hundred, and a cell with one or two round fields in up to one in two hundred. That rises to one in a hundred if it has two fields and bursts, and is weak or fires often outside them. With three or four fields it's about one in twenty, since three that happen to lie in an even triangle look like a grid. More smoothing makes it worse: with `--smoothing 8`, a cell that fires at random gets one in about one window in forty. So does a small arena, round or square: at 50 to 76 cm, it's two or three windows in a hundred.
+- **That a steady grid isn't said to have changed.** That or "out of line" is said in about one comparison in 650, over grids of 25 to 80 cm that fire at up to 20 Hz between their fields, in boxes of 50 to 150 cm and windows of 3 to 30 minutes. For the worst kinds, which are 60 cm or more, it's about one in a hundred. A cell that's weak, or fires between its fields, is often "Too noisy to tell", and its Match row may be yellow. At 3 Hz, that's a quarter of comparisons at 45 cm, and half at 60 cm. Longer windows help.
+- **That a steady grid isn't said to have come or gone.** A weak or a wide one may be missed in one of the two windows, and the result is then "Can't tell". Over the same cells, about one comparison in 3,000 says that only one window has a grid, and up to two in a hundred for a grid that's barely found. It's no more where one window is five or ten times as long as the other.
+- **That a grid that's pulled out of shape doesn't hold.** Only its three axes are measured, and each with some error. A 45 cm grid at 12 Hz that gets 15% wider still holds in 7% of comparisons, and one that gets 12% wider and 11% shorter in 20%. If it's steady, it holds in 99%, whether or not it's even.
+- **That bursts aren't taken for a change.** A steady cell that fires in bursts of three to five, and peaks at 2 to 16 Hz, is said to have changed or to be out of line in about one comparison in five hundred, or up to one in a hundred if it also fires between its fields. It's said to have gained or lost its grid in up to one in fifty. Counting the bursts is only tested, as is that listing every spike four times leaves the result alone, where both windows already have 100 mapped spikes.
+- **That a real change is reported,** on cells that turn, shift, stretch and fade. A 45 cm grid at 3 Hz has to change by about 17% or 10° to be told from chance. One with 5 Hz fields that widens by a quarter is told so nine times in ten if they stand on 2 Hz, and under half the time on 5 Hz. A cell that bursts needs larger changes or longer windows, and with under 100 bursts in a window, even a shift or the loss of its grid is often "Too noisy to tell" or "Can't tell".
 - **A round arena.** In a 1 m cylinder, a cell with no grid gets a spacing, and a steady grid is said to have changed, about as seldom as above. But a wide grid is missed more often, since less of it fits. With fields anywhere, 86% of windows get a spacing at 70 cm, 36% at 75 cm and 6% at 80 cm.
 - The correlations, against the textbook formula, and still and lost time, against a plain version of the rules and with a tracker that keeps failing.
 - Choosing a saved table's name, and that a failed save leaves no partial table, with a disk that's full or fails at each step, and with several saves at once.
 - Reading the files and the options, the table's layout and CSV, the keys and the screen. The two maps are read back cell by cell.
 
 Indexes and sums that aren't proved to be in range are checked as the program runs.
+
+## Where it can mislead
+- **Uneven firing can look like a change.** A steady 60 cm grid is said to have changed in 2% to 5% of comparisons if it prefers one heading, and in 2% if its rate wavers from second to second.
+- **So can slower bursts.** With a burst's spikes 12 ms apart, that's said of a steady 45 cm grid in 1% to 3%.
+- **So can finer places, for a wide grid.** With `--place-size 2.5` in a 1 m box, it's said of a steady 75 cm grid in 3% to 7%.
+- **A much stretched grid is called gone.** One that gets half as wide again is no longer found, and nine comparisons in ten say that only the pinned window has a grid.
+- **A tracker that jitters puts a resting animal's spikes on the map:** 22% of them if the jitter's standard deviation is 0.5 cm, and 70% at 1 cm.
+- **A tracker that fails without writing a blank is believed.** If it writes 0,0 or repeats its last position, those spikes count as still. If it follows a reflection, they're mapped there.
 
 ## The code
 | In src/ | What it does |
