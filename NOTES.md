@@ -1,8 +1,5 @@
 # Notes
 
-## Open questions
-- What should a grid be told if it has plainly shifted, while one axis is past 10% by no more than chance would give? It gets "The grid has changed", as it does when the mean spacing is past 8% in that way. That's a quarter of the shifts of a 3 Hz grid. "Same shape, out of line" would be truer of the cell, but would stand beside a number that says otherwise.
-
 ## Rules that must always hold
 1. Every spike in my window is counted once: on the map, as lost tracking or as stillness.
 2. A place's rate is its spikes divided by the time spent there, and a moment that's excluded adds to neither.
@@ -11,16 +8,13 @@
 5. A spacing and an orientation that I'm given are the cell's, and a cell with one or two fields, or with none, gets no spacing, apart from rare chance.
 6. The window stays inside the session, and the maps and numbers on the screen are that window's.
 7. The pinned window stays as I pinned it, wherever I slide.
-8. I'm only told that the pattern holds if the two grids and maps agree. A steady cell isn't said to have changed, or to have gained or lost its grid, apart from rare chance, whatever the two windows' lengths, however much it fires between its fields, and whether or not it bursts.
-9. The Match row is the pinned window's, and is blank wherever the two windows can't be compared.
-10. Where both windows already have 100 mapped spikes, listing every spike four times doesn't change the result.
+8. I'm only told that the pattern holds if the two grids and maps agree, and so never when the spacing measured along one of the grid's axes has changed by more than 10%.
+9. A steady cell isn't said to have changed, or to have gained or lost its grid, apart from rare chance, whatever the two windows' lengths, however much it fires between its fields, and whether or not it bursts. Where both windows already have 100 mapped spikes, listing every spike four times doesn't change any cell's result.
+10. The Match row is the pinned window's, and is blank wherever the two windows can't be compared.
 11. Every spike and every moment of the session is in exactly one row of the table.
 12. A row says just what the viewer would say of that window with that pin, whether it's shown, saved or printed.
 13. Saving never changes a file that's already there, and a save that fails leaves no partial table.
-14. With `--round`, I'm told 100% visited exactly when the animal visited every place of the arena.
-15. Without `--round`, every place of the box is the arena's.
-16. I'm never told that the pattern holds when the spacing measured along one of the grid's axes has changed by more than 10%.
-17. In a box with a side of 1 m or more, the default places are 5 cm wide, so the rule for small boxes changes no count, rate or grid there.
+14. I'm told 100% visited exactly when the animal visited every place of the arena, round or not.
 
 ## Other rules
 - A spacing needs 70% of the arena's places to be visited, unless `--min-coverage` says otherwise, and 100 mapped spikes.

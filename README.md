@@ -138,6 +138,7 @@ Indexes and sums that aren't proved to be in range are checked as the program ru
 - **Uneven firing can look like a change.** A steady 60 cm grid is said to have changed in 2% to 5% of comparisons if it prefers one heading, and in 2% if its rate wavers from second to second.
 - **So can slower bursts.** With a burst's spikes 12 ms apart, that's said of a steady 45 cm grid in 1% to 3%.
 - **So can finer places, for a wide grid.** With `--place-size 2.5` in a 1 m box, it's said of a steady 75 cm grid in 3% to 7%.
+- **A grid that has only shifted can be told "The grid has changed".** That happens when chance also puts one axis past 10%, or the mean spacing past 8%. An axis does so in a quarter of the shifts of a 3 Hz grid.
 - **A much stretched grid is called gone.** One that gets half as wide again is no longer found, and nine comparisons in ten say that only the pinned window has a grid.
 - **A tracker that jitters puts a resting animal's spikes on the map:** 22% of them if the jitter's standard deviation is 0.5 cm, and 70% at 1 cm.
 - **A tracker that fails without writing a blank is believed.** If it writes 0,0 or repeats its last position, those spikes count as still. If it follows a reflection, they're mapped there.
