@@ -64,9 +64,9 @@ pub fn verdict(compared: Comparison) -> Text {
     :too_little_visited => "Can't compare: too little of the box was visited"
     :too_few_spikes => "Can't tell: there are too few spikes to find a grid"
     :holds(change) => "The pattern holds: {difference(change)}"
-    :displaced(change) => "Same shape, out of line: {difference(change)}"
-    :reshaped(change) => "The grid has changed: {difference(change)}"
-    :unclear(change) => "Too noisy to tell: {difference(change)}"
+    :out_of_line(change) => "Same shape, out of line: {difference(change)}"
+    :changed(change) => "The grid has changed: {difference(change)}"
+    :too_noisy(change) => "Too noisy to tell: {difference(change)}"
     :only_pinned_has_grid => "Only the pinned window has a grid"
     :only_current_has_grid => "This window has a grid, but the pinned one has none"
     :found_in_one => "Can't tell: a grid was found in only one window"

@@ -19,7 +19,7 @@ test "a grid's numbers each go with their own name" {
 
 test "a verdict's numbers each go with their own name" {
   compared = Comparison {
-    verdict: :reshaped(Change { stretch: 12.34, turn: -6.78 }),
+    verdict: :changed(Change { stretch: 12.34, turn: -6.78 }),
     likeness: 0.256,
   }
 
@@ -29,7 +29,7 @@ test "a verdict's numbers each go with their own name" {
 test "an axis that misses its limit takes the spacing's place, unless that misses too" {
   (stretch, words) = each((-8.0, "one axis -12.3%"), (-8.1, "spacing -8.1%"))
   change = Change { stretch, turn: 1.0, missed_axis: -12.34 }
-  expect verdict(Comparison { verdict: :unclear(change) })
+  expect verdict(Comparison { verdict: :too_noisy(change) })
     == "Too noisy to tell: {words} · turn +1.0°"
 }
 

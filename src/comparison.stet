@@ -20,10 +20,10 @@ pub type Verdict =
   | too_few_spikes
   | holds(Change)
   // The spacing and the orientation are the same, but the maps don't line up.
-  | displaced(Change)
-  | reshaped(Change)
+  | out_of_line(Change)
+  | changed(Change)
   // The pattern doesn't seem to hold, but with so few bursts a steady cell could differ as much.
-  | unclear(Change)
+  | too_noisy(Change)
   | only_pinned_has_grid
   | only_current_has_grid
   // Only one window's grid was found, but the other is so short, or the maps are so alike, that its
@@ -73,12 +73,12 @@ spec fn is_same_shape(change: Change) -> Bool {
 // within 8% and 5°, each axis is within 10%, and the maps correlate by 0.5. No other verdict says
 // the opposite of its own numbers.
 spec fn is_fair(verdict: Verdict, before: Lattice, after: Lattice, likeness: F64?) -> Bool {
-  (:holds(change) | :displaced(change) | :reshaped(change) | :unclear(change)) =
+  (:holds(change) | :out_of_line(change) | :changed(change) | :too_noisy(change)) =
     verdict else return false
   is_change(change, before, after)
     and (verdict is :holds(_)) == (is_same_shape(change) and likeness is some(r) and r >= 0.5)
-    and (if verdict is :displaced(_) { is_same_shape(change) })
-    and (if verdict is :reshaped(_) { not is_same_shape(change) })
+    and (if verdict is :out_of_line(_) { is_same_shape(change) })
+    and (if verdict is :changed(_) { not is_same_shape(change) })
 }
 
 // Says that at the first window's mean rate, the second would have had 100 mapped spikes.
@@ -88,7 +88,7 @@ spec fn has_time_for_spikes(first: Tally, second: Tally) -> Bool {
 
 pub fn compare(pinned: Analysis, current: Analysis) -> Comparison {
   // A change in spacing is only given if both windows have a spacing, and they share no time.
-  claim (result.verdict is :holds(_) | :displaced(_) | :reshaped(_) | :unclear(_))
+  claim (result.verdict is :holds(_) | :out_of_line(_) | :changed(_) | :too_noisy(_))
     == (pinned.estimate is :grid(_)
       and current.estimate is :grid(_)
       and are_apart(pinned.window, current.window))
@@ -200,8 +200,8 @@ fn judge(before: Lattice, after: Lattice, likeness: F64?) -> Verdict {
   keeps_shape =
     change.keeps_mean_spacing() and change.missed_axis is none and change.turn.abs() <= max_turn
   if keeps_shape and likeness is some(r) and r >= min_likeness { return :holds(change) }
-  if not is_beyond_chance(before, after, change, likeness) { return :unclear(change) }
-  if keeps_shape { :displaced(change) } else { :reshaped(change) }
+  if not is_beyond_chance(before, after, change, likeness) { return :too_noisy(change) }
+  if keeps_shape { :out_of_line(change) } else { :changed(change) }
 }
 
 fn percent_growth(from: F64, to: F64) -> F64 { 100.0 * (to / from - 1.0) }

@@ -22,18 +22,18 @@ test "a steady cell holds" {
 }
 
 test "a turn of 20° is measured, with its direction" {
-  expect compared(:turning).verdict is :reshaped(change) and 17.0 < change.turn < 23.0
-  expect compared(:turning, late, early).verdict is :reshaped(back) and -23.0 < back.turn < -17.0
+  expect compared(:turning).verdict is :changed(change) and 17.0 < change.turn < 23.0
+  expect compared(:turning, late, early).verdict is :changed(back) and -23.0 < back.turn < -17.0
 }
 
 test "a stretch of a quarter is measured" {
-  expect compared(:stretching).verdict is :reshaped(change)
+  expect compared(:stretching).verdict is :changed(change)
     and 19.0 < change.stretch < 30.0
     and change.turn.abs() < 3.0
 }
 
 test "a grid that has shifted doesn't hold, though it has the same shape" {
-  expect compared(:shifting).verdict is :displaced(_)
+  expect compared(:shifting).verdict is :out_of_line(_)
 }
 
 test "a window with no grid is told apart from one that has changed" {
@@ -98,7 +98,7 @@ fn verdicts_on_steady_grids(
 // Chance alone can put one of a weak grid's axes past its limit.
 fn holds_but_for_an_axis(verdict: Verdict) -> Bool {
   verdict is :holds(_)
-    or (verdict is :unclear(change)
+    or (verdict is :too_noisy(change)
       and change.missed_axis is not none
       and change.stretch.abs() <= 8.0
       and change.turn.abs() <= 5.0)
@@ -109,7 +109,7 @@ test "a weak grid that's steady is said to have changed or shifted at most twice
   (spacing, min_percent_holding, min_percent_near) =
     each((30.0, 40, 40), (45.0, 75, 85), (60.0, 38, 70))
   verdicts = verdicts_on_steady_grids(spacing)
-  expect verdicts.count(verdict => verdict is :reshaped(_) | :displaced(_)) <= 2
+  expect verdicts.count(verdict => verdict is :changed(_) | :out_of_line(_)) <= 2
   expect 100 * verdicts.count(verdict => verdict is :holds(_)) >= min_percent_holding * 450
   expect 100 * verdicts.count(verdict => holds_but_for_an_axis(verdict)) >= min_percent_near * 450
 }
@@ -117,14 +117,14 @@ test "a weak grid that's steady is said to have changed or shifted at most twice
 test "a wide grid that's steady is said to have changed or shifted at most once in 100 times" {
   set_time_limit(120s)
   verdicts = verdicts_on_steady_grids(each(75.0, 80.0), 12.0)
-  expect 100 * verdicts.count(verdict => verdict is :reshaped(_) | :displaced(_)) <= verdicts.size
+  expect 100 * verdicts.count(verdict => verdict is :changed(_) | :out_of_line(_)) <= verdicts.size
 }
 
 test "a steady grid that bursts is said to have changed or shifted at most once in 100 times" {
   set_time_limit(120s)
   (spacing, peak) = each((30.0, 8.0), (45.0, 8.0), (60.0, 8.0), (60.0, 16.0), (70.0, 12.0))
   verdicts = verdicts_on_steady_grids(spacing, peak, :in_bursts)
-  expect 100 * verdicts.count(verdict => verdict is :reshaped(_) | :displaced(_)) <= verdicts.size
+  expect 100 * verdicts.count(verdict => verdict is :changed(_) | :out_of_line(_)) <= verdicts.size
 }
 
 test "in a round arena, a weak grid that's steady often holds, and is seldom said to have changed" {
@@ -141,7 +141,7 @@ test "in a round arena, a weak grid that's steady often holds, and is seldom sai
     }
   }
 
-  expect 100 * verdicts.count(verdict => verdict is :reshaped(_) | :displaced(_)) <= verdicts.size
+  expect 100 * verdicts.count(verdict => verdict is :changed(_) | :out_of_line(_)) <= verdicts.size
   expect 100 * verdicts.count(verdict => verdict is :holds(_)) > min_percent_holding * verdicts.size
   expect 2 * verdicts.count(verdict => holds_but_for_an_axis(verdict)) > verdicts.size
 }
@@ -195,7 +195,7 @@ test "a strong grid that bursts and turns by 20° is told so at least nine times
     compare(pinned, current).verdict
   })
 
-  expect verdicts.count(verdict => verdict is :reshaped(_)) >= 27
+  expect verdicts.count(verdict => verdict is :changed(_)) >= 27
 }
 
 test "a steady grid that's hard to find is said to have come or gone at most 9 times in 450" {
@@ -210,7 +210,7 @@ test "a steady grid with few bursts is said to differ in any way at most 9 times
   set_time_limit(120s)
   (spacing, peak) = each((30.0, 3.0), (45.0, 3.0), (60.0, 2.0), (60.0, 3.0), (60.0, 5.0))
   expect verdicts_on_steady_grids(spacing, peak, :in_bursts).count(verdict => {
-    verdict is :reshaped(_) | :displaced(_) | :only_pinned_has_grid | :only_current_has_grid
+    verdict is :changed(_) | :out_of_line(_) | :only_pinned_has_grid | :only_current_has_grid
   }) <= 9
 }
 
@@ -225,14 +225,14 @@ fn verdict_on_weak_change(seed: Int, later: fn(Point) -> F64) -> Verdict {
 
 test "a weak grid that turns by 20°, stretches by a third or shifts by 20 cm is still told so" {
   seed = each(0..10)
-  expect verdict_on_weak_change(seed, point => bumps(point, 45.0, 30.0)) is :reshaped(_)
-  expect verdict_on_weak_change(seed, point => bumps(point, 60.0, 10.0)) is :reshaped(_)
+  expect verdict_on_weak_change(seed, point => bumps(point, 45.0, 30.0)) is :changed(_)
+  expect verdict_on_weak_change(seed, point => bumps(point, 60.0, 10.0)) is :changed(_)
 
   // Chance may put its shape past the limits too.
   expect verdict_on_weak_change(
     seed,
     p => bumps(Point { ..p, x: p.x + 20.0 }, 45.0, 10.0),
-  ) is :displaced(_) | :reshaped(_)
+  ) is :out_of_line(_) | :changed(_)
 }
 
 test "a weak grid that gives way to random firing is still said to have gone" {
@@ -254,7 +254,7 @@ fn verdicts_on_bursting_change(later: fn(Point) -> F64) -> List<Verdict> {
 // With some 110 bursts, the grid itself is now and then missed.
 test "a grid that bursts, and then shifts or fires at random, is told so nine times in ten" {
   shifted = verdicts_on_bursting_change(p => 8.0 * bumps(Point { ..p, x: p.x + 20.0 }, 45.0, 10.0))
-  expect shifted.count(verdict => verdict is :displaced(_) | :reshaped(_)) >= 27
+  expect shifted.count(verdict => verdict is :out_of_line(_) | :changed(_)) >= 27
   expect verdicts_on_bursting_change(_ => 2.0).count(verdict => verdict is :only_pinned_has_grid)
     >= 27
 }
@@ -291,9 +291,9 @@ fn grid_of(spacing: F64, orientation: F64, margin: F64 = 3.0, height: F64 = 0.9)
 test "clear grids hold within 8%, 5° and a match of 0.5, in either direction" {
   before = grid_of(50.0, 58.0)
   expect judge(before, grid_of(each(46.05, 53.95), each(53.1, 2.9)), 0.5) is :holds(_)
-  expect judge(before, grid_of(each(45.95, 54.05), 58.0), 1.0) is :reshaped(_)
-  expect judge(before, grid_of(50.0, each(52.9, 3.1)), 1.0) is :reshaped(_)
-  expect judge(before, before, 0.49) is :displaced(_)
+  expect judge(before, grid_of(each(45.95, 54.05), 58.0), 1.0) is :changed(_)
+  expect judge(before, grid_of(50.0, each(52.9, 3.1)), 1.0) is :changed(_)
+  expect judge(before, before, 0.49) is :out_of_line(_)
 }
 
 test "two orientations hold just when they're within 5° on a circle of 60°" {
@@ -306,16 +306,16 @@ test "two orientations hold just when they're within 5° on a circle of 60°" {
   }
 }
 
-test "a difference that's within the two grids' margins is unclear" {
+test "a difference that's within the two grids' margins is too noisy to tell" {
   // Together, the margins come to 15%, or 8.6°.
   before = grid_of(50.0, 20.0, margin: 9.0, height: 0.6)
-  expect judge(before, grid_of(57.4, 28.5, margin: 12.0), 1.0) is :unclear(_)
-  expect judge(before, grid_of(57.6, 20.0, margin: 12.0), 1.0) is :reshaped(_)
-  expect judge(before, grid_of(50.0, 28.7, margin: 12.0), 1.0) is :reshaped(_)
-  expect judge(before, grid_of(50.0, 20.0), 0.36) is :unclear(_)
-  expect judge(before, grid_of(50.0, 20.0), 0.34) is :displaced(_)
-  expect judge(before, grid_of(57.4, 28.5, margin: 12.0), 0.34) is :reshaped(_)
-  expect judge(before, before, none) is :unclear(_)
+  expect judge(before, grid_of(57.4, 28.5, margin: 12.0), 1.0) is :too_noisy(_)
+  expect judge(before, grid_of(57.6, 20.0, margin: 12.0), 1.0) is :changed(_)
+  expect judge(before, grid_of(50.0, 28.7, margin: 12.0), 1.0) is :changed(_)
+  expect judge(before, grid_of(50.0, 20.0), 0.36) is :too_noisy(_)
+  expect judge(before, grid_of(50.0, 20.0), 0.34) is :out_of_line(_)
+  expect judge(before, grid_of(57.4, 28.5, margin: 12.0), 0.34) is :changed(_)
+  expect judge(before, before, none) is :too_noisy(_)
 }
 
 // A grid with these spacings along its axes, counterclockwise from the one at `degrees`. As in one
@@ -341,7 +341,7 @@ test "each axis is held to 10% of its own spacing, however the grid lies and tur
     if percent.abs() < 10.0 {
       expect verdict is :holds(_)
     } else {
-      expect verdict is :reshaped(change) and fixtures.is_about(change.missed_axis, percent)
+      expect verdict is :changed(change) and fixtures.is_about(change.missed_axis, percent)
     }
   }
 }
@@ -349,15 +349,15 @@ test "each axis is held to 10% of its own spacing, however the grid lies and tur
 test "a grid whose axes trade spacings has changed, and the largest change is given" {
   (first, other) =
     (grid_with_axes(5.0, [40.0, 45.0, 50.0]), grid_with_axes(5.0, [45.0, 50.0, 40.0]))
-  expect judge(first, other, 1.0) is :reshaped(change)
+  expect judge(first, other, 1.0) is :changed(change)
     and fixtures.is_about(change.missed_axis, -20.0)
 }
 
-test "an axis that misses its limit by no more than chance is unclear" {
+test "an axis that misses its limit by no more than chance is too noisy to tell" {
   // Together, the margins come to 10%, or 17.3% for one axis.
   before = grid_with_axes(5.0, [50.0, 50.0, 50.0], margin: 6.0)
-  expect judge(before, grid_with_axes(5.0, [58.6, 50.0, 50.0], margin: 8.0), 1.0) is :unclear(_)
-  expect judge(before, grid_with_axes(5.0, [58.7, 50.0, 50.0], margin: 8.0), 1.0) is :reshaped(_)
+  expect judge(before, grid_with_axes(5.0, [58.6, 50.0, 50.0], margin: 8.0), 1.0) is :too_noisy(_)
+  expect judge(before, grid_with_axes(5.0, [58.7, 50.0, 50.0], margin: 8.0), 1.0) is :changed(_)
 }
 
 test "a grid could have been missed down to a match of 0.5, or 0.25 below its peaks' height" {
@@ -378,7 +378,8 @@ test "a shorter window may match less well, and one that's too short to show the
 test "a poor match is only beyond chance if it's beyond it for each grid" {
   (sure, unsure) = (grid_of(50.0, 20.0), Lattice { ..grid_of(50.0, 20.0), likeness_margin: 0.6 })
   (before, after) = each((sure, unsure), (unsure, sure))
-  expect judge(before, after, 0.31) is :unclear(_) and judge(before, after, 0.29) is :displaced(_)
+  expect judge(before, after, 0.31) is :too_noisy(_)
+    and judge(before, after, 0.29) is :out_of_line(_)
   expect could_be_missed(unsure, 1.0, 0.31) and not could_be_missed(unsure, 1.0, 0.29)
 }
 
@@ -455,7 +456,7 @@ test "whatever the windows' lengths, a steady grid has come or gone at most once
 }
 
 fn count_changed(verdicts: [Verdict]) -> Int {
-  verdicts.count(verdict => verdict is :reshaped(_) | :displaced(_))
+  verdicts.count(verdict => verdict is :changed(_) | :out_of_line(_))
 }
 
 test "a steady grid that also fires between its fields is seldom said to have changed" {
@@ -479,7 +480,7 @@ test "a grid that widens is said to have changed, even if it fires between its f
     between + peak * waves.grid(point, if time < early.end { 45.0 } else { later })
   })
 
-  expect 440 * verdicts.count(verdict => verdict is :reshaped(_)) >= min_in_440 * verdicts.size
+  expect 440 * verdicts.count(verdict => verdict is :changed(_)) >= min_in_440 * verdicts.size
 }
 
 test "however much it fires between fields, a steady grid has changed at most once in 100 times" {

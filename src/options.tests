@@ -502,7 +502,7 @@ test "in a 50 cm box, a grid that widens from 28 to 35 cm is told so nine times 
     comparison.compare(windows[0], windows[1]).verdict
   })
 
-  expect verdicts.count(verdict => verdict is :reshaped(_)) >= 36
+  expect verdicts.count(verdict => verdict is :changed(_)) >= 36
 }
 
 test "in a 50 cm box, a cell that fires at random gets a spacing in at most one window in 24" {

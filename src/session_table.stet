@@ -47,7 +47,7 @@ pub fn Row.grid(self) -> Lattice? {
 pub fn Row.likeness(self) -> F64? { (try @compared).likeness }
 
 pub fn Row.change(self) -> Change? {
-  (:holds(change) | :displaced(change) | :reshaped(change) | :unclear(change)) =
+  (:holds(change) | :out_of_line(change) | :changed(change) | :too_noisy(change)) =
     (try @compared).verdict else return none
   change
 }

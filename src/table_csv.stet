@@ -58,9 +58,9 @@ table no_spacing_word(estimate: Estimate) -> Text? {
 
 table result_word(verdict: Verdict) -> Text {
   :holds(_)              => "holds"
-  :reshaped(_)           => "changed"
-  :displaced(_)          => "out_of_line"
-  :unclear(_)            => "too_noisy"
+  :changed(_)            => "changed"
+  :out_of_line(_)        => "out_of_line"
+  :too_noisy(_)          => "too_noisy"
   :only_pinned_has_grid  => "only_pinned_has_grid"
   :only_current_has_grid => "only_row_has_grid"
   :found_in_one          => "found_in_one"

@@ -39,7 +39,7 @@ test "each number is in its own column, rounded as on the screen and with nothin
 }
 
 test "the stretch is the mean's, even where only an axis has changed" {
-  verdict = Verdict.reshaped(Change { stretch: 6.0, turn: 2.0, missed_axis: 14.0 })
+  verdict = Verdict.changed(Change { stretch: 6.0, turn: 2.0, missed_axis: 14.0 })
   expect line_of(row_with(:no_grid, Comparison { verdict })).ends_with(",6.0,2.0,changed")
 }
 
@@ -53,9 +53,9 @@ test "each result has its own word, and a change just where the Result line give
   change = Change { stretch: -9.0, turn: 2.0 }
   endings: List<(Verdict, Text)> = [
     (:holds(change), "-9.0,2.0,holds"),
-    (:reshaped(change), "-9.0,2.0,changed"),
-    (:displaced(change), "-9.0,2.0,out_of_line"),
-    (:unclear(change), "-9.0,2.0,too_noisy"),
+    (:changed(change), "-9.0,2.0,changed"),
+    (:out_of_line(change), "-9.0,2.0,out_of_line"),
+    (:too_noisy(change), "-9.0,2.0,too_noisy"),
     (:only_pinned_has_grid, ",,only_pinned_has_grid"),
     (:only_current_has_grid, ",,only_row_has_grid"),
     (:found_in_one, ",,found_in_one"),

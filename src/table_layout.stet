@@ -95,9 +95,9 @@ fn grid_cell(estimate: Estimate) -> Text {
 // With any more than 11 characters, a long session's table wouldn't fit in 80 columns.
 table short_result(verdict: Verdict) -> Text {
   :holds(_)              => "holds"
-  :reshaped(_)           => "changed"
-  :displaced(_)          => "out of line"
-  :unclear(_)            => "too noisy"
+  :changed(_)            => "changed"
+  :out_of_line(_)        => "out of line"
+  :too_noisy(_)          => "too noisy"
   :only_pinned_has_grid  => "only pinned"
   :only_current_has_grid => "only here"
   :found_in_one          => "can't tell"

@@ -28,7 +28,7 @@ fn widest_row() -> Row {
     peak_rate: 300.0,
     estimate: :grid(found),
     compared: Comparison {
-      verdict: :displaced(Change { stretch: 0.0, turn: 0.0 }),
+      verdict: :out_of_line(Change { stretch: 0.0, turn: 0.0 }),
       likeness: -0.126,
     },
   }

@@ -286,11 +286,11 @@ fn draw_windows(edit frame: Frame, app: App) {
 fn verdict_style(verdict: Verdict) -> Style {
   match verdict {
     :holds(_) => Style { color: :green, bold: true }
-    :displaced(_) | :reshaped(_) | :only_pinned_has_grid | :only_current_has_grid => Style {
+    :out_of_line(_) | :changed(_) | :only_pinned_has_grid | :only_current_has_grid => Style {
       color: :yellow,
       bold: true,
     }
-    :unclear(_)
+    :too_noisy(_)
       | :found_in_one
       | :too_few_spikes
       | :overlapping

@@ -128,7 +128,7 @@ test "the Result line gives the axis that was pulled, and fits in 80 columns" {
   })
 
   longest = comparison.Comparison {
-    verdict: :reshaped(comparison.Change { stretch: 0.0, turn: -29.9, missed_axis: -39.9 }),
+    verdict: :changed(comparison.Change { stretch: 0.0, turn: -29.9, missed_axis: -39.9 }),
     likeness: -0.99,
   }
 
