@@ -1,6 +1,8 @@
 import random
 import ./arena { Arena, Point }
-import ./fixtures { Firing, bump, bumps, meter_box, meter_circle, recording_of, recording_with }
+import ./fixtures {
+  Firing, bump, bumps, meter_box, meter_circle, generated_recording, foraging_recording,
+}
 import ./generator { Plan }
 import ./span { minute }
 import ./tracking { Sample }
@@ -10,7 +12,7 @@ fn minutes(from: Int, to: Int) -> Span { Span { start: from * minute, end: to * 
 test "five minutes of a grid cell give its spacing to 8% and its orientation to 3°" {
   (spacing, orientation) = (each(30.0, 45.0, 60.0), each(1.0, 25.0, 50.0))
   plan = Plan { cell: :steady, length: 5 * minute, seed: each(1, 2), spacing, orientation }
-  :grid(found) = Analysis.of(recording_of(plan), minutes(0, 5), Method {}).estimate
+  :grid(found) = Analysis.of(generated_recording(plan), minutes(0, 5), Method {}).estimate
     else panic("it's a grid cell")
   expect (found.spacing / spacing - 1.0).abs() < 0.08
   expect lattice.turn(orientation, found.orientation).abs() < 3.0
@@ -20,7 +22,7 @@ test "a cell that fires at random gets a spacing in at most one window in a hund
   set_time_limit(120s)
   var grids = 0
   for seed in 0..200 {
-    recorded = recording_of(Plan { cell: :patternless, length: 4 * minute, seed })
+    recorded = generated_recording(Plan { cell: :patternless, length: 4 * minute, seed })
     estimate = Analysis.of(recorded, recorded.session, Method {}).estimate
     expect estimate is not :too_little_visited
     if estimate is :grid(_) { grids += 1 }
@@ -44,7 +46,7 @@ fn spacings_in_600_windows(
       y: 10.0 + 80.0 * rng.float(),
     })
 
-    recorded = recording_with(30 * minute, seed, (point, _) => {
+    recorded = foraging_recording(30 * minute, seed, (point, _) => {
       background + peak * centers.sum(center => bump(point, center, 7.0))
     }, firing)
 
@@ -91,8 +93,9 @@ test "a cell with three or four round fields gets a spacing in at most one windo
 test "a grid that peaks at 3 Hz is found, with its spacing to 12% and its orientation to 6°" {
   set_time_limit(120s)
   for seed in 0..50 {
-    recorded =
-      recording_with(5 * minute, seed, (point, _) => { 0.1 + 3.0 * bumps(point, 45.0, F64(seed)) })
+    recorded = foraging_recording(5 * minute, seed, (point, _) => {
+      0.1 + 3.0 * bumps(point, 45.0, F64(seed))
+    })
 
     :grid(found) =
       Analysis.of(recorded, minutes(0, 5), Method {}).estimate else panic("it's a grid cell")
@@ -108,7 +111,7 @@ fn spacings_in_240_windows(spacing: F64, is_centered: Bool) -> List<F64> {
   var spacings = List<F64>(), rng = random.new(1)
   for seed in 0..40 {
     (right, up) = if is_centered { (0.0, 0.0) } else { (100.0 * rng.float(), 100.0 * rng.float()) }
-    recorded = recording_with(30 * minute, seed, (point, _) => {
+    recorded = foraging_recording(30 * minute, seed, (point, _) => {
       0.1 + 12.0 * bumps(Point { x: point.x - right, y: point.y - up }, spacing, 1.5 * F64(seed))
     })
 
@@ -140,7 +143,7 @@ test "a wide grid is found about as often as README.md says, and mostly measured
 
 test "a grid whose fields are four times as strong at one wall as at the other is found" {
   spacing = each(30.0, 45.0, 60.0)
-  recorded = recording_with(5 * minute, each(0..5), (point, _) => {
+  recorded = foraging_recording(5 * minute, each(0..5), (point, _) => {
     0.1 + (4.0 + 0.12 * point.x) * bumps(point, spacing, 20.0)
   })
 
@@ -149,7 +152,7 @@ test "a grid whose fields are four times as strong at one wall as at the other i
 }
 
 test "a window has no spacing one percent short of the coverage that's asked for" {
-  recorded = recording_of(Plan { cell: :steady, length: 3 * minute, seed: 1 })
+  recorded = generated_recording(Plan { cell: :steady, length: 3 * minute, seed: 1 })
   visited = coverage(Tally.of(recorded, minutes(0, 3)), recorded.box)
   expect Analysis.of(recorded, minutes(0, 3), Method { min_coverage: visited }).estimate is :grid(_)
   expect Analysis.of(recorded, minutes(0, 3), Method { min_coverage: visited + 1 }).estimate
@@ -181,7 +184,7 @@ test "a silent cell has rates of zero, and no grid" {
 }
 
 test "three stray spikes aren't given a spacing" {
-  recorded = recording_with(5 * minute, 25, (_, _) => 0.015)
+  recorded = foraging_recording(5 * minute, 25, (_, _) => 0.015)
   found = Analysis.of(recorded, minutes(0, 5), Method {})
   expect found.counted.spikes.mapped() == 3 and found.estimate == :too_few_spikes
 }
@@ -238,7 +241,7 @@ test "in a round arena, a cell that fires at random gets a spacing in at most on
   set_time_limit(120s)
   var grids = 0
   for seed in 0..300 {
-    recorded = fixtures.round_recording_with(5 * minute, seed, (_, _) => 2.5)
+    recorded = fixtures.nonstop_round_recording(5 * minute, seed, (_, _) => 2.5)
     estimate = Analysis.of(recorded, minutes(0, 5), Method {}).estimate
     expect estimate is :no_grid | :grid(_)
     if estimate is :grid(_) { grids += 1 }

@@ -1,9 +1,9 @@
-import ./fixtures { recording_of }
+import ./fixtures { generated_recording }
 import ./generator { Plan }
 import ./span { second }
 
 fn app_of(seconds: Int) -> App {
-  App.new(recording_of(Plan { cell: :steady, length: seconds * second, seed: 1 }), Method {})
+  App.new(generated_recording(Plan { cell: :steady, length: seconds * second, seed: 1 }), Method {})
 }
 
 // Returns the window's start and end in seconds, in a session of 800.

@@ -1,11 +1,11 @@
-import ./fixtures { recording_of }
+import ./fixtures { generated_recording }
 import ./generator { Plan }
 import ./recording
 import ./tracking
 import ./tally
 
 test "a grid's numbers each go with their own name" {
-  recorded = recording_of(Plan { cell: :steady, length: 5 * span.minute, seed: 1 })
+  recorded = generated_recording(Plan { cell: :steady, length: 5 * span.minute, seed: 1 })
   shown = Analysis.of(recorded, recorded.session, Method {})
   :grid(found) = shown.estimate else panic("it's a grid cell")
   visited = shown.counted.time.by_place.count(time => time > 0) / 4
@@ -45,7 +45,7 @@ test "five spikes in three bursts are five mapped spikes" {
 }
 
 test "a window with too few spikes says so" {
-  recorded = fixtures.recording_with(5 * span.minute, 1, (_, _) => 0.1)
+  recorded = fixtures.foraging_recording(5 * span.minute, 1, (_, _) => 0.1)
   expect pattern(Analysis.of(recorded, recorded.session, Method {}), Method {})
     .ends_with("no spacing: that needs 100 mapped spikes")
 }

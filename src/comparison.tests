@@ -1,7 +1,10 @@
 import random
 import ./analysis { Method }
 import ./arena { Point }
-import ./fixtures { Firing, Waves, bumps, meter_box, recording_in, recording_of, recording_with }
+import ./fixtures {
+  Firing, Waves, bumps, grid_of, meter_box, nonstop_recording, generated_recording,
+  foraging_recording,
+}
 import ./generator { Cell, Plan }
 import ./recording { Recording }
 import ./span { Time, hour, minute, second }
@@ -11,7 +14,7 @@ const next = Span { start: 5 * minute, end: 10 * minute }
 const late = Span { start: 25 * minute, end: 30 * minute }
 
 fn compared(cell: Cell, pinned: Span = early, current: Span = late, seed: Int = 1) -> Comparison {
-  recorded = recording_of(Plan { cell, length: 30 * minute, seed })
+  recorded = generated_recording(Plan { cell, length: 30 * minute, seed })
   compare(Analysis.of(recorded, pinned, Method {}), Analysis.of(recorded, current, Method {}))
 }
 
@@ -44,7 +47,8 @@ test "a window with no grid is told apart from one that has changed" {
 
 test "a steady grid that's missed in one window isn't said to have come or gone" {
   // A 70 cm grid barely fits in the box.
-  recorded = recording_of(Plan { cell: :steady, length: 30 * minute, seed: 1, spacing: 70.0 })
+  recorded =
+    generated_recording(Plan { cell: :steady, length: 30 * minute, seed: 1, spacing: 70.0 })
   windows = five_minute_windows(recorded)
   (some(found), some(missed)) = (
     windows.first_where(window => window.estimate is :grid(_)),
@@ -82,7 +86,7 @@ fn verdicts_on_steady_grids(
 ) -> List<Verdict> {
   var verdicts = List<Verdict>()
   for seed in 0..30 {
-    recorded = recording_with(30 * minute, seed, (point, _) => {
+    recorded = foraging_recording(30 * minute, seed, (point, _) => {
       between + peak * bumps(point, spacing, 2.0 * F64(seed))
     }, firing)
 
@@ -132,9 +136,11 @@ test "in a round arena, a weak grid that's steady often holds, and is seldom sai
   (spacing, min_percent_holding) = each((30.0, 50), (45.0, 50), (60.0, 45))
   var verdicts = List<Verdict>()
   for seed in 0..20 {
-    windows = five_minute_windows(fixtures.round_recording_with(30 * minute, seed, (point, _) => {
-      0.1 + 3.0 * bumps(point, spacing, 3.0 * F64(seed))
-    }))
+    windows = five_minute_windows(
+      fixtures.nonstop_round_recording(30 * minute, seed, (point, _) => {
+        0.1 + 3.0 * bumps(point, spacing, 3.0 * F64(seed))
+      })
+    )
 
     for at, current in windows {
       for pinned in windows[..at] { verdicts.push(compare(pinned, current).verdict) }
@@ -154,7 +160,7 @@ fn windows_around_turn(
   turn: F64,
   firing: Firing,
 ) -> (Analysis, Analysis) {
-  recorded = recording_with(10 * minute, seed, (point, time) => {
+  recorded = foraging_recording(10 * minute, seed, (point, time) => {
     0.1 + peak * bumps(point, spacing, F64(seed) + if time < early.end { 0.0 } else { turn })
   }, firing)
 
@@ -216,7 +222,7 @@ test "a steady grid with few bursts is said to differ in any way at most 9 times
 
 // The cell is a 45 cm grid that peaks at 3 Hz, and after five minutes it has the `later` shape.
 fn verdict_on_weak_change(seed: Int, later: fn(Point) -> F64) -> Verdict {
-  recorded = recording_with(10 * minute, seed, (point, time) => {
+  recorded = foraging_recording(10 * minute, seed, (point, time) => {
     0.1 + 3.0 * (if time < early.end { bumps(point, 45.0, 10.0) } else { later(point) })
   })
 
@@ -243,7 +249,7 @@ test "a weak grid that gives way to random firing is still said to have gone" {
 // Each of 30 cells is a 45 cm grid that peaks at 8 Hz, until it has the `later` rate.
 fn verdicts_on_bursting_change(later: fn(Point) -> F64) -> List<Verdict> {
   List.filled_by(30, seed => {
-    recorded = recording_with(10 * minute, seed, (point, time) => {
+    recorded = foraging_recording(10 * minute, seed, (point, time) => {
       0.1 + if time < early.end { 8.0 * bumps(point, 45.0, 10.0) } else { later(point) }
     }, :in_bursts)
 
@@ -260,32 +266,19 @@ test "a grid that bursts, and then shifts or fires at random, is told so nine ti
 }
 
 test "a grid that's too quiet to look for isn't said to be absent" {
-  recorded = recording_with(30 * minute, 1, (point, _) => bumps(point, 45.0, 10.0))
+  recorded = foraging_recording(30 * minute, 1, (point, _) => bumps(point, 45.0, 10.0))
   (pinned, current) =
     (Analysis.of(recorded, early, Method {}), Analysis.of(recorded, late, Method {}))
   expect compare(pinned, current).verdict == :too_few_spikes
 }
 
 test "a grid that falls silent is said to have gone" {
-  recorded = recording_with(30 * minute, 1, (point, time) => {
+  recorded = foraging_recording(30 * minute, 1, (point, time) => {
     if time < early.end { 10.0 * bumps(point, 45.0, 10.0) } else { 0.0 }
   })
 
   expect compare(Analysis.of(recorded, early, Method {}), Analysis.of(recorded, late, Method {}))
     == Comparison { verdict: :only_pinned_has_grid }
-}
-
-fn grid_of(spacing: F64, orientation: F64, margin: F64 = 3.0, height: F64 = 0.9) -> Lattice {
-  Lattice {
-    spacing,
-    orientation,
-    gridness: 1.0,
-    height,
-    signal_to_noise: 9.0,
-    margin,
-    likeness_margin: 0.25,
-    peaks: [],
-  }
 }
 
 test "clear grids hold within 8%, 5° and a match of 0.5, in either direction" {
@@ -308,7 +301,7 @@ test "two orientations hold just when they're within 5° on a circle of 60°" {
 
 test "a difference that's within the two grids' margins is too noisy to tell" {
   // Together, the margins come to 15%, or 8.6°.
-  before = grid_of(50.0, 20.0, margin: 9.0, height: 0.6)
+  before = grid_of(50.0, 20.0, height: 0.6, margin: 9.0)
   expect judge(before, grid_of(57.4, 28.5, margin: 12.0), 1.0) is :too_noisy(_)
   expect judge(before, grid_of(57.6, 20.0, margin: 12.0), 1.0) is :changed(_)
   expect judge(before, grid_of(50.0, 28.7, margin: 12.0), 1.0) is :changed(_)
@@ -327,7 +320,7 @@ fn grid_with_axes(degrees: F64, spacings: [F64], margin: F64 = 3.0) -> Lattice {
     Peak { offset, right: 0, up: 0, height: 0.9 }
   })
 
-  even = grid_of(spacings.sum() / 3.0, degrees.floor_mod(60.0), margin)
+  even = grid_of(spacings.sum() / 3.0, degrees.floor_mod(60.0), margin: margin)
   Lattice { ..even, peaks: peaks.sorted_by(peak => peak.distance()) }
 }
 
@@ -398,7 +391,7 @@ fn verdicts_on_hours(pin: Int, row: Int, rate: fn(Waves, Point, Time) -> F64) ->
   for seed in 1..=10 {
     waves = Waves.drawn(edit rng)
     recorded =
-      recording_in(meter_box(20), hour, seed, (point, time) => 0.1 + rate(waves, point, time))
+      nonstop_recording(meter_box(20), hour, seed, (point, time) => 0.1 + rate(waves, point, time))
     verdicts.append(verdicts_on_rows(recorded, pin, row))
   }
 
@@ -438,7 +431,7 @@ fn verdicts_on_drawn_grids(max_between: F64) -> List<Verdict> {
     (peak, between) = (16.0.pow(rng.float()), max_between * rng.float())
     firing: Firing = if rng.chance(0.25) { :in_bursts } else { :singly }
     (pin, row) = ([3, 5, 15, 40][rng.below(4)], [3, 5, 12][rng.below(3)])
-    recorded = recording_in(meter_box(20), (pin + 4 * row) * minute, seed, (point, _) => {
+    recorded = nonstop_recording(meter_box(20), (pin + 4 * row) * minute, seed, (point, _) => {
       0.1 + peak * (between + waves.grid(point, spacing))
     }, firing)
 

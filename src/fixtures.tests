@@ -1,8 +1,20 @@
 // Values that several modules' tests start from.
+//
+// For one of the program's own cells, use `generated_recording`. For any other, choose a rat and
+// give the cell's rate at each point and time:
+// - In a `foraging_recording`, the rat rests and the tracker loses it, as in a real session.
+// - In a `nonstop_recording`, neither happens, and the box may be any size. There's a round one
+//   too.
+//
+// There are two ways to make that rate a grid:
+// - Use `bumps` to choose its orientation. One of its fields is always near the middle of the box.
+// - Use `Waves` to draw grids that lie anywhere at any angle, or to pull one out of shape.
+// Their fields differ in shape, so a sweep's limits only apply to the one that it uses.
 import math { tau }
 import random
 import ./arena { Arena, Point }
 import ./generator { Plan }
+import ./lattice { Lattice }
 import ./recording { Recording }
 import ./span { Time }
 import ./tracking { Sample }
@@ -21,8 +33,28 @@ pub fn is_about(value: F64?, expected: F64) -> Bool {
   value is some(found) and (found - expected).abs() < 1e-9
 }
 
+// A clear grid with these measures, for a test that doesn't need to find one.
+pub fn grid_of(
+  spacing: F64,
+  orientation: F64,
+  gridness: F64 = 1.0,
+  height: F64 = 0.9,
+  margin: F64 = 3.0,
+) -> Lattice {
+  Lattice {
+    spacing,
+    orientation,
+    gridness,
+    height,
+    signal_to_noise: 9.0,
+    margin,
+    likeness_margin: 0.25,
+    peaks: [],
+  }
+}
+
 // A generated session in a box of 20 by 20 places.
-pub fn recording_of(plan: Plan) -> Recording {
+pub fn generated_recording(plan: Plan) -> Recording {
   made = generator.generate(plan, meter_box(20))
   Recording.new(meter_box(20), made.samples, made.spike_times, tracking.usual_min_speed)
 }
@@ -34,8 +66,8 @@ pub type Firing =
   // The spikes that `singly` gives, each listed so many times.
   | repeated(Int)
 
-// A generated walk in that box, with a cell whose rate at each point and time the caller gives.
-pub fn recording_with(
+// The generator's rat in a 1 m box, with a cell that fires at `rate` Hz.
+pub fn foraging_recording(
   length: Time,
   seed: Int,
   rate: fn(Point, Time) -> F64,
@@ -46,15 +78,15 @@ pub fn recording_with(
   Recording.new(meter_box(20), samples, spike_times, tracking.usual_min_speed)
 }
 
-// The same, for a rat that goes right up to the wall of that box's circle.
-pub fn round_recording_with(length: Time, seed: Int, rate: fn(Point, Time) -> F64) -> Recording {
+// A rat that never rests and is never lost, and goes right up to the wall of a 1 m cylinder.
+pub fn nonstop_round_recording(length: Time, seed: Int, rate: fn(Point, Time) -> F64) -> Recording {
   samples = round_walk(length, seed, 50.0)
   spike_times = spikes_along(samples, seed, rate)
   Recording.new(meter_circle(20), samples, spike_times, tracking.usual_min_speed)
 }
 
-// The same, for a rat that never rests and is never lost, in a box of any size.
-pub fn recording_in(
+// A rat that never rests and is never lost, in a box of any size.
+pub fn nonstop_recording(
   box: Arena,
   length: Time,
   seed: Int,
@@ -66,7 +98,7 @@ pub fn recording_in(
   Recording.new(box, samples, spikes_along(samples, seed, rate, firing), tracking.usual_min_speed)
 }
 
-// A rat that keeps within `radius` of that box's middle.
+// A rat that keeps within `radius` of a 1 m box's middle.
 pub fn round_walk(length: Time, seed: Int, radius: F64) -> List<Sample> {
   middle = Point { x: 50.0, y: 50.0 }
   walk(length, seed, middle, point => point.distance(middle) <= radius)

@@ -1,4 +1,4 @@
-import ./fixtures { is_about, meter_box, recording_of }
+import ./fixtures { is_about, meter_box, generated_recording }
 import ./tally { Tally }
 
 test "a seed always makes the same session, and another seed doesn't" {
@@ -8,7 +8,7 @@ test "a seed always makes the same session, and another seed doesn't" {
 }
 
 test "the rat covers the box in ten minutes, and is sometimes still or lost" {
-  recorded = recording_of(Plan { cell: :steady, length: 10 * span.minute, seed: each(1..4) })
+  recorded = generated_recording(Plan { cell: :steady, length: 10 * span.minute, seed: each(1..4) })
   counted = Tally.of(recorded, recorded.session)
   expect recorded.session.length() == 10 * span.minute
   expect counted.time.by_place.count(time => time > 0) >= 380

@@ -1,6 +1,6 @@
 // With no colors and a cell for each value, a picture can be read back and checked cell by cell.
 import ./analysis { Method }
-import ./fixtures { recording_of }
+import ./fixtures { generated_recording }
 import ./generator { Plan }
 import ./span { Span, minute }
 
@@ -8,7 +8,7 @@ const plain = Look { name: "Window", style: Style {}, has_color: false, shows_ra
 const window = Span { start: 2 * minute, end: 6 * minute }
 
 fn recorded() -> Recording {
-  recording_of(Plan { cell: :steady, length: 8 * minute, seed: 1 })
+  generated_recording(Plan { cell: :steady, length: 8 * minute, seed: 1 })
 }
 
 fn analyzed() -> Analysis { Analysis.of(recorded(), window, Method {}) }

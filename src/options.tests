@@ -449,7 +449,7 @@ fn default_windows(
   box = chosen.divided_box() else panic("the sides are in range")
   var rng = random.new(1000 + seed)
   (waves, length) = (Waves.drawn(edit rng), 5 * span.minute)
-  recorded = fixtures.recording_in(
+  recorded = fixtures.nonstop_recording(
     box,
     count * length,
     seed,

@@ -68,7 +68,8 @@ test "the peak is the highest rate that isn't blank" {
 test "the patch count gives the contrast of a cell that fires at random, however it's smoothed" {
   width = each(0.0, 4.0, 6.0)
   ratios = List.filled_by(30, seed => {
-    recorded = fixtures.recording_in(fixtures.meter_box(20), 5 * span.minute, seed, (_, _) => 1.0)
+    recorded =
+      fixtures.nonstop_recording(fixtures.meter_box(20), 5 * span.minute, seed, (_, _) => 1.0)
     counted = Tally.of(recorded, recorded.session)
     expected = patch_count(counted, recorded.box, width) / F64(counted.spikes.mapped())
     smoothed(counted, recorded.box, width).contrast() / expected

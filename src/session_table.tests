@@ -1,4 +1,4 @@
-import ./fixtures { recording_of, recording_with }
+import ./fixtures { generated_recording, foraging_recording }
 import ./generator { Cell, Plan }
 import ./span { minute, second }
 
@@ -31,7 +31,7 @@ test "the longest session is refused before any row is made" {
 
 // The cell has a grid for 20 minutes. It fires at `late_share` of that rate from 10:00 on.
 fn weakening_cell(late_share: F64) -> App {
-  recorded = recording_with(20 * minute, 1, (point, time) => {
+  recorded = foraging_recording(20 * minute, 1, (point, time) => {
     12.0 * fixtures.bumps(point, 45.0, 10.0) * if time < 10 * minute { 1.0 } else { late_share }
   })
 
@@ -65,7 +65,7 @@ test "each row has what the viewer would say of its window, with or without a sp
 }
 
 test "the rows add up to the session, wherever the window is" (moves: [app.Move; 6], cell: Cell) {
-  var moved = App.new(recording_of(Plan { cell, length: 431 * second, seed: 1 }), Method {})
+  var moved = App.new(generated_recording(Plan { cell, length: 431 * second, seed: 1 }), Method {})
   for move in moves { moved.move(move) }
   rows = SessionTable.of(moved).rows
   expect rows.sum(row => row.spike_count()) == moved.recorded.spikes.size

@@ -1,11 +1,11 @@
 import ./comparison
-import ./fixtures { recording_of }
+import ./fixtures { generated_recording }
 import ./generator { Plan }
 import ./span { minute }
 
 // The cell turns at 15:00, which is between parts 59 and 60.
 fn turning_cell() -> Recording {
-  recording_of(Plan { cell: :turning, length: 30 * minute, seed: 1 })
+  generated_recording(Plan { cell: :turning, length: 30 * minute, seed: 1 })
 }
 
 test "the match falls where the cell changes, and is blank around the pin" {
@@ -29,7 +29,7 @@ test "each part has the match that sliding the window there would show" {
 }
 
 test "the match is blank where the cell has fallen silent" {
-  recorded = fixtures.recording_with(30 * minute, 1, (point, time) => {
+  recorded = fixtures.foraging_recording(30 * minute, 1, (point, time) => {
     if time < 15 * minute { 10.0 * fixtures.bumps(point, 45.0, 10.0) } else { 0.0 }
   })
 

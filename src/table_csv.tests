@@ -1,5 +1,5 @@
 import ./comparison { Change, Comparison }
-import ./lattice { Lattice }
+import ./fixtures { grid_of }
 
 const pin = Span { start: -20_000_000, end: -1 }
 
@@ -21,17 +21,7 @@ fn row_with(estimate: Estimate, compared: Comparison?) -> Row {
 fn line_of(row: Row) -> Text { text(SessionTable { rows: [row], pinned: pin }).lines()[1] }
 
 test "each number is in its own column, rounded as on the screen and with nothing added" {
-  found = Lattice {
-    spacing: 41.26,
-    orientation: 59.97,
-    gridness: 1.234,
-    height: 0.8,
-    signal_to_noise: 9.0,
-    margin: 3.0,
-    likeness_margin: 0.25,
-    peaks: [],
-  }
-
+  found = grid_of(41.26, 59.97, gridness: 1.234)
   compared = Comparison { verdict: :holds(Change { stretch: 1.26, turn: -0.01 }), likeness: 0.876 }
   expect line_of(row_with(:grid(found), compared))
     == "-0.000001,1800000000.000001,12345,12000,300,45,2500.000000,99,4.80,1234.57,"

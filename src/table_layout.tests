@@ -1,22 +1,12 @@
 import ./comparison { Change, Comparison }
-import ./lattice { Lattice }
+import ./fixtures { grid_of }
 import ./span { hour, second }
 
 const day = Span { start: 5 * hour, end: 29 * hour }
 
 // Its numbers are as long as a day's recording could make them.
 fn widest_row() -> Row {
-  found = Lattice {
-    spacing: 141.26,
-    orientation: 59.9,
-    gridness: 1.234,
-    height: 0.8,
-    signal_to_noise: 9.0,
-    margin: 3.0,
-    likeness_margin: 0.25,
-    peaks: [],
-  }
-
+  found = grid_of(141.26, 59.9, gridness: 1.234)
   Row {
     window: Span { start: day.start + 12 * hour, end: day.end },
     mapped: 12_345_678,

@@ -2,7 +2,7 @@
 import system { FakeDisk }
 import ./analysis { Method }
 import ./arena
-import ./fixtures { recording_of }
+import ./fixtures { generated_recording }
 import ./generator { Cell, Plan }
 import ./recording { Recording }
 import ./span
@@ -11,7 +11,7 @@ import ./tracking { Sample }
 with Fs, Disk, FileInfo, FileControl = FakeDisk.new()
 
 fn viewer_of(cell: Cell) -> Viewer {
-  recorded = recording_of(Plan { cell, length: 20 * span.minute, seed: 1 })
+  recorded = generated_recording(Plan { cell, length: 20 * span.minute, seed: 1 })
   Viewer { app: App.new(recorded, Method {}), title: "A test" }
 }
 
@@ -101,7 +101,7 @@ test "the screen says whether the pattern holds" {
 
 test "the screen says when a cell is too weak to tell" {
   // The cell is steady, but with this seed its two maps match by only 0.41, and an axis misses.
-  recorded = fixtures.recording_with(10 * span.minute, 7, (point, _) => {
+  recorded = fixtures.foraging_recording(10 * span.minute, 7, (point, _) => {
     0.1 + 3.0 * fixtures.bumps(point, 30.0, 10.0)
   })
 
@@ -115,10 +115,15 @@ test "the Result line gives the axis that was pulled, and fits in 80 columns" {
   // One of this grid's axes runs along x.
   waves = fixtures.Waves { origin: arena.Point { x: 40.0, y: 55.0 }, tilt: 30.0.to_radians() }
   (wide, words) = each((1.15, "one axis +1"), (0.86, "one axis -1"))
-  recorded = fixtures.recording_in(fixtures.meter_box(20), 10 * span.minute, 1, (point, time) => {
-    pull = if time < 5 * span.minute { 1.0 } else { wide }
-    30.0 * waves.grid(point, 45.0, pull, 1.0 / pull.sqrt())
-  })
+  recorded = fixtures.nonstop_recording(
+    fixtures.meter_box(20),
+    10 * span.minute,
+    1,
+    (point, time) => {
+      pull = if time < 5 * span.minute { 1.0 } else { wide }
+      30.0 * waves.grid(point, 45.0, pull, 1.0 / pull.sqrt())
+    },
+  )
 
   var viewer = Viewer { app: App.new(recorded, Method {}), title: "A test" }
   var session = ui.Session.new((80, 24))
@@ -258,7 +263,7 @@ test "any keys can be pressed on a screen of any size" (
 ) {
   set_time_limit(120s)
   keys = "hlHLgG+--pufr ?ts\r"
-  recorded = recording_of(Plan { cell: :turning, length: 7 * span.minute, seed: 1 })
+  recorded = generated_recording(Plan { cell: :turning, length: 7 * span.minute, seed: 1 })
   var viewer = Viewer {
     app: App.new(recorded, Method {}),
     title: "A test",
@@ -324,7 +329,7 @@ fn selection_after(keys: Str, size: (Int, Int) = (80, 24)) -> Text {
 }
 
 test "the default hour's table opens at the window, and Enter goes to the selected row" {
-  recorded = recording_of(Plan { cell: :turning, length: span.hour, seed: 1 })
+  recorded = generated_recording(Plan { cell: :turning, length: span.hour, seed: 1 })
   var viewer = Viewer { app: App.new(recorded, Method {}), title: "A test" }
   var session = ui.Session.new((80, 24))
   session.send_keys("plt")
