@@ -12,6 +12,7 @@
 // Their fields differ in shape, so a sweep's limits only apply to the one that it uses.
 import math { tau }
 import random
+import ./analysis { Analysis, Method }
 import ./arena { Arena, Point }
 import ./generator { Plan }
 import ./lattice { Lattice }
@@ -96,6 +97,14 @@ pub fn nonstop_recording(
   middle = Point { x: box.corner.x + box.width / 2.0, y: box.corner.y + box.height / 2.0 }
   samples = walk(length, seed, middle, point => box.spot(point) is not none)
   Recording.new(box, samples, spikes_along(samples, seed, rate, firing), tracking.usual_min_speed)
+}
+
+// Analyzes each whole five minutes of the session.
+pub fn five_minute_windows(recorded: Recording, method: Method = Method {}) -> List<Analysis> {
+  length = 5 * span.minute
+  List.filled_by(recorded.session.length() / length, at => {
+    Analysis.of(recorded, recorded.session.window_at(at * length, length), method)
+  })
 }
 
 // A rat that keeps within `radius` of a 1 m box's middle.
