@@ -1,7 +1,10 @@
 // Exact tests of single comparisons. comparison_sweeps.tests counts the results over many cells.
 import ./analysis { Method }
 import ./arena { Point }
-import ./fixtures { bumps, five_minute_windows, foraging_recording, generated_recording, grid_of }
+import ./fixtures {
+  Firing, bumps, changing_recording, five_minute_windows, foraging_recording, generated_recording,
+  grid_of,
+}
 import ./generator { Cell, Plan }
 import ./span { minute, second }
 
@@ -82,6 +85,43 @@ test "a grid that falls silent is said to have gone" {
   expect compare(Analysis.of(recorded, early, Method {}), Analysis.of(recorded, late, Method {}))
     == Comparison { verdict: :only_pinned_has_grid }
 }
+
+type Spacing = Int where 25 <= it <= 80
+type PeakRate = Int where 2 <= it <= 16
+type Turn = Int where 0 <= it <= 15
+
+// Four times a float is exact, so nothing may differ even by rounding.
+test "listing every spike four times multiplies the counts and rates, and changes no finding" (
+  seed: u16,
+  spacing: Spacing,
+  peak: PeakRate,
+  turn: Turn,
+) {
+  set_time_limit(120s)
+  [once, repeated] = [Firing.singly, :repeated(4)].map(firing => {
+    five_minute_windows(
+      changing_recording(
+        seed,
+        point => F64(peak) * bumps(point, F64(spacing), F64(seed)),
+        point => F64(peak) * bumps(point, F64(spacing), F64(seed) + F64(turn)),
+        firing,
+      )
+    )
+  }) else panic("there are two")
+
+  for (before, after) in [(once[0], repeated[0]), (once[1], repeated[1])] {
+    expect after.counted.spikes.mapped() == 4 * before.counted.spikes.mapped()
+    expect after.raw_rates.values == four_times(before.raw_rates.values)
+    expect after.smoothed_rates.values == four_times(before.smoothed_rates.values)
+  }
+
+  if min(once[0].counted.spikes.mapped(), once[1].counted.spikes.mapped()) >= 100 {
+    expect compare(repeated[0], repeated[1]) == compare(once[0], once[1])
+    expect repeated[0].estimate == once[0].estimate and repeated[1].estimate == once[1].estimate
+  }
+}
+
+fn four_times(rates: [F64?]) -> List<F64?> { rates.map(value => value.map(rate => 4.0 * rate)) }
 
 test "clear grids hold within 8%, 5° and a match of 0.5, in either direction" {
   before = grid_of(50.0, 58.0)

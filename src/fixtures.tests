@@ -79,6 +79,19 @@ pub fn foraging_recording(
   Recording.new(meter_box(20), samples, spike_times, tracking.usual_min_speed)
 }
 
+// A `foraging_recording` of a cell that fires at 0.1 Hz more than `before` for five minutes, and
+// then than `after` for another five.
+pub fn changing_recording(
+  seed: Int,
+  before: fn(Point) -> F64,
+  after: fn(Point) -> F64,
+  firing: Firing = :singly,
+) -> Recording {
+  foraging_recording(10 * span.minute, seed, (point, time) => {
+    0.1 + if time < 5 * span.minute { before(point) } else { after(point) }
+  }, firing)
+}
+
 // A rat that never rests and is never lost, and goes right up to the wall of a 1 m cylinder.
 pub fn nonstop_round_recording(length: Time, seed: Int, rate: fn(Point, Time) -> F64) -> Recording {
   samples = round_walk(length, seed, 50.0)
