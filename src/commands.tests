@@ -2,6 +2,7 @@
 import extra/tui
 import server/scenarios { CommandResult, HostProcess, becomes_true, run_command, start_command }
 import ./inputs { Files }
+import ./keyboard { Keystroke }
 import ./main
 
 // What `with_files` calls the two files, as the start of a command line.
@@ -25,8 +26,8 @@ pub fn screen(process: HostProcess) -> Text {
 }
 
 // Types the keys, and waits for the screen to show the text.
-pub fn press(viewer: HostProcess, keys: Str, text: Str) {
-  viewer.type_text(keys)
+pub fn press(viewer: HostProcess, keys: [Keystroke], text: Str) {
+  viewer.type_text(keyboard.typed(keys))
   wait_for(viewer, text)
 }
 

@@ -53,8 +53,8 @@ test "s saves just what --table prints, even while raw rates are shown" with sce
     scenarios.write_file("table-1.csv", "first")
     scenarios.write_file("table-3.csv", "third")
     viewer = start_command("", has_terminal: true)
-    press(viewer, "prs", "table-2.csv")
-    press(viewer, "s", "table-4.csv")
+    press(viewer, [:pin, :raw, :save], "table-2.csv")
+    press(viewer, [:save], "table-4.csv")
     quit(viewer)
 
     printed = run_command("--table --pin 0,300").stdout
@@ -67,8 +67,8 @@ test "if the folder can't be written to, s says why and the viewer goes on" with
   with_no_files(() => {
     scenarios.main_host().edit_disk((edit disk) => { disk.denied = ["table-1.csv"] })
     viewer = start_command("--minutes 10", has_terminal: true)
-    press(viewer, "s", `Couldn't save "./table-1.csv": access is denied`)
-    press(viewer, "l", "Window 0:30–5:30")
+    press(viewer, [:save], `Couldn't save "./table-1.csv": access is denied`)
+    press(viewer, [:step_forward], "Window 0:30–5:30")
     quit(viewer)
   })
 }

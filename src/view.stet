@@ -39,7 +39,7 @@ const muted = Style { dim: true }
 // A head that leans over the wall puts a few positions outside a box that's given correctly.
 const usual_percent_outside = 5
 
-const play_interval = 200ms
+pub const play_interval = 200ms
 
 const move_keys: List<(Key, Move)> = [
   (:left, :step_back),
