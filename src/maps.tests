@@ -58,3 +58,10 @@ test "the path and the time spent moving are the window's" {
   moving = window.length() - shown.counted.time.still - shown.counted.time.lost
   expect panel.text().contains(" moving {span.clock(moving)} ")
 }
+
+test "the pictures keep the box's shape" {
+  box = fixtures.meter_box(20)
+  expect picture_size(box, 80, 12) == (20, 10)
+  expect picture_size(box, 80, 50) == (24, 12)
+  expect picture_size(Arena { ..box, width: 200.0 }, 80, 50) == (24, 6)
+}
