@@ -36,6 +36,9 @@ pub fn crossing() -> Files {
 // A table of ten-second rows would have one row too many.
 pub fn long_session() -> Files { Files.of(["0,1,1", "100001,1,1"], five_spikes) }
 
+// It's as long, but has no spikes, and one of its two positions is outside a 1 m box.
+pub fn long_session_half_outside() -> Files { Files.of(["0,1,1", "100001,101,1"], []) }
+
 // The rat runs east at 10 cm/s, with 100 positions from this x.
 pub fn eastward_run(first_x: F64) -> Files {
   Files.of(List.filled_by(100, at => "{at / 10}.{at % 10},{first_x + F64(at)},52"), ["1", "9.85"])

@@ -1,6 +1,6 @@
 // These tests run the real main on a simulated machine, to see what it makes of its files.
 import server/scenarios { CommandResult, run_command, start_command }
-import ./commands { expect_to_show, files, header, quit, screen, wait_for, with_files }
+import ./commands { expect_row, expect_to_show, files, header, quit, screen, wait_for, with_files }
 import ./inputs { Files }
 
 test "a recording is read from its files" with scenarios {
@@ -10,6 +10,16 @@ test "a recording is read from its files" with scenarios {
     expect_to_show("{real} --min-speed 0", "6 spikes: 5 mapped, 0 still, 1 lost tracking")
     expect_to_show("{real} --place-size 10", "100 × 50 cm, 10 × 5 places")
     expect_to_show("{real} --min-coverage 90", "1% visited · no spacing: that needs 90%")
+  })
+}
+
+test "the positions' columns may be separated by semicolons" with scenarios {
+  positions = "time;x;y\n0;10;10\n0.5;14;10\n1;14;10\n"
+  with_files(Files { positions, spikes: "0.25\n0.75\n" }, () => {
+    expect_row(
+      "{files} --box 100",
+      "0.000000,1.000000,2,1,1,0,0.500000,0,2.00,2.00,,,,too_little_visited,,,,,,",
+    )
   })
 }
 
@@ -64,5 +74,15 @@ test "whatever the box, --table gives the viewer's warning once, or neither warn
     printed = run_command("{arguments} --table")
     expect printed.exit_code == 0 and printed.stdout.lines().size == 2
     expect printed.stderr == if note.ends_with(" places") { "" } else { "firingmap: {note}\n" }
+  })
+}
+
+test "--table warns of a wrong box even if the table is then refused" with scenarios {
+  with_files(inputs.long_session_half_outside(), () => {
+    expect run_command("{files} --box 100 --window 0,10 --table") == CommandResult {
+      exit_code: 2,
+      stderr: "firingmap: 50% of positions are outside --box and --corner\n"
+        + "firingmap: a table can't have 10001 rows, only 10000: lengthen the window\n",
+    }
   })
 }

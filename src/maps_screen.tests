@@ -78,6 +78,13 @@ test "the screen says whether the pattern holds" {
     .contains("Can't compare: too little")
 }
 
+test "the Result line says when only the current window has a grid" {
+  var screen = Screen.of_hour(:fading)
+  expect screen.press([:to_end, :pin, :to_start])
+    .lines()
+    .has("Result This window has a grid, but the pinned one has none · map match 0.04")
+}
+
 test "the screen says when a cell is too weak to tell" {
   // The cell is steady, but with this seed its two maps match by only 0.41, and an axis misses.
   recorded = fixtures.foraging_recording(10 * span.minute, 7, (point, _) => {
@@ -215,6 +222,13 @@ test "space plays and pauses, stops at the end, and from there starts over" {
   expect screen.press_and_wait([:space], 40).contains("Window 15:00–20:00")
   expect not screen.viewer.is_playing
   expect screen.press_and_wait([:space], 1).contains("Window 0:30–5:30")
+}
+
+test "a screen with no room for the maps says so, and still has the window's numbers" {
+  var screen = Screen.of_hour(:turning, (80, 12))
+  text = screen.frame().text()
+  expect text.contains("No room for the maps")
+  expect text.contains("Window 0:00–5:00 · 690 spikes: 572 mapped, 71 still, 47 lost tracking")
 }
 
 test "a rate map that's too small to show every place says so" {

@@ -2,7 +2,7 @@
 import server/scenarios { run_command }
 import ./analysis { Analysis }
 import ./captions
-import ./commands { expect_refusal, expect_to_show, files, with_files, with_no_files }
+import ./commands { expect_refusal, expect_to_show, files, printed_rows, with_files, with_no_files }
 import ./fixtures { meter_box }
 import ./inputs
 import ./recording { Recording }
@@ -87,6 +87,14 @@ test "a window may be under ten seconds only if it's the whole session" with sce
   with_files(inputs.walk(), () => {
     expect_to_show("{files} --box 100 --window 100,102 --pin 100,102", "Pinned 0:00–0:02")
     expect_refusal("{files} --box 100 --window 100,101.9", "100.000000 to 102.000000")
+  })
+}
+
+test "a window is rounded to microseconds before its length is judged" with scenarios {
+  with_no_files(() => {
+    rows = printed_rows("--minutes 1 --window 5.0000004,15.0000004")
+    expect rows.size == 7 and rows[1]["start_s"] == "5.000000" and rows[1]["end_s"] == "15.000000"
+    expect_refusal("--minutes 1 --table --window 5.0000006,15.0000004", "last at least 10 s")
   })
 }
 

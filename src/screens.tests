@@ -28,6 +28,11 @@ pub fn Screen.of_cell(cell: Cell, size: (Int, Int) = usual_size) -> Screen {
   Screen.of(generated_recording(Plan { cell, length: 20 * span.minute, seed: 1 }), size)
 }
 
+// Shows the hour that `--cell` generates.
+pub fn Screen.of_hour(cell: Cell, size: (Int, Int) = usual_size) -> Screen {
+  Screen.of(generated_recording(Plan { cell, length: span.hour, seed: 1 }), size)
+}
+
 pub fn Screen.frame(edit self) -> Frame {
   edit viewer = @viewer
   @session.render((edit provider) => with ui.View = edit provider { view.show(edit viewer) })

@@ -1,9 +1,9 @@
 import extra/term_ui as ui
-import ./fixtures { generated_recording }
-import ./generator { Plan }
+import server/scenarios
+import ./commands { files, with_files, with_no_files }
+import ./inputs
 import ./keyboard { Keystroke }
 import ./screens { Screen, screen_after, to_shortest }
-import ./span
 
 fn selection_after(keys: [Keystroke]) -> Text {
   var screen = Screen.of_cell(:steady)
@@ -12,8 +12,7 @@ fn selection_after(keys: [Keystroke]) -> Text {
 }
 
 test "the default hour's table opens at the window, and Enter goes to the selected row" {
-  recorded = generated_recording(Plan { cell: :turning, length: span.hour, seed: 1 })
-  var screen = Screen.of(recorded)
+  var screen = Screen.of_hour(:turning)
   opened = screen.press([:pin, :step_forward, :toggle_table])
   rows = opened.lines()[4..].filter(line => line.contains("%")).map(line => line.words().list())
   expect rows.size == 13 and rows[0][0] == "0:00–0:30" and rows[12][0] == "55:30–1:00:00"
@@ -35,6 +34,51 @@ test "a row shows the numbers that the viewer gives for its window" {
     "{visited} visited · spacing {spacing} cm · orientation {orientation} · gridness {gridness}"
   )
   expect there.contains("The grid has changed") and there.contains("map match {likeness}")
+}
+
+test "the table says when nothing is pinned" {
+  var screen = Screen.of_hour(:turning)
+  expect screen.press([:toggle_table]).contains("12 rows · nothing is pinned to compare with")
+}
+
+// Runs the real main, and opens the table. `runs` has each result, and how many rows in turn get
+// it.
+fn expect_results(arguments: Str, runs: [(Text, Int)]) {
+  viewer = scenarios.start_command(arguments, has_terminal: true)
+  commands.press(viewer, [:toggle_table], "compared with the pinned window")
+  text = without_scroll_bar(commands.screen(viewer))
+  commands.quit(viewer)
+
+  rows = text.lines().filter(line => line.contains("%"))
+  results = runs.flat_map(((words, count)) => List.filled(count, words))
+  expect rows.size == results.size
+  for at, row in rows { expect row.trim_end().ends_with(results[at]) }
+}
+
+test "the table says which window of a fading cell has the grid" with scenarios {
+  with_no_files(() => {
+    expect_results("--cell fading --pin 3300,3600", [
+      ("only here", 7),
+      ("can't tell", 1),
+      ("none found", 3),
+      ("overlapping", 1),
+    ])
+    expect_results("--cell fading --pin 0,300", [
+      ("overlapping", 1),
+      ("holds", 7),
+      ("only pinned", 4),
+    ])
+  })
+}
+
+test "the table says why ten-second rows can't be compared" with scenarios {
+  with_no_files(() => {
+    expect_results("--pin 0,10", [("overlapping", 1), ("few places", 11)])
+    expect_results("--minutes 1 --window 0,10 --pin 0,10 --min-coverage 1", [
+      ("overlapping", 1),
+      ("few spikes", 5),
+    ])
+  })
 }
 
 test "each key moves the selection" {
@@ -72,6 +116,19 @@ test "t pauses play" {
   var screen = Screen.of_cell(:steady)
   _ = screen.press_and_wait([:space, :toggle_table], 3)
   expect screen.press_and_wait([:toggle_table], 3).contains("Window 0:00–5:00")
+}
+
+test "t pauses play even if the table is refused" with scenarios {
+  with_files(inputs.long_session_half_outside(), () => {
+    viewer = scenarios.start_command("{files} --box 100 --window 0,10", has_terminal: true)
+    commands.press(viewer, [:space, :toggle_table], "Refused")
+    refused = commands.screen(viewer)
+    expect refused.lines()[23]
+      == "Refused: a table can't have 10001 rows, only 10000: lengthen the window"
+    scenarios.wait(5s)
+    expect commands.screen(viewer) == refused
+    commands.quit(viewer)
+  })
 }
 
 fn without_scroll_bar(screen: Str) -> Text { screen.replace("┃", "").replace("│", "") }
