@@ -29,7 +29,8 @@ pub type Analysis {
   pub readonly percent_visited: Int,
   pub readonly raw_rates: Field,
   pub readonly smoothed_rates: Field,
-  pub readonly correlogram: Field,
+  // Only `Analysis.brief` leaves it out.
+  pub readonly correlogram: Field?,
   pub readonly estimate: Estimate,
 }
   claim rates.is_blank_where_unvisited(@raw_rates, @counted)
@@ -54,10 +55,11 @@ pub fn Analysis.of(recorded: Recording, window: Span, method: Method) -> Analysi
     result.smoothed_rates,
     rates.smoothed(result.counted, recorded.box, method.smoothing),
   )
-  claim identical(result.correlogram, correlation.autocorrelogram(result.smoothed_rates))
+  spec correlogram = correlation.autocorrelogram(result.smoothed_rates)
+  claim identical(result.correlogram, some(correlogram))
   spec in_maps = lattice.find(
     result.smoothed_rates,
-    result.correlogram,
+    correlogram,
     tally.count_bursts(recorded, window),
     rates.patch_count(result.counted, recorded.box, method.smoothing),
     recorded.box,
@@ -90,23 +92,40 @@ pub fn Analysis.of(recorded: Recording, window: Span, method: Method) -> Analysi
     (result.estimate is :too_few_spikes) == (result.counted.spikes.by_place.sum() < 100)
   }
 
-  counted = Tally.of(recorded, window)
-  smoothed_rates = rates.smoothed(counted, recorded.box, method.smoothing)
-  correlogram = correlation.autocorrelogram(smoothed_rates)
-  burst_count = tally.count_bursts(recorded, window)
-  patch_count = rates.patch_count(counted, recorded.box, method.smoothing)
-  estimate: Estimate = if method.refusal(counted, recorded.box) is some(reason) {
-    reason
-  } else if lattice.find(smoothed_rates, correlogram, burst_count, patch_count, recorded.box)
-      is some(found) {
-    :grid(found)
-  } else {
-    :no_grid
+  var whole = Analysis.brief(recorded, window, method)
+  if whole.correlogram is none {
+    whole.correlogram = correlation.autocorrelogram(whole.smoothed_rates)
   }
 
-  raw_rates = rates.raw(counted, recorded.box)
-  proof visited_places_are_on_floor(counted.time.by_place, recorded.box)
-  percent_visited = coverage(counted, recorded.box)
+  whole
+}
+
+// This is for a window that won't be drawn. The autocorrelogram is most of the work, so it's only
+// made if a grid is looked for, which in a short window is seldom.
+pub fn Analysis.brief(recorded: Recording, window: Span, method: Method) -> Analysis {
+  box = recorded.box
+  counted = Tally.of(recorded, window)
+  proof visited_places_are_on_floor(counted.time.by_place, box)
+  percent_visited = coverage(counted, box)
+  raw_rates = rates.raw(counted, box)
+  smoothed_rates = rates.smoothed(counted, box, method.smoothing)
+
+  var estimate: Estimate = :no_grid, correlogram: Field? = none
+  if not method.accepts(counted, box) {
+    estimate = :too_little_visited
+  } else if counted.spikes.mapped() < min_spikes {
+    estimate = :too_few_spikes
+  } else {
+    shifts = correlation.autocorrelogram(smoothed_rates)
+    burst_count = tally.count_bursts(recorded, window)
+    patch_count = rates.patch_count(counted, box, method.smoothing)
+    if lattice.find(smoothed_rates, shifts, burst_count, patch_count, box) is some(found) {
+      estimate = :grid(found)
+    }
+
+    correlogram = shifts
+  }
+
   Analysis { window, counted, percent_visited, raw_rates, smoothed_rates, correlogram, estimate }
 }
 
@@ -124,12 +143,6 @@ proof fn visited_places_are_on_floor(times: [Size], box: Arena) {
   if times.size > 0 { visited_places_are_on_floor(times[..times.size - 1], box) }
 }
 
-// Returns why no grid is looked for in a window with these counts, or none if one is.
-pub fn Method.refusal(self, counted: Tally, box: Arena) -> Estimate? {
-  if not @accepts(counted, box) { return :too_little_visited }
-  if counted.spikes.mapped() < min_spikes { :too_few_spikes } else { none }
-}
-
 // Returns whether enough of the arena was visited to say anything about a pattern.
 pub fn Method.accepts(self, counted: Tally, box: Arena) -> Bool {
   claim result
@@ -140,7 +153,7 @@ pub fn Method.accepts(self, counted: Tally, box: Arena) -> Bool {
 
 // The percentage of the arena's places that were visited. It's rounded down, so that a window
 // that's refused never seems to have enough.
-pub fn coverage(counted: Tally, box: Arena) -> Int {
+fn coverage(counted: Tally, box: Arena) -> Int {
   spec visited = counted.time.by_place.count(time => time > 0)
   claim result * box.floor_count() <= 100 * visited < (result + 1) * box.floor_count()
 

@@ -173,7 +173,8 @@ test "a rat that never moves has a blank map, and its spikes are all excluded" {
   recorded = Recording.new(meter_box(20), samples, [1, 2, 3], tracking.usual_min_speed)
   found = Analysis.of(recorded, recorded.session, Method {})
   expect found.counted.spikes.still == 3 and found.estimate == :too_little_visited
-  expect found.smoothed_rates.peak() is none and found.correlogram.peak() is none
+  expect found.smoothed_rates.peak() is none
+  expect found.correlogram is some(correlogram) and correlogram.peak() is none
 }
 
 test "a silent cell has rates of zero, and no grid" {
@@ -181,6 +182,17 @@ test "a silent cell has rates of zero, and no grid" {
   recorded = Recording.new(meter_box(20), made.samples, [], tracking.usual_min_speed)
   found = Analysis.of(recorded, recorded.session, Method {})
   expect found.smoothed_rates.peak() == 0.0 and found.estimate == :too_few_spikes
+}
+
+test "a brief analysis only has an autocorrelogram if a grid was looked for" {
+  (rate, length, estimate) = each(
+    (3.0, 1, Estimate.too_little_visited),
+    (0.1, 5, Estimate.too_few_spikes),
+    (3.0, 5, Estimate.no_grid),
+  )
+  recorded = foraging_recording(5 * minute, 1, (_, _) => rate)
+  brief = Analysis.brief(recorded, minutes(0, length), Method {})
+  expect brief.estimate == estimate and (brief.correlogram is not none) == (estimate is :no_grid)
 }
 
 test "three stray spikes aren't given a spacing" {

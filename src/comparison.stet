@@ -1,7 +1,6 @@
 // Says whether the pattern in the pinned window holds in another.
 import ./analysis { Analysis, Estimate }
 import ./correlation
-import ./field { Field }
 import ./lattice { Lattice, Peak }
 import ./span { Span }
 import ./tally { Tally }
@@ -155,28 +154,19 @@ pub fn compare(pinned: Analysis, current: Analysis) -> Comparison {
     pinned.estimate is :no_grid and current.estimate is :no_grid
   }
 
-  compare_parts(pinned, current.window, current.counted, current.smoothed_rates, current.estimate)
-}
-
-// Takes just the parts of the other window's analysis that a comparison needs.
-pub fn compare_parts(
-  pinned: Analysis,
-  window: Span,
-  counted: Tally,
-  smoothed_rates: Field,
-  estimate: Estimate,
-) -> Comparison {
-  if pinned.window.overlap(window) > 0 { return Comparison { verdict: :overlapping } }
-  if pinned.estimate is :too_little_visited or estimate is :too_little_visited {
+  if pinned.window.overlap(current.window) > 0 { return Comparison { verdict: :overlapping } }
+  if pinned.estimate is :too_little_visited or current.estimate is :too_little_visited {
     return Comparison { verdict: :too_little_visited }
   }
 
-  likeness = correlation.between(pinned.smoothed_rates, smoothed_rates)
-  time_ratio = F64(counted.time.mapped()) / F64(pinned.counted.time.mapped())
-  verdict: Verdict = match (pinned.estimate, estimate) {
+  likeness = correlation.between(pinned.smoothed_rates, current.smoothed_rates)
+  time_ratio = F64(current.counted.time.mapped()) / F64(pinned.counted.time.mapped())
+  verdict: Verdict = match (pinned.estimate, current.estimate) {
     (:grid(before), :grid(after)) => judge(before, after, likeness)
-    (:grid(_), :too_few_spikes) if is_too_short_for_spikes(counted, pinned.counted) => :found_in_one
-    (:too_few_spikes, :grid(_)) if is_too_short_for_spikes(pinned.counted, counted) => :found_in_one
+    (:grid(_), :too_few_spikes) if is_too_short_for_spikes(current.counted, pinned.counted) =>
+      :found_in_one
+    (:too_few_spikes, :grid(_)) if is_too_short_for_spikes(pinned.counted, current.counted) =>
+      :found_in_one
     (:grid(found), _) if could_be_missed(found, time_ratio, likeness) => :found_in_one
     (_, :grid(found)) if could_be_missed(found, 1.0 / time_ratio, likeness) => :found_in_one
     (:grid(_), _) => :only_pinned_has_grid

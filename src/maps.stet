@@ -88,14 +88,15 @@ fn correlogram_panel(
   shown: Analysis,
   look: Look,
 ) -> Frame {
+  correlogram = shown.correlogram else panic("a brief analysis isn't drawn")
   var picture = Frame.new(size)
   scale = Scale { low: -0.5, high: 1.0, has_color: look.has_color }
-  heat_map.draw(edit picture, shown.correlogram, scale)
+  heat_map.draw(edit picture, correlogram, scale)
   if shown.estimate is :grid(found) {
     for peak in found.peaks { mark_peak(edit picture, peak, box, scale) }
   }
 
-  title = title_of("Autocorrelogram", "Autocorr.", width, picture, shown.correlogram, look)
+  title = title_of("Autocorrelogram", "Autocorr.", width, picture, correlogram, look)
   var panel = framed(picture, width, title, look.style)
   put_legend(edit panel, "≤{scale.low}", "{scale.high}", look.has_color)
   panel

@@ -41,7 +41,8 @@ test "each shift is drawn at its own correlation, with a + on the six peaks" {
   :grid(found) = shown.estimate else panic("it's a grid cell")
   marks = found.peaks.flat_map(peak => [(peak.right, peak.up), (-peak.right, -peak.up)])
   drawn = cells(correlogram_panel((39, 39), 41, recorded().box, shown, plain))
-  for at, value in shown.correlogram.values {
+  correlogram = shown.correlogram else panic("the analysis is whole")
+  for at, value in correlogram.values {
     (column, row) = (at % 39, at / 39)
     expected = if marks.has((column - 19, row - 19)) { '+' } else { shade(value, -0.5, 1.0) }
     expect drawn[row][column] == expected

@@ -4,10 +4,8 @@ import ./analysis { Analysis, Estimate, Method }
 import ./app { App }
 import ./comparison { Change, Comparison }
 import ./lattice { Lattice }
-import ./rates
 import ./recording { Recording, Spike }
 import ./span { Span }
-import ./tally { Tally }
 
 const max_rows = 10_000
 
@@ -155,26 +153,19 @@ fn Row.of(recorded: Recording, window: Span, method: Method, pinned: Analysis?) 
     identical(rate, F64(result.mapped) / (F64(result.moving_time) / 1e6))
   }
 
-  counted = Tally.of(recorded, window)
-  (mapped, moving_time) = (counted.spikes.mapped(), counted.time.mapped())
-  smoothed_rates = rates.smoothed(counted, recorded.box, method.smoothing)
-
-  // The autocorrelogram is most of an analysis's work, and a short row seldom has any use for it.
-  estimate =
-    method.refusal(counted, recorded.box) else Analysis.of(recorded, window, method).estimate
+  found = Analysis.brief(recorded, window, method)
+  (mapped, moving_time) = (found.counted.spikes.mapped(), found.counted.time.mapped())
   Row {
     window,
     mapped,
-    still: counted.spikes.still,
-    lost: counted.spikes.lost,
+    still: found.counted.spikes.still,
+    lost: found.counted.spikes.lost,
     moving_time,
-    percent_visited: analysis.coverage(counted, recorded.box),
+    percent_visited: found.percent_visited,
     mean_rate: if moving_time == 0 { none } else { F64(mapped) / span.seconds(moving_time) },
-    peak_rate: smoothed_rates.peak(),
-    estimate,
-    compared: pinned.map(
-      pin => comparison.compare_parts(pin, window, counted, smoothed_rates, estimate)
-    ),
+    peak_rate: found.smoothed_rates.peak(),
+    estimate: found.estimate,
+    compared: pinned.map(pin => comparison.compare(pin, found)),
   }
 }
 

@@ -1,6 +1,7 @@
 import ./fixtures { generated_recording, foraging_recording }
 import ./generator { Cell, Plan }
 import ./span { minute, second }
+import ./tally { Tally }
 
 fn between(start: Int, end: Int) -> Span { Span { start, end } }
 
