@@ -1,7 +1,8 @@
 // The words and numbers that describe a window.
 import ./analysis { Analysis, Method }
 import ./arena { Arena }
-import ./comparison { Change, Comparison }
+import ./change { Change }
+import ./comparison { Comparison }
 import ./span { Span }
 
 pub fn arena_size(box: Arena) -> Text {
@@ -77,8 +78,8 @@ pub fn verdict(compared: Comparison) -> Text {
 }
 
 fn difference(change: Change) -> Text {
-  (name, stretch) = if change.keeps_mean_spacing() and change.missed_axis is some(missed) {
-    ("one axis", missed)
+  (name, stretch) = if change.keeps_mean_spacing() and change.axis_past_limit is some(axis) {
+    ("one axis", axis)
   } else {
     ("spacing", change.stretch)
   }

@@ -26,9 +26,9 @@ test "a verdict's numbers each go with their own name" {
   expect verdict(compared) == "The grid has changed: spacing +12.3% · turn -6.8° · map match 0.26"
 }
 
-test "an axis that misses its limit takes the spacing's place, unless that misses too" {
+test "an axis that's past its limit takes the spacing's place, unless that is too" {
   (stretch, words) = each((-8.0, "one axis -12.3%"), (-8.1, "spacing -8.1%"))
-  change = Change { stretch, turn: 1.0, missed_axis: -12.34 }
+  change = Change { stretch, turn: 1.0, axis_past_limit: -12.34 }
   expect verdict(Comparison { verdict: :too_noisy(change) })
     == "Too noisy to tell: {words} · turn +1.0°"
 }

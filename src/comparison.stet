@@ -1,15 +1,12 @@
 // Says whether the pattern in the pinned window holds in another.
 import ./analysis { Analysis, Estimate }
+import ./change {
+  Change, is_change, is_same_shape, keeps_axes, max_stretch, max_turn, min_likeness,
+}
 import ./correlation
-import ./lattice { Lattice, Peak }
+import ./lattice { Lattice }
 import ./span { Span }
 import ./tally { Tally }
-
-// `stretch` is the percentage by which the spacing grew, and `turn` is in degrees counterclockwise.
-// If the spacing along any axis misses its limit, `missed_axis` is the largest such stretch.
-pub data Change { stretch: F64, turn: F64, missed_axis: F64? = none }
-
-pub fn Change.keeps_mean_spacing(self) -> Bool { @stretch.abs() <= max_stretch }
 
 pub type Verdict =
   // Windows that share spikes would match whatever the cell did.
@@ -33,40 +30,10 @@ pub type Verdict =
 // `likeness` is the correlation of the two rate maps, over the places that both windows visited.
 pub data Comparison { verdict: Verdict, likeness: F64? = none }
 
-// These are a little more than two windows of a few minutes differ by when a cell is steady.
-const max_stretch = 8.0
-const max_axis_stretch = 10.0
-const max_turn = 5.0
-pub const min_likeness = 0.5
-
 // A grid that gives less of a map's variance than this is missed more often than not.
 const min_clarity = 0.35
 
 pub spec fn are_apart(a: Span, b: Span) -> Bool { a.end <= b.start or b.end <= a.start }
-
-spec fn is_change(change: Change, before: Lattice, after: Lattice) -> Bool {
-  identical(change.stretch, 100.0 * (after.spacing / before.spacing - 1.0))
-    and identical(
-      change.turn,
-      (after.orientation - before.orientation + 30.0).floor_mod(60.0) - 30.0,
-    )
-    and (change.missed_axis is none) == keeps_axes(before, after)
-}
-
-// The spacing along each axis is within 10% of that along the other grid's axis that's within 30°.
-spec fn keeps_axes(before: Lattice, after: Lattice) -> Bool {
-  every from in before.peaks {
-    every to in after.peaks {
-      if -30.0 <= (to.degrees() - from.degrees() + 90.0).floor_mod(180.0) - 90.0 <= 30.0 {
-        -10.0 <= 100.0 * (to.distance() / from.distance() - 1.0) <= 10.0
-      }
-    }
-  }
-}
-
-spec fn is_same_shape(change: Change) -> Bool {
-  -8.0 <= change.stretch <= 8.0 and -5.0 <= change.turn <= 5.0 and change.missed_axis is none
-}
 
 // The change that's given is the one between the two grids. The pattern holds just when that's
 // within 8% and 5°, each axis is within 10%, and the maps correlate by 0.5. No other verdict says
@@ -181,37 +148,10 @@ pub fn compare(pinned: Analysis, current: Analysis) -> Comparison {
 fn judge(before: Lattice, after: Lattice, likeness: F64?) -> Verdict {
   claim is_fair(result, before, after, likeness)
 
-  change = Change {
-    stretch: percent_growth(before.spacing, after.spacing),
-    turn: lattice.turn(before.orientation, after.orientation),
-    missed_axis: most_missed_axis(before, after),
-  }
-
-  keeps_shape =
-    change.keeps_mean_spacing() and change.missed_axis is none and change.turn.abs() <= max_turn
-  if keeps_shape and likeness is some(r) and r >= min_likeness { return :holds(change) }
+  change = Change.between(before, after)
+  if change.keeps_shape() and likeness is some(r) and r >= min_likeness { return :holds(change) }
   if not is_beyond_chance(before, after, change, likeness) { return :too_noisy(change) }
-  if keeps_shape { :out_of_line(change) } else { :changed(change) }
-}
-
-fn percent_growth(from: F64, to: F64) -> F64 { 100.0 * (to / from - 1.0) }
-
-// Of the axes that miss their limit, returns the stretch of the one that changed most.
-fn most_missed_axis(before: Lattice, after: Lattice) -> F64? {
-  claim (result is none) == keeps_axes(before, after)
-
-  before.peaks
-    .flat_map(from => after.peaks.filter_map(to => missed_stretch(from, to)))
-    .max_by(stretch => stretch.abs())
-}
-
-// Returns the stretch from one peak to the other, if they're on matching axes and it misses the
-// limit. Peaks are listed by distance, and each stands for its opposite too, so they're matched by
-// direction on a half circle.
-fn missed_stretch(from: Peak, to: Peak) -> F64? {
-  angle = (to.degrees() - from.degrees() + 90.0).floor_mod(180.0) - 90.0
-  stretch = percent_growth(from.distance(), to.distance())
-  if angle.abs() <= 30.0 and not (stretch.abs() <= max_axis_stretch) { stretch } else { none }
+  if change.keeps_shape() { :out_of_line(change) } else { :changed(change) }
 }
 
 // Returns whether any of the measures misses its limit, and differs more than by chance.
@@ -224,7 +164,7 @@ fn is_beyond_chance(before: Lattice, after: Lattice, change: Change, likeness: F
   // The spacing is the mean of three axes, so chance moves one of them further.
   axis_margin = 3.0.sqrt() * stretch_margin
   change.stretch.abs() > max(max_stretch, stretch_margin)
-    or (change.missed_axis is some(stretch) and stretch.abs() > axis_margin)
+    or (change.axis_past_limit is some(stretch) and stretch.abs() > axis_margin)
     or change.turn.abs() > max(max_turn, turn_margin)
     or (likeness is some(r) and is_too_unlike(r, before) and is_too_unlike(r, after))
 }
@@ -247,13 +187,4 @@ fn could_be_missed(found: Lattice, time_ratio: F64, likeness: F64?) -> Bool {
 // Returns whether two maps miss the limit, and match worse than two of this grid would.
 fn is_too_unlike(likeness: F64, grid: Lattice) -> Bool {
   likeness < min_likeness and likeness < grid.height - grid.likeness_margin
-}
-
-// Whatever the limits are tuned to, nobody is told that the pattern holds when the spacing has
-// changed by a tenth.
-pub proof fn holding_grids_are_alike(before: Lattice, after: Lattice, likeness: F64?) {
-  require 0.001 <= before.spacing <= 1e6 and 0.001 <= after.spacing <= 1e6
-  claim if judge(before, after, likeness) is :holds(_) {
-    0.9 * before.spacing < after.spacing < 1.1 * before.spacing
-  }
 }

@@ -6,6 +6,7 @@ import ./fixtures {
   grid_of,
 }
 import ./generator { Cell, Plan }
+import ./lattice { Peak }
 import ./span { minute, second }
 
 const early = Span { start: 0, end: 5 * minute }
@@ -176,7 +177,7 @@ test "each axis is held to 10% of its own spacing, however the grid lies and tur
     if percent.abs() < 10.0 {
       expect verdict is :holds(_)
     } else {
-      expect verdict is :changed(change) and fixtures.is_about(change.missed_axis, percent)
+      expect verdict is :changed(change) and fixtures.is_about(change.axis_past_limit, percent)
     }
   }
 }
@@ -185,10 +186,10 @@ test "a grid whose axes trade spacings has changed, and the largest change is gi
   (first, other) =
     (grid_with_axes(5.0, [40.0, 45.0, 50.0]), grid_with_axes(5.0, [45.0, 50.0, 40.0]))
   expect judge(first, other, 1.0) is :changed(change)
-    and fixtures.is_about(change.missed_axis, -20.0)
+    and fixtures.is_about(change.axis_past_limit, -20.0)
 }
 
-test "an axis that misses its limit by no more than chance is too noisy to tell" {
+test "an axis that's past its limit by no more than chance is too noisy to tell" {
   // Together, the margins come to 10%, or 17.3% for one axis.
   before = grid_with_axes(5.0, [50.0, 50.0, 50.0], margin: 6.0)
   expect judge(before, grid_with_axes(5.0, [58.6, 50.0, 50.0], margin: 8.0), 1.0) is :too_noisy(_)

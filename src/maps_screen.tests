@@ -1,6 +1,7 @@
 import extra/tui { Frame }
 import ./arena
 import ./captions
+import ./change { Change }
 import ./comparison
 import ./fixtures
 import ./generator { Plan }
@@ -86,7 +87,7 @@ test "the Result line says when only the current window has a grid" {
 }
 
 test "the screen says when a cell is too weak to tell" {
-  // The cell is steady, but with this seed its two maps match by only 0.41, and an axis misses.
+  // The cell is steady, but with this seed its maps match by only 0.41, and an axis is past 10%.
   recorded = fixtures.foraging_recording(10 * span.minute, 7, (point, _) => {
     0.1 + 3.0 * fixtures.bumps(point, 30.0, 10.0)
   })
@@ -115,7 +116,7 @@ test "the Result line gives the axis that was pulled, and fits in 80 columns" {
   })
 
   longest = comparison.Comparison {
-    verdict: :changed(comparison.Change { stretch: 0.0, turn: -29.9, missed_axis: -39.9 }),
+    verdict: :changed(Change { stretch: 0.0, turn: -29.9, axis_past_limit: -39.9 }),
     likeness: -0.99,
   }
 

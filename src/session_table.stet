@@ -2,7 +2,8 @@
 import parallel
 import ./analysis { Analysis, Estimate, Method }
 import ./app { App }
-import ./comparison { Change, Comparison }
+import ./change { Change }
+import ./comparison { Comparison }
 import ./lattice { Lattice }
 import ./recording { Recording, Spike }
 import ./span { Span }

@@ -1,3 +1,4 @@
+import ./change
 import ./comparison
 import ./fixtures { generated_recording }
 import ./generator { Plan }
@@ -13,8 +14,8 @@ test "the match falls where the cell changes, and is blank around the pin" {
   pinned = Analysis.of(recorded, Span { start: 0, end: 5 * minute }, Method {})
   found = likenesses(recorded, pinned, Method {})
   expect found[..30].all(likeness => likeness is none)
-  expect found[30..50].all(likeness => likeness is some(r) and r >= comparison.min_likeness)
-  expect found[70..].all(likeness => likeness is some(r) and r < comparison.min_likeness)
+  expect found[30..50].all(likeness => likeness is some(r) and r >= change.min_likeness)
+  expect found[70..].all(likeness => likeness is some(r) and r < change.min_likeness)
 }
 
 test "each part has the match that sliding the window there would show" {

@@ -59,7 +59,7 @@ pub fn compare_rows(recorded: Recording, pin: Int, row: Int) -> List<Verdict> {
 fn holds_but_for_an_axis(verdict: Verdict) -> Bool {
   verdict is :holds(_)
     or (verdict is :too_noisy(change)
-      and change.missed_axis is not none
+      and change.axis_past_limit is not none
       and change.stretch.abs() <= 8.0
       and change.turn.abs() <= 5.0)
 }

@@ -1,4 +1,5 @@
-import ./comparison { Change, Comparison }
+import ./change { Change }
+import ./comparison { Comparison }
 import ./fixtures { grid_of }
 
 const pin = Span { start: -20_000_000, end: -1 }
@@ -29,7 +30,7 @@ test "each number is in its own column, rounded as on the screen and with nothin
 }
 
 test "the stretch is the mean's, even where only an axis has changed" {
-  verdict = Verdict.changed(Change { stretch: 6.0, turn: 2.0, missed_axis: 14.0 })
+  verdict = Verdict.changed(Change { stretch: 6.0, turn: 2.0, axis_past_limit: 14.0 })
   expect line_of(row_with(:no_grid, Comparison { verdict })).ends_with(",6.0,2.0,changed")
 }
 

@@ -1,4 +1,5 @@
-import ./comparison { Change, Comparison }
+import ./change { Change }
+import ./comparison { Comparison }
 import ./fixtures { grid_of }
 import ./span { hour, second }
 

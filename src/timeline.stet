@@ -1,6 +1,6 @@
 // The whole session from left to right, with the windows' places in it.
 import extra/tui { Frame, Style }
-import ./comparison
+import ./change
 import ./span { Span }
 
 const muted = Style { dim: true }
@@ -11,7 +11,7 @@ pub fn draw_likenesses(edit frame: Frame, likenesses: [F64?]) {
   for column in 0..frame.columns {
     likeness = likenesses[(2 * column + 1) * likenesses.size / (2 * frame.columns)] else continue
     bar = bars[(likeness * F64(bars.size)).floor().to_int_clamped(0, bars.size - 1)]
-    color: tui.Color = if likeness >= comparison.min_likeness { :green } else { :yellow }
+    color: tui.Color = if likeness >= change.min_likeness { :green } else { :yellow }
     frame.put(column, 0, bar, Style { color })
   }
 }
