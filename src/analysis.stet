@@ -1,8 +1,9 @@
 // Everything that's worked out for one window.
 import ./arena { Arena }
+import ./chance { Grid, Noise }
 import ./correlation
 import ./field { Field }
-import ./lattice { Lattice }
+import ./lattice
 import ./rates
 import ./recording { Recording }
 import ./span { Span }
@@ -12,16 +13,13 @@ pub type Percent = Int where 1 <= it <= 100
 
 pub const usual_min_coverage = 70
 
-// A handful of spikes makes a few sharp fields, and those can lie like a grid's by chance.
-pub const min_spikes = 100
-
 // `smoothing` is in centimeters, and `min_coverage` is the share of places that a spacing needs.
 pub data Method {
   smoothing: F64 = rates.usual_smoothing,
   min_coverage: Percent = usual_min_coverage,
 }
 
-pub type Estimate = too_little_visited | too_few_spikes | no_grid | grid(Lattice)
+pub type Estimate = too_little_visited | too_few_spikes | no_grid | grid(Grid)
 
 pub type Analysis {
   pub readonly window: Span,
@@ -35,6 +33,7 @@ pub type Analysis {
 }
   claim rates.is_blank_where_unvisited(@raw_rates, @counted)
   claim rates.is_blank_where_unvisited(@smoothed_rates, @counted)
+  claim if @estimate is :too_few_spikes { @counted.spikes.by_place.sum() < 100 }
 
 pub fn Analysis.of(recorded: Recording, window: Span, method: Method) -> Analysis {
   claim result.window == window and result.counted == Tally.of(recorded, window)
@@ -57,15 +56,23 @@ pub fn Analysis.of(recorded: Recording, window: Span, method: Method) -> Analysi
   )
   spec correlogram = correlation.autocorrelogram(result.smoothed_rates)
   claim identical(result.correlogram, some(correlogram))
-  spec in_maps = lattice.find(
-    result.smoothed_rates,
-    correlogram,
-    tally.count_bursts(recorded, window),
-    rates.patch_count(result.counted, recorded.box, method.smoothing),
-    recorded.box,
-  )
-  claim if result.estimate is :grid(found) { identical(in_maps, some(found)) }
+  spec in_maps = lattice.find(result.smoothed_rates, correlogram, recorded.box)
+  claim if result.estimate is :grid(found) { identical(in_maps, some(found.measured)) }
   claim if result.estimate is :no_grid { in_maps is none }
+
+  // Its noise is judged from this window's map, bursts and time.
+  claim if result.estimate is :grid(found) {
+    identical(
+      found.noise,
+      Noise.of(
+        found.measured,
+        result.smoothed_rates.contrast(),
+        tally.count_bursts(recorded, window),
+        rates.patch_count(result.counted, recorded.box, method.smoothing),
+        recorded.box,
+      ),
+    )
+  }
 
   // A place that isn't the arena's is blank, and no spike that's called mapped is hidden there.
   claim every place, count in result.counted.spikes.by_place {
@@ -111,16 +118,17 @@ pub fn Analysis.brief(recorded: Recording, window: Span, method: Method) -> Anal
   smoothed_rates = rates.smoothed(counted, box, method.smoothing)
 
   var estimate: Estimate = :no_grid, correlogram: Field? = none
-  if not method.accepts(counted, box) {
+  if percent_visited < method.min_coverage {
     estimate = :too_little_visited
-  } else if counted.spikes.mapped() < min_spikes {
+  } else if counted.spikes.mapped() < chance.min_spikes {
     estimate = :too_few_spikes
   } else {
     shifts = correlation.autocorrelogram(smoothed_rates)
-    burst_count = tally.count_bursts(recorded, window)
-    patch_count = rates.patch_count(counted, box, method.smoothing)
-    if lattice.find(smoothed_rates, shifts, burst_count, patch_count, box) is some(found) {
-      estimate = :grid(found)
+    if lattice.find(smoothed_rates, shifts, box) is some(measured) {
+      burst_count = tally.count_bursts(recorded, window)
+      patch_count = rates.patch_count(counted, box, method.smoothing)
+      noise = Noise.of(measured, smoothed_rates.contrast(), burst_count, patch_count, box)
+      estimate = :grid(Grid { measured, noise })
     }
 
     correlogram = shifts

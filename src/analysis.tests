@@ -14,8 +14,8 @@ test "five minutes of a grid cell give its spacing to 8% and its orientation to 
   plan = Plan { cell: :steady, length: 5 * minute, seed: each(1, 2), spacing, orientation }
   :grid(found) = Analysis.of(generated_recording(plan), minutes(0, 5), Method {}).estimate
     else panic("it's a grid cell")
-  expect (found.spacing / spacing - 1.0).abs() < 0.08
-  expect lattice.turn(orientation, found.orientation).abs() < 3.0
+  expect (found.measured.spacing / spacing - 1.0).abs() < 0.08
+  expect lattice.turn(orientation, found.measured.orientation).abs() < 3.0
 }
 
 test "a cell that fires at random gets a spacing in at most one window in a hundred" {
@@ -99,8 +99,8 @@ test "a grid that peaks at 3 Hz is found, with its spacing to 12% and its orient
 
     :grid(found) =
       Analysis.of(recorded, minutes(0, 5), Method {}).estimate else panic("it's a grid cell")
-    expect (found.spacing / 45.0 - 1.0).abs() < 0.12
-    expect lattice.turn(F64(seed), found.orientation).abs() < 6.0
+    expect (found.measured.spacing / 45.0 - 1.0).abs() < 0.12
+    expect lattice.turn(F64(seed), found.measured.orientation).abs() < 6.0
   }
 }
 
@@ -117,7 +117,7 @@ fn spacings_in_240_windows(spacing: F64, is_centered: Bool) -> List<F64> {
 
     for start in 0..30 by 5 {
       estimate = Analysis.of(recorded, minutes(start, start + 5), Method {}).estimate
-      if estimate is :grid(found) { spacings.push(found.spacing) }
+      if estimate is :grid(found) { spacings.push(found.measured.spacing) }
     }
   }
 
@@ -148,7 +148,7 @@ test "a grid whose fields are four times as strong at one wall as at the other i
   })
 
   expect Analysis.of(recorded, minutes(0, 5), Method {}).estimate is :grid(found)
-    and (found.spacing / spacing - 1.0).abs() < 0.08
+    and (found.measured.spacing / spacing - 1.0).abs() < 0.08
 }
 
 test "a window has no spacing one percent short of the coverage that's asked for" {

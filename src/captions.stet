@@ -1,6 +1,7 @@
 // The words and numbers that describe a window.
 import ./analysis { Analysis, Method }
 import ./arena { Arena }
+import ./chance
 import ./change { Change }
 import ./comparison { Comparison }
 import ./span { Span }
@@ -34,11 +35,11 @@ pub fn spikes(shown: Analysis) -> Text {
 pub fn pattern(shown: Analysis, method: Method) -> Text {
   finding = match shown.estimate {
     :too_little_visited => "no spacing: that needs {method.min_coverage}% of the box"
-    :too_few_spikes => "no spacing: that needs {analysis.min_spikes} mapped spikes"
+    :too_few_spikes => "no spacing: that needs {chance.min_spikes} mapped spikes"
     :no_grid => "no spacing: no grid was found"
-    :grid(found) =>
-      "spacing {spacing(found.spacing)} cm · orientation {orientation(found.orientation)}° · "
-        + "gridness {gridness(found.gridness)}"
+    :grid(found) => "spacing {spacing(found.measured.spacing)} cm · "
+      + "orientation {orientation(found.measured.orientation)}° · "
+      + "gridness {gridness(found.measured.gridness)}"
   }
 
   "{shown.percent_visited}% visited · {finding}"

@@ -11,9 +11,9 @@ test "a grid's numbers each go with their own name" {
   visited = shown.counted.time.by_place.count(time => time > 0) / 4
   expect pattern(shown, Method {}).split_text(" · ").list() == [
     "{visited}% visited",
-    "spacing {found.spacing.to_fixed(1)} cm",
-    "orientation {found.orientation.to_fixed(1)}°",
-    "gridness {found.gridness.to_fixed(2)}",
+    "spacing {found.measured.spacing.to_fixed(1)} cm",
+    "orientation {found.measured.orientation.to_fixed(1)}°",
+    "gridness {found.measured.gridness.to_fixed(2)}",
   ]
 }
 

@@ -1,8 +1,7 @@
 // Says whether the pattern in the pinned window holds in another.
-import ./analysis { Analysis, Estimate }
-import ./change {
-  Change, is_change, is_same_shape, keeps_axes, max_stretch, max_turn, min_likeness,
-}
+import ./analysis { Analysis }
+import ./chance { Grid }
+import ./change { Change, is_change, is_same_shape, keeps_axes, min_likeness }
 import ./correlation
 import ./lattice { Lattice }
 import ./span { Span }
@@ -29,9 +28,6 @@ pub type Verdict =
 
 // `likeness` is the correlation of the two rate maps, over the places that both windows visited.
 pub data Comparison { verdict: Verdict, likeness: F64? = none }
-
-// A grid that gives less of a map's variance than this is missed more often than not.
-const min_clarity = 0.35
 
 pub spec fn are_apart(a: Span, b: Span) -> Bool { a.end <= b.start or b.end <= a.start }
 
@@ -61,14 +57,14 @@ pub fn compare(pinned: Analysis, current: Analysis) -> Comparison {
   claim if are_apart(pinned.window, current.window)
       and pinned.estimate is :grid(before)
       and current.estimate is :grid(after) {
-    is_fair(result.verdict, before, after, result.likeness)
+    is_fair(result.verdict, before.measured, after.measured, result.likeness)
   }
 
   // Nobody is told that the pattern holds when the spacing along one axis has changed by over 10%.
   claim if result.verdict is :holds(_) {
     pinned.estimate is :grid(before)
       and current.estimate is :grid(after)
-      and keeps_axes(before, after)
+      and keeps_axes(before.measured, after.measured)
   }
 
   // The match is that of the two smoothed maps, if they can be compared at all.
@@ -127,17 +123,10 @@ pub fn compare(pinned: Analysis, current: Analysis) -> Comparison {
   }
 
   likeness = correlation.between(pinned.smoothed_rates, current.smoothed_rates)
-  time_ratio = F64(current.counted.time.mapped()) / F64(pinned.counted.time.mapped())
   verdict: Verdict = match (pinned.estimate, current.estimate) {
     (:grid(before), :grid(after)) => judge(before, after, likeness)
-    (:grid(_), :too_few_spikes) if is_too_short_for_spikes(current.counted, pinned.counted) =>
-      :found_in_one
-    (:too_few_spikes, :grid(_)) if is_too_short_for_spikes(pinned.counted, current.counted) =>
-      :found_in_one
-    (:grid(found), _) if could_be_missed(found, time_ratio, likeness) => :found_in_one
-    (_, :grid(found)) if could_be_missed(found, 1.0 / time_ratio, likeness) => :found_in_one
-    (:grid(_), _) => :only_pinned_has_grid
-    (_, :grid(_)) => :only_current_has_grid
+    (:grid(found), _) => judge_lone(found, pinned, current, likeness, :only_pinned_has_grid)
+    (_, :grid(found)) => judge_lone(found, current, pinned, likeness, :only_current_has_grid)
     (:no_grid, :no_grid) => :neither_has_grid
     else => :too_few_spikes
   }
@@ -145,46 +134,23 @@ pub fn compare(pinned: Analysis, current: Analysis) -> Comparison {
   Comparison { verdict, likeness }
 }
 
-fn judge(before: Lattice, after: Lattice, likeness: F64?) -> Verdict {
-  claim is_fair(result, before, after, likeness)
+fn judge(before: Grid, after: Grid, likeness: F64?) -> Verdict {
+  claim is_fair(result, before.measured, after.measured, likeness)
 
-  change = Change.between(before, after)
+  change = Change.between(before.measured, after.measured)
   if change.keeps_shape() and likeness is some(r) and r >= min_likeness { return :holds(change) }
-  if not is_beyond_chance(before, after, change, likeness) { return :too_noisy(change) }
+  if chance.could_explain(change, likeness, before, after) { return :too_noisy(change) }
   if change.keeps_shape() { :out_of_line(change) } else { :changed(change) }
 }
 
-// Returns whether any of the measures misses its limit, and differs more than by chance.
-fn is_beyond_chance(before: Lattice, after: Lattice, change: Change, likeness: F64?) -> Bool {
-  stretch_margin = before.margin.hypot(after.margin)
-
-  // Chance moves a peak sideways as far as it does outward, and 1% sideways is 0.01 radians.
-  turn_margin = (stretch_margin / 100.0).to_degrees()
-
-  // The spacing is the mean of three axes, so chance moves one of them further.
-  axis_margin = 3.0.sqrt() * stretch_margin
-  change.stretch.abs() > max(max_stretch, stretch_margin)
-    or (change.axis_past_limit is some(stretch) and stretch.abs() > axis_margin)
-    or change.turn.abs() > max(max_turn, turn_margin)
-    or (likeness is some(r) and is_too_unlike(r, before) and is_too_unlike(r, after))
-}
-
-// Returns whether a window would have too few spikes even at the other's mean rate.
-fn is_too_short_for_spikes(counted: Tally, other: Tally) -> Bool {
-  i128(other.spikes.mapped()) * counted.time.mapped()
-    < i128(analysis.min_spikes) * other.time.mapped()
-}
-
-// The other window has `time_ratio` times as much time spent moving as this grid's. Returns whether
-// that's too short to be likely to show the grid, or the maps are as alike as two of it could be. A
-// cell that has fallen silent has no likeness.
-fn could_be_missed(found: Lattice, time_ratio: F64, likeness: F64?) -> Bool {
-  clarity = found.clarity(time_ratio)
-  if clarity < min_clarity { return true }
-  likeness is some(r) and (r >= clarity - found.likeness_margin or not is_too_unlike(r, found))
-}
-
-// Returns whether two maps miss the limit, and match worse than two of this grid would.
-fn is_too_unlike(likeness: F64, grid: Lattice) -> Bool {
-  likeness < min_likeness and likeness < grid.height - grid.likeness_margin
+// Only one window's grid was found. `if_absent` is the verdict if the other really has none.
+fn judge_lone(
+  grid: Grid,
+  found_in: Analysis,
+  other: Analysis,
+  likeness: F64?,
+  if_absent: Verdict,
+) -> Verdict {
+  is_in_doubt = chance.could_hide(grid, found_in.counted, other.counted, likeness)
+  if is_in_doubt { :found_in_one } else { if_absent }
 }

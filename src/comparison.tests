@@ -156,15 +156,16 @@ test "a difference that's within the two grids' margins is too noisy to tell" {
 
 // A grid with these spacings along its axes, counterclockwise from the one at `degrees`. As in one
 // that was found, its peaks are in the upper half, nearest first.
-fn grid_with_axes(degrees: F64, spacings: [F64], margin: F64 = 3.0) -> Lattice {
+fn grid_with_axes(degrees: F64, spacings: [F64], margin: F64 = 3.0) -> Grid {
   peaks = List.filled_by(3, axis => {
     angle = (degrees + 60.0 * F64(axis)).floor_mod(180.0).to_radians()
     offset = Point { x: spacings[axis] * angle.cos(), y: spacings[axis] * angle.sin() }
     Peak { offset, right: 0, up: 0, height: 0.9 }
   })
 
-  even = grid_of(spacings.sum() / 3.0, degrees.floor_mod(60.0), margin: margin)
-  Lattice { ..even, peaks: peaks.sorted_by(peak => peak.distance()) }
+  var grid = grid_of(spacings.sum() / 3.0, degrees.floor_mod(60.0), margin: margin)
+  grid.measured.peaks = peaks.sorted_by(peak => peak.distance())
+  grid
 }
 
 test "each axis is held to 10% of its own spacing, however the grid lies and turns" {
@@ -196,25 +197,9 @@ test "an axis that's past its limit by no more than chance is too noisy to tell"
   expect judge(before, grid_with_axes(5.0, [58.7, 50.0, 50.0], margin: 8.0), 1.0) is :changed(_)
 }
 
-test "a grid could have been missed down to a match of 0.5, or 0.25 below its peaks' height" {
-  expect could_be_missed(grid_of(50.0, 20.0), 1.0, 0.5)
-    and not could_be_missed(grid_of(50.0, 20.0), 1.0, 0.49)
-  weak = grid_of(50.0, 20.0, height: 0.6)
-  expect could_be_missed(weak, 1.0, 0.36) and not could_be_missed(weak, 1.0, 0.34)
-}
-
-test "a shorter window may match less well, and one that's too short to show the grid says nothing" {
-  // In a ninth of the time, it would give half of the map's variance, and in 6% of it, 35%.
-  found = grid_of(50.0, 20.0)
-  expect could_be_missed(found, 1.0 / 9.0, 0.26) and not could_be_missed(found, 1.0 / 9.0, 0.24)
-  likeness: F64? = each(none, some(-0.5))
-  expect could_be_missed(found, 0.059, likeness) and not could_be_missed(found, 0.061, likeness)
-}
-
 test "a poor match is only beyond chance if it's beyond it for each grid" {
-  (sure, unsure) = (grid_of(50.0, 20.0), Lattice { ..grid_of(50.0, 20.0), likeness_margin: 0.6 })
+  (sure, unsure) = (grid_of(50.0, 20.0), grid_of(50.0, 20.0, likeness_margin: 0.6))
   (before, after) = each((sure, unsure), (unsure, sure))
   expect judge(before, after, 0.31) is :too_noisy(_)
     and judge(before, after, 0.29) is :out_of_line(_)
-  expect could_be_missed(unsure, 1.0, 0.31) and not could_be_missed(unsure, 1.0, 0.29)
 }

@@ -14,6 +14,7 @@ import math { tau }
 import random
 import ./analysis { Analysis, Method }
 import ./arena { Arena, Point }
+import ./chance { Grid, Noise }
 import ./generator { Plan }
 import ./lattice { Lattice }
 import ./recording { Recording }
@@ -41,16 +42,11 @@ pub fn grid_of(
   gridness: F64 = 1.0,
   height: F64 = 0.9,
   margin: F64 = 3.0,
-) -> Lattice {
-  Lattice {
-    spacing,
-    orientation,
-    gridness,
-    height,
-    signal_to_noise: 9.0,
-    margin,
-    likeness_margin: 0.25,
-    peaks: [],
+  likeness_margin: F64 = 0.25,
+) -> Grid {
+  Grid {
+    measured: Lattice { spacing, orientation, gridness, height, peaks: [] },
+    noise: Noise { spacing_margin: margin, likeness_margin, signal_to_noise: 9.0 },
   }
 }
 

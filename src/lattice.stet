@@ -18,12 +18,6 @@ pub data Lattice {
   gridness: F64,
   // The peaks' mean height, which is about how well the map would match another of the same grid.
   height: F64,
-  // How much the cell makes the map vary, as a multiple of how much noise does.
-  signal_to_noise: F64,
-  // How far off chance may have put the spacing, as a percentage of it.
-  margin: F64,
-  // How far below `height` chance may put the map's match with another of the same grid.
-  likeness_margin: F64,
   // Three of the six peaks. The others are opposite them.
   peaks: List<Peak>,
 }
@@ -43,15 +37,8 @@ const min_repeated_share = 0.15
 const min_plain_height = 0.7
 const min_field_share = 0.3
 
-// `map` was made from `burst_count` bursts, and has `patch_count` patches with noise of their own.
-// `correlogram` is its autocorrelogram.
-pub fn find(
-  map: Field,
-  correlogram: Field,
-  burst_count: Int,
-  patch_count: F64,
-  box: Arena,
-) -> Lattice? {
+// `correlogram` is the autocorrelogram of `map`.
+pub fn find(map: Field, correlogram: Field, box: Arena) -> Lattice? {
   // A grid has passed these tests of its strength, which a NaN doesn't.
   claim if result is some(found) {
     found.peaks.size == 3
@@ -77,21 +64,7 @@ pub fn find(
   gridness = try shifts.gridness(spacing)
   if not (gridness >= min_gridness) { return none }
 
-  contrast = map.contrast()
-  signal_to_noise = max(contrast * F64(burst_count) / patch_count - 1.0, 0.0)
-  bursts = effective_bursts(burst_count, contrast, height)
-  margin = chance_error(spacing, height, bursts, box)
-  likeness_margin = chance_mismatch(bursts)
-  Lattice {
-    spacing,
-    orientation: orientation(peaks),
-    gridness,
-    height,
-    signal_to_noise,
-    margin,
-    likeness_margin,
-    peaks,
-  }
+  Lattice { spacing, orientation: orientation(peaks), gridness, height, peaks }
 }
 
 // Going down from the highest rate, a strong place is a new field if it's over half a spacing from
@@ -112,34 +85,6 @@ fn count_fields(map: Field, spacing: F64, box: Arena) -> Int {
   }
 
   fields.size
-}
-
-// Bursts between the fields add noise, and don't say where the fields are. They flatten the map, so
-// in a map with less contrast than a sharp grid's, each burst counts for that much less.
-fn effective_bursts(burst_count: Int, contrast: F64, height: F64) -> F64 {
-  // This was fitted to generated cells. The highest peaks are a wide grid's, whose fields the
-  // smoothing flattens least.
-  sharp_contrast = max(2.0 * height.powi(3), 0.5)
-  F64(burst_count) * min(contrast / sharp_contrast, 1.0)
-}
-
-// A spacing is less sure with fewer bursts, lower peaks, or fewer repeats in the box. The factor
-// was fitted to generated cells, so that the result is about three standard deviations.
-fn chance_error(spacing: F64, height: F64, bursts: F64, box: Arena) -> F64 {
-  repeats = (box.width * box.height).sqrt() / spacing
-  230.0 / (bursts.sqrt() * height * repeats)
-}
-
-// This was fitted to generated cells too. With under 100 bursts, a grid is mostly found where
-// chance has raised its peaks, so their height promises a better match than a second map would
-// give.
-fn chance_mismatch(bursts: F64) -> F64 { max(0.25, 25.0 / bursts) }
-
-// The share of a map's variance that would be this grid's, and not noise, in a window with
-// `time_ratio` times as much time spent moving as the one that it was found in.
-pub fn Lattice.clarity(self, time_ratio: F64) -> F64 {
-  signal_to_noise = time_ratio * @signal_to_noise
-  signal_to_noise / (1.0 + signal_to_noise)
 }
 
 // Returns the smallest turn from one orientation to another, from -30° up to 30°.

@@ -13,7 +13,7 @@ fn map_of(box: Arena, rate: fn(Point) -> F64) -> Field {
 
 fn find_in(box: Arena, rate: fn(Point) -> F64) -> Lattice? {
   map = map_of(box, rate)
-  find(map, correlation.autocorrelogram(map), 1000, 50.0, box)
+  find(map, correlation.autocorrelogram(map), box)
 }
 
 test "a clean grid is measured to a centimeter and a degree" {
@@ -79,15 +79,6 @@ test "peaks make a hexagon if they're 45° to 75° apart, and within 1.4 times a
   expect is_hexagon([first, second, peak_toward(each(106.0, 134.0), 55.0)])
   expect not is_hexagon([first, second, peak_toward(each(104.0, 136.0))])
   expect not is_hexagon([first, second, peak_toward(120.0, 57.0)])
-}
-
-test "the margin for a match is 0.25, and wider with under 100 bursts" {
-  expect chance_mismatch(each(100.0, 5000.0)) == 0.25 and chance_mismatch(50.0) == 0.5
-}
-
-test "a burst counts for less in a flat map, and never for more than one" {
-  expect effective_bursts(800, 0.125, 0.6) == 200.0 and effective_bursts(800, 0.5, 1.0) == 200.0
-  expect effective_bursts(800, each(0.5, 3.0), 0.6) == 800.0
 }
 
 test "a box of one place has no grid" { expect find_in(meter_box(1), _ => 1.0) is none }

@@ -93,7 +93,7 @@ fn correlogram_panel(
   scale = Scale { low: -0.5, high: 1.0, has_color: look.has_color }
   heat_map.draw(edit picture, correlogram, scale)
   if shown.estimate is :grid(found) {
-    for peak in found.peaks { mark_peak(edit picture, peak, box, scale) }
+    for peak in found.measured.peaks { mark_peak(edit picture, peak, box, scale) }
   }
 
   title = title_of("Autocorrelogram", "Autocorr.", width, picture, correlogram, look)

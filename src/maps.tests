@@ -39,7 +39,7 @@ test "each place is drawn at its own rate, raw or smoothed, or left blank" {
 test "each shift is drawn at its own correlation, with a + on the six peaks" {
   shown = analyzed()
   :grid(found) = shown.estimate else panic("it's a grid cell")
-  marks = found.peaks.flat_map(peak => [(peak.right, peak.up), (-peak.right, -peak.up)])
+  marks = found.measured.peaks.flat_map(peak => [(peak.right, peak.up), (-peak.right, -peak.up)])
   drawn = cells(correlogram_panel((39, 39), 41, recorded().box, shown, plain))
   correlogram = shown.correlogram else panic("the analysis is whole")
   for at, value in correlogram.values {

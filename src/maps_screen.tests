@@ -23,7 +23,8 @@ test "the screen accounts for the window's spikes" {
 
 test "the screen gives a spacing, or says why there's none" {
   :grid(found) = Screen.of_cell(:steady).viewer.app.current.estimate else panic("it's a grid cell")
-  expect screen_after([]).contains("spacing {found.spacing.to_fixed(1)} cm · orientation 1")
+  expect screen_after([])
+    .contains("spacing {found.measured.spacing.to_fixed(1)} cm · orientation 1")
   expect screen_after([], :patternless).contains("no spacing: no grid was found")
   expect screen_after([:shorten, :shorten, :shorten, :shorten])
     .contains("no spacing: that needs 70% of the box")

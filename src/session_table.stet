@@ -40,7 +40,7 @@ pub data Row {
 pub fn Row.spike_count(self) -> Int { @mapped + @still + @lost }
 
 pub fn Row.grid(self) -> Lattice? {
-  if @estimate is :grid(found) { found } else { none }
+  if @estimate is :grid(found) { found.measured } else { none }
 }
 
 pub fn Row.likeness(self) -> F64? { (try @compared).likeness }

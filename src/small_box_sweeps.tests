@@ -45,7 +45,7 @@ fn options_for(size: BoxSize) -> Options {
 }
 
 fn has_spacing(window: Analysis, spacing: F64) -> Bool {
-  window.estimate is :grid(found) and (found.spacing / spacing - 1.0).abs() <= 0.1
+  window.estimate is :grid(found) and (found.measured.spacing / spacing - 1.0).abs() <= 0.1
 }
 
 const small_box = BoxSize { width: 50.0, height: 50.0 }

@@ -86,8 +86,8 @@ fn grid_cell(estimate: Estimate) -> Text {
     :too_few_spikes => "too few spikes"
     :no_grid => "no grid found"
     :grid(found) => {
-      orientation = captions.orientation(found.orientation).pad_start(5)
-      "{captions.spacing(found.spacing)} {orientation}° {captions.gridness(found.gridness)}"
+      orientation = captions.orientation(found.measured.orientation).pad_start(5)
+      "{captions.spacing(found.measured.spacing)} {orientation}° {captions.gridness(found.measured.gridness)}"
     }
   }
 }
