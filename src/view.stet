@@ -16,7 +16,8 @@ import ./timeline
 pub data Viewer {
   app: App,
   title: Text,
-  percent_outside: Int = 0,
+  // It takes the place of the arena's size on the title line.
+  warning: Text? = none,
   has_color: Bool = true,
   shows_raw_rates: Bool = false,
   // Whether the pinned window's maps are in the place of the current one's.
@@ -35,9 +36,6 @@ pub data OpenTable { whole: Frozen<SessionTable>, layout: Layout, selected: Size
 const window_style = Style { color: :cyan }
 const pinned_style = Style { color: :magenta }
 const muted = Style { dim: true }
-
-// A head that leans over the wall puts a few positions outside a box that's given correctly.
-const usual_percent_outside = 5
 
 pub const play_interval = 200ms
 
@@ -178,16 +176,10 @@ fn table_screen(edit viewer: Viewer) {
   }
 }
 
-// Returns none unless the box seems to be wrong. `--table` gives this warning too.
-pub fn Viewer.box_warning(self) -> Text? {
-  if @percent_outside <= usual_percent_outside { return none }
-  "{@percent_outside}% of positions are outside --box and --corner"
-}
-
 fn title_line(viewer: Viewer) {
   ui.row(gap: 2, () => {
     ui.label(viewer.title, style: Style { bold: true }, width: :fill)
-    if viewer.box_warning() is some(warning) {
+    if viewer.warning is some(warning) {
       ui.label(warning, style: Style { color: :red, bold: true })
     } else {
       ui.label(captions.arena_size(viewer.app.recorded.box), style: muted)
