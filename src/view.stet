@@ -5,10 +5,10 @@ import ./analysis { Analysis }
 import ./app { App, Move }
 import ./captions
 import ./comparison { Verdict }
+import ./help
 import ./maps
 import ./saving
 import ./session_table { SessionTable }
-import ./table_csv
 import ./table_layout { Layout }
 import ./timeline
 
@@ -67,10 +67,10 @@ pub fn show(edit viewer: Viewer) {
   })
 
   if viewer.open_table is none { maps_screen(edit viewer) } else { table_screen(edit viewer) }
-  if ui.is_pressed(:char('s')) { viewer.notice = save_table(viewer.app) }
+  if ui.is_pressed(:char('s')) { viewer.notice = saving.save_session(viewer.app) }
   if ui.is_pressed(:char('?')) { (viewer.shows_help, viewer.is_playing) = (true, false) }
   if ui.is_pressed(:char('q')) { ui.quit() }
-  if viewer.shows_help { help_dialog(edit viewer) }
+  if viewer.shows_help { help.show(edit viewer.shows_help) }
 }
 
 fn bottom_line(viewer: Viewer, keys: Str) {
@@ -141,13 +141,6 @@ fn Viewer.show_table(edit self) {
     else panic("one row is the current window")
   layout = Layout.of(whole.rows, @app.recorded.session)
   @open_table = OpenTable { whole: Frozen.of(whole), layout, selected }
-}
-
-// Returns what to tell the user.
-fn save_table(app: App) -> Text {
-  whole = SessionTable.of(app) catch e { return "Refused: {e}" }
-  name = saving.save_table(table_csv.text(whole)) catch e { return "Couldn't save {e}" }
-  "Saved {whole.rows.size.with_noun("row", "rows")} as {name}"
 }
 
 fn table_screen(edit viewer: Viewer) {
@@ -289,36 +282,4 @@ fn verdict_style(verdict: Verdict) -> Style {
       | :too_little_visited
       | :neither_has_grid => Style {}
   }
-}
-
-const help = """
-  ← →  h l        slide by a tenth of the window
-  PgUp PgDn  H L  slide by the whole window
-  Home End  g G   go to the start or the end
-  ↑ ↓  + -        lengthen or shorten the window
-  space           play or pause
-  p  u            pin this window, or unpin
-  f               flip between this window's maps and the pinned ones
-  r               show raw or smoothed rates
-  t               open the whole session's table, or close it (or Esc)
-                  ↑ ↓ PgUp PgDn Home End select a row; Enter goes there
-  s               save that table here as table-1.csv, or the next free
-  --table         print it instead, with --window and --pin FROM,TO
-
-  Path             red dots are the mapped spikes
-  Rate             spikes over time spent moving; blank if unvisited
-  Autocorrelogram  the rate map's match with shifted copies of itself;
-                   + marks the peaks that give spacing and orientation
-  Orientation      counterclockwise from the x axis, from 0° to 60°
-  Match            the pinned map against a window around each time;
-                   blank if they overlap, too little was visited,
-                   or the cell was silent
-  """
-
-fn help_dialog(edit viewer: Viewer) {
-  ui.dialog("help", "Help (Esc closes it)", width: :fixed(74), () => {
-    ui.text(help)
-    if ui.is_pressed(:escape) or ui.is_pressed(:char('?')) { viewer.shows_help = false }
-    if ui.is_pressed(:char('q')) { ui.quit() }
-  })
 }

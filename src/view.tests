@@ -12,12 +12,12 @@ import ./tracking { Sample }
 with Fs, Disk, FileInfo, FileControl = FakeDisk.new()
 
 test "the help fits on the screen, and keys do nothing behind it" {
-  expect help.lines().all(line => screen_after([:help]).contains(line))
+  expect help.text.lines().all(line => screen_after([:help]).contains(line))
   expect screen_after([:help, :step_forward, :pin, each(:help, :escape)]) == screen_after([])
 }
 
 test "the help opens over the table, and closes without it" {
-  expect help.lines().all(line => screen_after([:toggle_table, :help]).contains(line))
+  expect help.text.lines().all(line => screen_after([:toggle_table, :help]).contains(line))
   keys: List<Keystroke> = each(
     [:toggle_table, :help, :down, :enter, :toggle_table, :help],
     [:toggle_table, :help, :escape],
