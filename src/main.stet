@@ -12,7 +12,8 @@ import ./loading { BadFile, BadWindow, Loaded }
 import ./options { Options }
 import ./session_table { SessionTable }
 import ./table_csv
-import ./view { Viewer }
+import ./view
+import ./viewer { Viewer }
 
 // Nothing in the program can change a file that's already there.
 claim never uses files except [io.read_text, io.save_new]

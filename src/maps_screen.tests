@@ -1,8 +1,5 @@
-import extra/tui { Frame }
 import ./arena
-import ./captions
 import ./change { Change }
-import ./comparison
 import ./fixtures
 import ./generator { Plan }
 import ./keyboard { Keystroke }

@@ -6,9 +6,11 @@ import ./app { App }
 import ./fixtures { generated_recording }
 import ./generator { Cell, Plan }
 import ./keyboard { Keystroke }
+import ./maps_screen
 import ./recording { Recording }
 import ./span { Span }
-import ./view { Viewer }
+import ./view
+import ./viewer { Viewer }
 
 const usual_size = (80, 24)
 
@@ -48,7 +50,7 @@ pub fn Screen.press(edit self, keys: [Keystroke]) -> Text {
 pub fn Screen.press_and_wait(edit self, keys: [Keystroke], steps: Int) -> Text {
   var text = @press(keys)
   for _ in 0..steps {
-    @session.advance(view.play_interval)
+    @session.advance(maps_screen.play_interval)
     text = @frame().text()
   }
 

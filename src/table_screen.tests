@@ -1,4 +1,3 @@
-import extra/term_ui as ui
 import server/scenarios
 import ./commands { files, with_files, with_no_files }
 import ./inputs

@@ -1,11 +1,13 @@
 // What the maps' screen and the table's have in common: the help, saving and refusals.
 import system { FakeDisk }
 import ./analysis { Method }
+import ./captions
 import ./fixtures { generated_recording }
 import ./generator { Plan }
 import ./keyboard { Keystroke }
 import ./recording { Recording }
 import ./screens { Screen, screen_after, to_shortest }
+import ./session_table { SessionTable }
 import ./span
 import ./tracking { Sample }
 
