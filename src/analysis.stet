@@ -25,13 +25,13 @@ pub type Analysis {
   pub readonly window: Span,
   pub readonly counted: Tally,
   pub readonly percent_visited: Int,
-  pub readonly raw_rates: Field,
   pub readonly smoothed_rates: Field,
-  // Only `Analysis.brief` leaves it out.
-  pub readonly correlogram: Field?,
   pub readonly estimate: Estimate,
+  // Only `Analysis.brief` leaves these out.
+  pub readonly raw_rates: Field? = none,
+  pub readonly correlogram: Field?,
 }
-  claim rates.is_blank_where_unvisited(@raw_rates, @counted)
+  claim if @raw_rates is some(raw) { rates.is_blank_where_unvisited(raw, @counted) }
   claim rates.is_blank_where_unvisited(@smoothed_rates, @counted)
   claim if @estimate is :too_few_spikes { @counted.spikes.by_place.sum() < 100 }
 
@@ -49,7 +49,7 @@ pub fn Analysis.of(recorded: Recording, window: Span, method: Method) -> Analysi
   }
 
   // Each map is made from this window's counts, and the grid is the one that's in those maps.
-  claim identical(result.raw_rates, rates.raw(result.counted, recorded.box))
+  claim identical(result.raw_rates, some(rates.raw(result.counted, recorded.box)))
   claim identical(
     result.smoothed_rates,
     rates.smoothed(result.counted, recorded.box, method.smoothing),
@@ -78,7 +78,8 @@ pub fn Analysis.of(recorded: Recording, window: Span, method: Method) -> Analysi
   claim every place, count in result.counted.spikes.by_place {
     if not recorded.box.is_floor(place) {
       count == 0
-        and result.raw_rates.values[place] is none
+        and result.raw_rates is some(raw)
+        and raw.values[place] is none
         and result.smoothed_rates.values[place] is none
     }
   }
@@ -100,6 +101,7 @@ pub fn Analysis.of(recorded: Recording, window: Span, method: Method) -> Analysi
   }
 
   var whole = Analysis.brief(recorded, window, method)
+  whole.raw_rates = rates.raw(whole.counted, recorded.box)
   if whole.correlogram is none {
     whole.correlogram = correlation.autocorrelogram(whole.smoothed_rates)
   }
@@ -107,14 +109,13 @@ pub fn Analysis.of(recorded: Recording, window: Span, method: Method) -> Analysi
   whole
 }
 
-// This is for a window that won't be drawn. The autocorrelogram is most of the work, so it's only
-// made if a grid is looked for, which in a short window is seldom.
+// This is for a window that won't be drawn, so it has no raw rates. The autocorrelogram is most of
+// the work, so it's only made if a grid is looked for, which in a short window is seldom.
 pub fn Analysis.brief(recorded: Recording, window: Span, method: Method) -> Analysis {
   box = recorded.box
   counted = Tally.of(recorded, window)
   proof visited_places_are_on_floor(counted.time.by_place, box)
   percent_visited = coverage(counted, box)
-  raw_rates = rates.raw(counted, box)
   smoothed_rates = rates.smoothed(counted, box, method.smoothing)
 
   var estimate: Estimate = :no_grid, correlogram: Field? = none
@@ -134,7 +135,7 @@ pub fn Analysis.brief(recorded: Recording, window: Span, method: Method) -> Anal
     correlogram = shifts
   }
 
-  Analysis { window, counted, percent_visited, raw_rates, smoothed_rates, correlogram, estimate }
+  Analysis { window, counted, percent_visited, smoothed_rates, estimate, correlogram }
 }
 
 proof fn visited_places_are_on_floor(times: [Size], box: Arena) {

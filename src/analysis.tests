@@ -210,9 +210,9 @@ test "a round arena's places keep their raw rates, and the rest are blank with t
   }) else panic("there are two")
 
   var left_out = 0
-  for place, rate in round.raw_rates.values {
+  for place, rate in fixtures.raw_rates(round).values {
     if circle.is_floor(place) {
-      expect rate == square.raw_rates.values[place]
+      expect rate == fixtures.raw_rates(square).values[place]
     } else {
       expect rate is none and round.smoothed_rates.values[place] is none
       left_out += square.counted.spikes.by_place[place]

@@ -112,7 +112,7 @@ test "listing every spike four times multiplies the counts and rates, and change
 
   for (before, after) in [(once[0], repeated[0]), (once[1], repeated[1])] {
     expect after.counted.spikes.mapped() == 4 * before.counted.spikes.mapped()
-    expect after.raw_rates.values == four_times(before.raw_rates.values)
+    expect fixtures.raw_rates(after).values == four_times(fixtures.raw_rates(before).values)
     expect after.smoothed_rates.values == four_times(before.smoothed_rates.values)
   }
 

@@ -15,6 +15,7 @@ import random
 import ./analysis { Analysis, Method }
 import ./arena { Arena, Point }
 import ./chance { Grid, Noise }
+import ./field { Field }
 import ./generator { Plan }
 import ./lattice { Lattice }
 import ./recording { Recording }
@@ -115,6 +116,8 @@ pub fn five_minute_windows(recorded: Recording, method: Method = Method {}) -> L
     Analysis.of(recorded, recorded.session.window_at(at * length, length), method)
   })
 }
+
+pub fn raw_rates(whole: Analysis) -> Field { whole.raw_rates else panic("the analysis is whole") }
 
 // A rat that keeps within `radius` of a 1 m box's middle.
 pub fn round_walk(length: Time, seed: Int, radius: F64) -> List<Sample> {

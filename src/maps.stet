@@ -69,7 +69,8 @@ fn path_panel(
 }
 
 fn rate_panel(size: (Int, Int), width: Int, shown: Analysis, look: Look) -> Frame {
-  map = if look.shows_raw_rates { shown.raw_rates } else { shown.smoothed_rates }
+  raw_rates = shown.raw_rates else panic("a brief analysis isn't drawn")
+  map = if look.shows_raw_rates { raw_rates } else { shown.smoothed_rates }
   var picture = Frame.new(size)
   (name, short_name) = if look.shows_raw_rates { ("Raw rate", "Raw") } else { ("Rate", "Rate") }
   title = title_of(name, short_name, width, picture, map, look)

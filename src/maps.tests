@@ -27,7 +27,7 @@ fn shade(value: F64?, low: F64, high: F64) -> Char {
 
 test "each place is drawn at its own rate, raw or smoothed, or left blank" {
   (shown, is_raw) = (analyzed(), each(false, true))
-  map = if is_raw { shown.raw_rates } else { shown.smoothed_rates }
+  map = if is_raw { fixtures.raw_rates(shown) } else { shown.smoothed_rates }
   peak = map.peak() else panic("the rat moved")
   drawn = cells(rate_panel((20, 20), 22, shown, Look { ..plain, shows_raw_rates: is_raw }))
   expect map.values.has(none)

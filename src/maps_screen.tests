@@ -54,7 +54,7 @@ test "the maps are drawn, with the six peaks marked only if there's a grid" {
 test "r shows the raw rates, with their own peak" {
   current = Screen.of_cell(:steady).viewer.app.current
   (some(raw), some(smoothed)) =
-    (current.raw_rates.peak(), current.smoothed_rates.peak()) else panic("the rat moved")
+    (fixtures.raw_rates(current).peak(), current.smoothed_rates.peak()) else panic("the rat moved")
   expect screen_after([:raw]).contains("Raw rate")
     and screen_after([:raw]).contains(" {raw.to_fixed(1)} Hz")
   expect screen_after([:raw, :raw]).contains(" {smoothed.to_fixed(1)} Hz")
