@@ -24,7 +24,7 @@
 - A coarse `--place-size` and a wide `--smoothing` are taken as given, with no warning but README.md's advice.
 - Between two samples, the animal is taken to be halfway between them.
 - Tracking is lost between two samples if either has no position or is outside the box, if they're more than 0.5 s apart, or if they're further apart than 10 cm plus 2 m/s allows.
-- With `--round`, a place is the arena's if its middle is inside the circle. Moving in any other place is lost tracking, and resting there is stillness. It's the place that decides, so a position just beyond the circle is mapped if its place is the arena's.
+- With `--round`, a place is the arena's if its middle is inside the circle. Moving in any other place is lost tracking, and resting there is stillness. It's the place that decides, so a position just beyond the circle is mapped if its place is the arena's. The title line says how many places are.
 - The screen warns if more than 5% of the positions are outside the box. With `--round`, that's still the square.
 - The animal is still below `--min-speed`, measured from 0.25 s before to 0.25 s after. That reaches past lost tracking, to positions within 10 cm of the last tracked one. A glimpse that's shorter than 0.25 s is taken to have lasted that long, so it's still unless the animal is fast.
 - A place where the animal was only ever still is unvisited. The path shows it there, but not those spikes.
@@ -33,10 +33,11 @@
 - Places are stretched a little to fill the box exactly. A side has at most 128, since the autocorrelogram's work grows as the fourth power of that.
 - Times are rounded to microseconds, and have to be within 4 billion seconds of 0. A generated recording is at most a day long.
 - Columns are named without regard to case or surrounding spaces, and a header that then repeats a name is refused.
-- A line that can't be read, or a position whose time isn't later than the last, stops the program with exit code 1 and the line's number. A wrong option exits with 2.
+- A line that can't be read, or a position whose time isn't later than the last, stops the program with exit code 1 and the line's number. A wrong option exits with 2, as `--round` does without files or with a box whose sides differ. A refused `--window` or `--pin` also gives the session's start and end.
 - The autocorrelogram, the estimates and the comparison use the smoothed rates, even while raw ones are shown. A correlation needs 20 pairs of visited places.
 - A grid needs its six nearest peaks to be 45° to 75° apart, the furthest to be within 1.4 times the nearest, their mean height to be at least 0.3 and the gridness to be at least 0.3. At each of them, at least 15% of the whole map's variance has to repeat, so that stray spikes around one or two fields don't pass. That's waived if the mean height is at least 0.7 and the rate map has three fields, as a wide grid's does. Going down from the highest rate to 30% of it, a place is a new field if it's over half a spacing from those so far. Spacing is their mean distance.
 - The pattern holds if the spacing is within 8%, the spacing along each axis is within 10% of that along the pinned grid's matching axis, the orientation is within 5° and the maps correlate by at least 0.5. Two axes match if they're within 30° of each other. Windows that overlap aren't compared.
+- A window's mapped spike belongs to the same burst as the mapped spike before it, if it comes less than 10 ms later, and a lone spike is a burst of one. Only chance is judged by bursts. The counts, the rates, the maps and the limit of 100 mapped spikes count every spike.
 - If it doesn't hold, the result is "Too noisy to tell", unless one of those misses its limit and differs by more than chance would give. For a spacing, chance gives 230% divided by the square root of the number of bursts, the peaks' mean height and the number of spacings across the box. The two windows' margins add as squares, and each 1% allows a turn of 0.57°, or 1.73% along one axis. For the maps' match, it gives 0.25 below a grid's mean height, or 25 divided by its bursts if that's more, and the match has to be lower than that for both grids.
 - Those margins count a burst for less in a flat map. A smoothed map's contrast is its variance divided by the square of its mean, and a sharp grid's is taken to be twice the cube of its peaks' mean height, or 0.5 if that's more. Below that, the number of bursts is cut in proportion.
 - Once any measure is beyond chance, the result is "Same shape, out of line" if the spacing, the axes and the orientation are all within their limits, and otherwise "The grid has changed".
@@ -50,6 +51,7 @@
 - While the table is open, the keys that move the window, play or pin do nothing. Enter puts the window's start at the row's, or as near as the session allows.
 - A narrow screen gives its room to the table's columns in this order, and skips one that doesn't fit: times, the grid, result, mean rate, map match, mapped spikes, share visited. Spacing, orientation and gridness come and go together, since the reason for no spacing is written across them.
 - `t` pauses play even if the table is refused, and closing the table doesn't resume it. `s` doesn't pause it. What either has to say takes the place of the bottom line until the next key.
-- A name isn't free for a saved table if anything has it, even a folder or a broken link.
+- In a saved table, seconds have six decimals and rates two, and other numbers are rounded as on the screen.
+- `s` gives the file's name, or says why it couldn't save. A name isn't free for a saved table if anything has it, even a folder or a broken link.
 - `--window` and `--pin` are rounded to microseconds, as the files' times are. `--pin` alone leaves the first window where it usually is.
-- `--table` warns of positions outside the box before it makes the table, so it warns even if the table is then refused. If it can't write its output it exits with 1, or quietly with 141 if a pipe's reader has gone.
+- `--table` warns of positions outside the box before it makes the table, so it warns even if the table is then refused. A refused table prints no rows, and exits with 2. If it can't write its output it exits with 1, or quietly with 141 if a pipe's reader has gone.

@@ -77,6 +77,13 @@ test "the screen says whether the pattern holds" {
     .contains("Can't compare: too little")
 }
 
+test "the default hour gives the result that README.md shows" {
+  var screen = Screen.of_hour(:turning)
+  expect screen.press([:pin, :to_end])
+    .lines()
+    .has("Result The grid has changed: spacing +0.4% · turn +18.4° · map match 0.15")
+}
+
 test "the Result line says when only the current window has a grid" {
   var screen = Screen.of_hour(:fading)
   expect screen.press([:to_end, :pin, :to_start])
