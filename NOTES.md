@@ -17,37 +17,32 @@
 14. I'm told 100% visited exactly when the animal visited every place of the arena, round or not.
 
 ## Other rules
-- A spacing needs 70% of the arena's places to be visited, unless `--min-coverage` says otherwise, and 100 mapped spikes.
-- Files are plain text, in seconds and centimeters.
 - "A pinned earlier one" means pinned earlier, so the window may slide to either side of it.
-- Three fields in an even triangle may count as a grid.
 - A coarse `--place-size` and a wide `--smoothing` are taken as given, with no warning but README.md's advice.
 - Between two samples, the animal is taken to be halfway between them.
 - Tracking is lost between two samples if either has no position or is outside the box, if they're more than 0.5 s apart, or if they're further apart than 10 cm plus 2 m/s allows.
-- With `--round`, a place is the arena's if its middle is inside the circle. Moving in any other place is lost tracking, and resting there is stillness. It's the place that decides, so a position just beyond the circle is mapped if its place is the arena's. The title line says how many places are.
-- The screen warns if more than 5% of the positions are outside the box. With `--round`, that's still the square.
+- With `--round`, resting in a place that isn't the arena's is stillness. It's the place that decides, so a position just beyond the circle is mapped if its place is the arena's. The title line says how many places are.
+- With `--round`, the warning of positions outside the box still goes by the square.
 - The animal is still below `--min-speed`, measured from 0.25 s before to 0.25 s after. That reaches past lost tracking, to positions within 10 cm of the last tracked one. A glimpse that's shorter than 0.25 s is taken to have lasted that long, so it's still unless the animal is fast.
 - A place where the animal was only ever still is unvisited. The path shows it there, but not those spikes.
-- The session runs from the first sample or spike to the last, and the screen counts time from its start. Spikes before the first sample, or from the last one on, are lost tracking.
-- A window includes its start and not its end. It begins 5 minutes long unless `--window` says otherwise, and ranges from 10 s to the whole session. A change of length keeps its start if there's room.
+- The session runs from the first sample or spike to the last. Spikes before the first sample, or from the last one on, are lost tracking.
+- A window begins 5 minutes long unless `--window` says otherwise, and the keys take it from 10 s to the whole session. A change of length keeps its start if there's room.
 - Places are stretched a little to fill the box exactly. A side has at most 128, since the autocorrelogram's work grows as the fourth power of that.
 - Times are rounded to microseconds, and have to be within 4 billion seconds of 0. A generated recording is at most a day long.
-- Columns are named without regard to case or surrounding spaces, and a header that then repeats a name is refused.
+- The positions' separator is guessed, so semicolons work too. Columns are named without regard to case or surrounding spaces, and a header that then repeats a name is refused.
 - A line that can't be read, or a position whose time isn't later than the last, stops the program with exit code 1 and the line's number. A wrong option exits with 2, as `--round` does without files or with a box whose sides differ. A refused `--window` or `--pin` also gives the session's start and end.
 - The autocorrelogram, the estimates and the comparison use the smoothed rates, even while raw ones are shown. A correlation needs 20 pairs of visited places.
 - A grid needs its six nearest peaks to be 45° to 75° apart, the furthest to be within 1.4 times the nearest, their mean height to be at least 0.3 and the gridness to be at least 0.3. At each of them, at least 15% of the whole map's variance has to repeat, so that stray spikes around one or two fields don't pass. That's waived if the mean height is at least 0.7 and the rate map has three fields, as a wide grid's does. Going down from the highest rate to 30% of it, a place is a new field if it's over half a spacing from those so far. Spacing is their mean distance.
-- The pattern holds if the spacing is within 8%, the spacing along each axis is within 10% of that along the pinned grid's matching axis, the orientation is within 5° and the maps correlate by at least 0.5. Two axes match if they're within 30° of each other. Windows that overlap aren't compared.
+- A grid's axis is compared with the pinned grid's axis that's within 30° of it.
 - A window's mapped spike belongs to the same burst as the mapped spike before it, if it comes less than 10 ms later, and a lone spike is a burst of one. Only chance is judged by bursts. The counts, the rates, the maps and the limit of 100 mapped spikes count every spike.
-- If it doesn't hold, the result is "Too noisy to tell", unless one of those misses its limit and differs by more than chance would give. For a spacing, chance gives 230% divided by the square root of the number of bursts, the peaks' mean height and the number of spacings across the box. The two windows' margins add as squares, and each 1% allows a turn of 0.57°, or 1.73% along one axis. For the maps' match, it gives 0.25 below a grid's mean height, or 25 divided by its bursts if that's more, and the match has to be lower than that for both grids.
+- Two grids differ by more than chance if one measure is both past its limit and past what chance gives. For a spacing, chance gives 230% divided by the square root of the number of bursts, the peaks' mean height and the number of spacings across the box. The two windows' margins add as squares, and each 1% allows a turn of 0.57°, or 1.73% along one axis. For the maps' match, it gives 0.25 below a grid's mean height, or 25 divided by its bursts if that's more, and the match has to be lower than that for both grids.
 - Those margins count a burst for less in a flat map. A smoothed map's contrast is its variance divided by the square of its mean, and a sharp grid's is taken to be twice the cube of its peaks' mean height, or 0.5 if that's more. Below that, the number of bursts is cut in proportion.
-- Once any measure is beyond chance, the result is "Same shape, out of line" if the spacing, the axes and the orientation are all within their limits, and otherwise "The grid has changed".
 - If a grid is found in only one window, the result is "Can't tell" if the other is too short to be likely to show it, even if the cell is silent there. That's when the grid would give under 35% of that window's map's variance, or when that window has under 100 mapped spikes and would have had under 100 at the grid's mean rate too. Length is time spent moving, and the grid's variance is what its own map has beyond that of random bursts.
 - If the other window is long enough, it's still "Can't tell" unless the maps have no match at all, as when the cell is silent, or their match misses its limit and is lower than chance gives. Here that's measured down from the grid's mean height, or from that share of the variance if it's less.
-- The Match row uses windows as long as the pinned one, whatever the current length. It tries 120 of them, evenly spread, and each column shows the nearest. So in a very long session, a brief change can fall between two columns. It's blank where either window has no mapped spikes.
+- The Match row's windows are evenly spread, and each column shows the nearest. It's blank where either window has no mapped spikes.
 - Each rate map's colors run from 0 to its own peak. A map with fewer pixels than places or shifts skips some, blank or not, and its title says "reduced". An autocorrelogram's middle is never skipped. With no colors, the maps are drawn in shades.
 - The maps have all their labels on a screen that's at least 68 columns wide, whatever the box's shape. On a narrower one, a label that doesn't fit is shortened or left out.
-- One row of the table is the current window, even while the maps are flipped. The others are as long, and run back to back before and after it. What's left at either end is one shorter row, however short. A table of over 10,000 rows is refused.
-- A row's mean rate is its mapped spikes divided by its time spent moving, and its peak rate is its smoothed map's highest, even while raw rates are shown. With no time spent moving, it has neither.
+- The table's rows follow the current window even while the maps are flipped, and its peak rates are the smoothed ones even while raw rates are shown. What's left at either end is a row, however short.
 - While the table is open, the keys that move the window, play or pin do nothing. Enter puts the window's start at the row's, or as near as the session allows.
 - A narrow screen gives its room to the table's columns in this order, and skips one that doesn't fit: times, the grid, result, mean rate, map match, mapped spikes, share visited. Spacing, orientation and gridness come and go together, since the reason for no spacing is written across them.
 - `t` pauses play even if the table is refused, and closing the table doesn't resume it. `s` doesn't pause it. What either has to say takes the place of the bottom line until the next key.
