@@ -32,13 +32,13 @@
 - The positions' separator is guessed, so semicolons work too. Columns are named without regard to case or surrounding spaces, and a header that then repeats a name is refused.
 - A line that can't be read, or a position whose time isn't later than the last, stops the program with exit code 1 and the line's number. A wrong option exits with 2, as `--round` does without files or with a box whose sides differ. A refused `--window` or `--pin` also gives the session's start and end.
 - The autocorrelogram, the estimates and the comparison use the smoothed rates, even while raw ones are shown. A correlation needs 20 pairs of visited places.
-- A grid needs its six nearest peaks to be 45° to 75° apart, the furthest to be within 1.4 times the nearest, their mean height to be at least 0.3 and the gridness to be at least 0.3. At each of them, at least 15% of the whole map's variance has to repeat, so that stray spikes around one or two fields don't pass. That's waived if the mean height is at least 0.7 and the rate map has three fields, as a wide grid's does. Going down from the highest rate to 30% of it, a place is a new field if it's over half a spacing from those so far. Spacing is their mean distance.
+- A grid needs its six nearest peaks to be 45° to 75° apart, the furthest to be within 1.4 times the nearest, their mean height to be at least 0.3 and the gridness to be at least 0.3. At each of them, at least 15% of the whole map's variance has to repeat, so that stray spikes around one or two fields don't pass. That's waived if the mean height is at least 0.7 and the rate map has three fields, as a wide grid's does. Going down from the highest rate to 30% of it, a place is a new field if it's over half a spacing from those so far. The spacing is the six peaks' mean distance.
 - A grid's axis is compared with the pinned grid's axis that's within 30° of it.
 - A window's mapped spike belongs to the same burst as the mapped spike before it, if it comes less than 10 ms later, and a lone spike is a burst of one. Only chance is judged by bursts. The counts, the rates, the maps and the limit of 100 mapped spikes count every spike.
 - Two grids differ by more than chance if one measure is both past its limit and past what chance gives. For a spacing, chance gives 230% divided by the square root of the number of bursts, the peaks' mean height and the number of spacings across the box. The two windows' margins add as squares, and each 1% allows a turn of 0.57°, or 1.73% along one axis. For the maps' match, it gives 0.25 below a grid's mean height, or 25 divided by its bursts if that's more, and the match has to be lower than that for both grids.
 - Those margins count a burst for less in a flat map. A smoothed map's contrast is its variance divided by the square of its mean, and a sharp grid's is taken to be twice the cube of its peaks' mean height, or 0.5 if that's more. Below that, the number of bursts is cut in proportion.
 - If a grid is found in only one window, the result is "Can't tell" if the other is too short to be likely to show it, even if the cell is silent there. That's when the grid would give under 35% of that window's map's variance, or when that window has under 100 mapped spikes and would have had under 100 at the grid's mean rate too. Length is time spent moving, and the grid's variance is what its own map has beyond that of random bursts.
-- If the other window is long enough, it's still "Can't tell" unless the maps have no match at all, as when the cell is silent, or their match misses its limit and is lower than chance gives. Here that's measured down from the grid's mean height, or from that share of the variance if it's less.
+- If the other window is long enough, it's still "Can't tell" unless the maps have no match at all, as when the cell is silent, or their match is under 0.5 and lower than chance gives. Here that's measured down from the grid's mean height, or from that share of the variance if it's less.
 - The Match row's windows are evenly spread, and each column shows the nearest. It's blank where either window has no mapped spikes.
 - Each rate map's colors run from 0 to its own peak. A map with fewer pixels than places or shifts skips some, blank or not, and its title says "reduced". An autocorrelogram's middle is never skipped. With no colors, the maps are drawn in shades.
 - The maps have all their labels on a screen that's at least 68 columns wide, whatever the box's shape. On a narrower one, a label that doesn't fit is shortened or left out.

@@ -122,22 +122,18 @@ One row is the current window, and the others are as long, back to back before a
 | `result` | One of [the words above](#the-results) |
 
 ## What's proved
-These rules are proved of what the program works out, for every input. Reading the files and the options, acting on the keys, and drawing or printing the answers are only tested. So is whether a spacing or a result is true of the cell.
+These rules are proved of what the program works out. Whether a spacing or a result is true of the cell is only tested, and so are [the steps around these rules](#what-else-is-only-tested).
 
-- **Every spike in a window is counted once:** in its place, as still or as lost tracking. So is every moment, each under its own heading, and a spike is treated just as its moment is. Tracking is lost next to a missing position, and across a gap of over half a second. The other reasons for lost tracking, telling moving from still, and finding a position's place are only tested.
-- **A place's raw rate** is its spikes divided by the time spent moving there. Its smoothed rate is the window's blurred spikes divided by its blurred time, with the same bell curve for both.
-- **A place is blank,** raw or smoothed, exactly when no time was spent moving there. With `--round`, time in a place that isn't the arena's never counts as moving, so that place is always blank and has no mapped spikes.
-- **The share visited** is the share of the arena's places in which time was spent moving, rounded down. It's 100% exactly when that's all of them. Without `--round`, every place is the arena's. With it, telling which places have their middle inside the circle is only tested, for every number of places that's allowed.
-- **A window's autocorrelogram** is made from its own smoothed rates, and its grid is looked for in those two maps. Pairing up the places at a shift, the correlation's formula, and finding and measuring the grid, are only tested.
-- **There's no spacing** when fewer of the arena's places were visited than `--min-coverage` asks for, or fewer than 100 spikes were mapped.
-- **A change in spacing and orientation** is given exactly when both windows have a grid and don't overlap, and it's the change from the pinned grid to the current one. "The pattern holds" exactly when that's within 8% and 5°, the spacing along each axis is within 10% of that along any pinned axis that's within 30° of it, and the two smoothed maps correlate by at least 0.5. "The grid has changed" is only said outside the 8%, the 5° or the 10%, and "Same shape, out of line" only inside all three. Choosing between those and "Too noisy to tell" is only tested. So are an axis's length and direction, that it has a pinned axis to match, and picking the one that changed most.
-- **A grid is only said to have come or gone** if it was found in just that window, and never while the maps correlate by 0.5 or more. If the other window has under 100 mapped spikes, it's only said if that window was long enough to have 100 at the first one's mean rate. Beyond that, choosing between that result and "Can't tell" is only tested.
-- **The Match row** belongs to the pin that it's shown with. Each of its values is the map match that a window of the pin's length would show at that time, and is blank if the two overlap or either visited too little.
-- **The window stays inside the session,** and sliding keeps its length. Its maps and numbers are never left over from another window, and moving it doesn't change the pinned one.
-- **Every moment of the session is in exactly one row** of the table. Each row counts just the spikes in its time, and they add up to the session's. One row is the current window, and the rest are as long, apart from a shorter one at either end. The table is refused exactly when that takes over 10,000 rows.
-- **A row's counts,** time spent moving, share visited, peak rate, grid and comparison are the ones that the viewer works out for that window with that pin. Its mean rate is its mapped spikes divided by its time spent moving, and it lacks the two rates exactly when that time is 0. Picking a map's highest rate is only tested.
-- **A window is accepted** from the command line exactly when it lies inside the session and lasts ten seconds or the whole session.
-- **The program only ever saves a whole new file,** under a name that's free. On a few kinds of disk, such as some shared folders, it could still replace a file that another program made under that name in the same instant.
+- **Every spike and every moment in a window is counted once:** in its place, as still or as lost tracking. A spike is treated just as its moment is. Tracking is lost next to a missing position, and across a gap of over half a second.
+- **A place's raw rate is its spikes divided by the time spent moving there.** Its smoothed rate blurs both in the same way first.
+- **A place is blank exactly when no time was spent moving there.** The share visited is the share of the arena's places that aren't blank, rounded down. A place that isn't the arena's is always blank.
+- **There's no spacing when too little was visited,** or fewer than 100 spikes were mapped. Otherwise, the grid is looked for in the window's own maps.
+- **"The pattern holds" is said exactly when the measures are within their limits,** if both windows have a grid and don't overlap. "The grid has changed" is only said when the spacing, an axis or the orientation is past its limit, and "Same shape, out of line" only when none is.
+- **A grid is only said to have come or gone if it was found in just one window.** That's never said while the maps match by 0.5, or if the other window has under 100 mapped spikes and was too short to have 100 at the first one's rate.
+- **The Match row belongs to the current pin.** Each value is the match that a window of the pin's length would show at that time.
+- **The window stays inside the session.** Its maps and numbers are never left over from another window, and sliding changes neither its length nor the pin. `--window` and `--pin` accept exactly the windows that are described above.
+- **Every spike and every moment of the session is in exactly one row of the table.** A row has the counts, grid and result that the viewer works out for its window. The table is refused exactly when it would have over 10,000 rows.
+- **Saving only makes a whole new file, under a name that's free.** On a few kinds of disk, such as some shared folders, it could still replace a file that another program made under that name in the same instant.
 
 ## What's only tested
 No real animal's recording has been tried, and there's no shuffle test of significance. These error rates are for generated cells, five-minute windows, a 1 m square box and the default options, unless they say otherwise. A grid's size is its spacing, and its rate is its peak. The tests try a sample of such cells, and the figures also take in larger sweeps that were run by hand.
@@ -196,12 +192,10 @@ A cell that's weak, or fires between its fields, is often "Too noisy to tell", a
 
 A cell that bursts needs larger changes or longer windows, since a burst counts as one spike when chance is judged. With under 100 bursts in a window, even a shift or the loss of its grid is often "Too noisy to tell" or "Can't tell".
 
-### What else the tests check
-- They count bursts, and check that listing every spike four times leaves the result alone, where both windows already have 100 mapped spikes.
-- They measure grids on ideal maps, and in files from a separate generator.
-- They compare the correlations with the textbook formula, and still and lost time with a plain version of the rules.
-- They save tables on a disk that's full or fails at each step, and save several at once.
-- They run the files, the options, the keys and the screens, and read two of the maps back cell by cell.
+### What else is only tested
+Tests alone cover reading the files and the options, acting on the keys, drawing and printing, and choosing a saved table's name. They include saving on a failing disk, and saving several tables at once.
+
+They also cover the steps that feed the proved rules. Those are finding a position's place and a round arena's places, telling moving from still, the other reasons for lost tracking, counting bursts, the correlations, picking a peak rate, and finding and measuring a grid and its axes. Judging chance is only tested too, and so is the choice of "Too noisy to tell" or "Can't tell" that rests on it.
 
 Indexes and sums that aren't proved to be in range are checked as the program runs.
 
@@ -233,11 +227,4 @@ NOTES.md has the rules that must always hold, and the finer ones that this page 
 | viewer, view, maps_screen, table_screen, help | Hold the screens' state, show them, and take the keys |
 | captions, maps, heat_map, path_plot, timeline, table_layout | Word and draw the screens' parts |
 
-A module's tests are beside it. These .tests files have no module of their own.
-
-| In src/ | What it has |
-|-|-|
-| comparison_sweeps, small_box_sweeps | The limits on error rates, over many generated cells |
-| table_output, round_arena | Tests of the whole program, as in options.tests and loading.tests |
-| fixtures, sweeps | Helpers that make cells and count their results |
-| commands, inputs, screens, keyboard | Helpers that run the whole program on files, or press keys in the view |
+A module's tests are beside it. comparison_sweeps.tests and small_box_sweeps.tests hold the error rates to their limits, and fixtures.tests says how to make a cell. To run the whole program in a test, use commands.tests, and to press keys in the view, use screens.tests.
